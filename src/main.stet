@@ -1,0 +1,58 @@
+// flybook: reads the command line, the date and the book, and prints what the command returns.
+import cli
+import io
+import settings
+import system
+import time { Date }
+import zone
+import ./commands
+import ./options { Command, Options }
+import ./refusal { Refusal }
+import ./reports
+import ./storage { StorageError }
+
+fn run(command: Command, path: Path, today: Date) -> Text {
+  match command {
+    :init => {
+      storage.create(path)
+      "Started an empty book.\n"
+    }
+    :found(name, given) =>
+      storage.update(path, (edit book) => commands.found(edit book, name, given, today))
+    :labels(day) => reports.labels(storage.load(path), day.date else today)
+  }
+}
+
+fn local_date() -> Date { zone.local(system.time_zone()).to_local(Clock.now()).date }
+
+fn storage_message(problem: StorageError, path: Path) -> Text {
+  match problem {
+    :no_book => "there's no book at {path}. Name yours with --book, or start one with init"
+    :book_exists => "{path} already exists"
+    :damaged(cause) => "{path} can't be read as a book: {cause}"
+  }
+}
+
+fn report_error(exit_code: u8, message: Str) -> u8 {
+  io.report(exit_code, "flybook: {system.unquoted_line(message)}")
+}
+
+fn main() -> u8 {
+  given = cli.read<Options>("flybook", reject_repeats: true) catch e { return cli.report(e) }
+  path: Path = given.book?.path() else settings.path("FLYBOOK") else "flybook.json"
+  today = local_date() catch e { return report_error(2, "{e}") }
+  output = run(given.command, path, today) catch e {
+    return match e {
+      Refusal(refusal) => report_error(1, refusal.message())
+      StorageError(problem) => report_error(2, storage_message(problem, path))
+      io.Error(cause) => report_error(2, "{cause}")
+    }
+  }
+
+  io.write_stdout(output) catch e {
+    if e.reason is :closed { return 141 }
+    return report_error(3, "the command was carried out, but its output was lost: {e}")
+  }
+
+  0
+}

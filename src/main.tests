@@ -1,0 +1,77 @@
+// These tests run the real main on a simulated machine, where today is 2027-03-01.
+import server/scenarios { CommandResult, read_file, run_command, write_file }
+
+fn with_no_book(scene: fn()) { scenarios.run(main, autostart: false, scene) }
+
+// Runs a scene on a new book, after these commands.
+fn with_book(setup: [Str], scene: fn()) {
+  with_no_book(() => {
+    _ = output("init")
+    for command in setup { _ = output(command) }
+    scene()
+  })
+}
+
+// What a command prints, less the last newline. It has to succeed.
+fn output(command: Str) -> Text {
+  result = run_command(command)
+  expect result.stderr == "" and result.exit_code == 0
+  result.stdout.trim_suffix("\n")
+}
+
+// The message of a command that has to be refused, and to leave the book as it was.
+fn refusal(command: Str) -> Text {
+  before = read_file("flybook.json")
+  result = run_command(command)
+  expect result.exit_code == 1 and result.stdout == "" and read_file("flybook.json") == before
+  result.stderr.trim_prefix("flybook: ").trim_suffix("\n")
+}
+
+test "founding a population labels its bottles" with scenarios {
+  with_book(["found A -n 100 --date 2027-02-28"], () => {
+    stickers = """
+      B-2  bottle  gen 0  2027-03-01  200 flies
+      B-3  bottle  gen 0  2027-03-01  1 fly
+      """
+    expect output("found B -n 200 -n 1") == stickers
+    expect output("labels") == stickers
+    expect output("labels --date 2027-02-28") == "A-1  bottle  gen 0  2027-02-28  100 flies"
+    expect refusal("found a -n 5") == "there's already a population called A"
+    expect refusal("found C -n 5 --date 2027-03-02").contains("is in the future")
+  })
+}
+
+test "today is the date in the lab's time zone" with scenarios {
+  with_book([], () => {
+    expect output("TZ=HST10 found A -n 9").contains("2027-02-28")
+  })
+}
+
+test "a bad command line is rejected" with scenarios {
+  with_book([], () => {
+    command = each("", "found A", "found A -n 0", "found 'A B' -n 5", "labels --date 2027-02-30")
+    expect run_command(command).exit_code == 2
+  })
+}
+
+test "only init starts a book, and never over another" with scenarios {
+  with_no_book(() => {
+    expect run_command(each("labels", "found A -n 5")).stderr.contains("there's no book")
+    expect read_file("flybook.json") is none
+    _ = output("--book lab.json init")
+    _ = output("FLYBOOK=lab.json found A -n 5")
+    expect run_command("--book lab.json init")
+      == CommandResult { exit_code: 2, stderr: "flybook: lab.json already exists\n" }
+    expect output("--book lab.json labels").starts_with("A-1")
+  })
+}
+
+test "a damaged book is reported and left alone" with scenarios {
+  with_no_book(() => {
+    damaged = each("", `{"items":[`, `{"from_a_later_version":1}`)
+    write_file("flybook.json", damaged)
+    result = run_command("found A -n 5")
+    expect result.exit_code == 2 and result.stderr.contains("can't be read as a book")
+    expect read_file("flybook.json") == damaged
+  })
+}

@@ -1,0 +1,32 @@
+// What the commands print about labeled items.
+import time { Date }
+import unicode
+import ./book { Book, Item }
+import ./label { Id }
+
+// The labels of all that a command has just added.
+pub fn new_items(book: Book, first_new: Id) -> Text {
+  item_table(book, ids_where(book, id => id >= first_new))
+}
+
+pub fn labels(book: Book, date: Date) -> Text {
+  item_table(book, ids_where(book, id => book.items[id].made == date))
+}
+
+fn ids_where(book: Book, is_wanted: fn(Id) -> Bool) -> List<Id> {
+  var ids = List<Id>()
+  for id in 0..book.items.size {
+    if is_wanted(id) { ids.push(id) }
+  }
+
+  ids
+}
+
+// One line for each item, which is also the text of its sticker.
+fn item_table(book: Book, ids: [Id]) -> Text {
+  unicode.format_table(ids.map(id => item_row(book.label(id), book.items[id])), [])
+}
+
+fn item_row(label: Str, item: Item) -> List<Text> {
+  [label, "bottle", "gen {item.generation}", "{item.made}", item.flies.with_noun("fly", "flies")]
+}

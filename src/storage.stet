@@ -1,0 +1,35 @@
+// The book's file. This is the only module that touches it.
+import io
+import json
+import ./book { Book }
+
+pub type StorageError = no_book | book_exists | damaged(json.Error)
+
+// Only `init` makes a book. If any command did, one that was run in the wrong folder would start a
+// second book, and give out the same labels again.
+pub fn create(path: Path) {
+  io.save_new(path, json.encode(Book.new())) catch io.Error { reason: :exists, .. } {
+    fail StorageError.book_exists
+  }
+}
+
+pub fn load(path: Path) -> Book {
+  decode(io.read(path) catch io.Error { reason: :missing, .. } { fail StorageError.no_book })
+}
+
+// Applies a change and saves it, while other runs wait. Returns the change's report only once the
+// book is saved, so that nobody sees a label that could be given out again.
+pub fn update<E>(path: Path, change: readonly fn(edit Book) -> Text fails E) -> Text {
+  var report = ""
+  io.update(path, contents => {
+    var book = decode(contents else fail StorageError.no_book)
+    report = change(edit book)
+    json.encode(book).into_bytes()
+  })
+
+  report
+}
+
+fn decode(saved: [u8]) -> Book {
+  json.decode_saved<Book>(saved) catch e { fail StorageError.damaged(e) }
+}
