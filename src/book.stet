@@ -3,6 +3,7 @@ import json { Json }
 import time { Date }
 import ./label { Id, Name }
 import ./refusal { Refusal }
+import ./stock
 
 pub type Flies = Int where it >= 1
 pub type Days = Int where it >= 1
@@ -13,16 +14,31 @@ pub type Counts = List<Flies> where it.size > 0, "is needed, once for each fresh
 // How a population is looked after.
 pub data Care { transfer_days: Days = 14 }
 
-pub type Kind = founder
+// The bottles that flies were drawn from. More than one is a pool.
+pub type Sources = List<Id> where it.size > 0
+
+pub type Kind = founder | transferred
 
 // Anything that has a label.
-pub data Item { population: Name, kind: Kind, generation: Size, made: Date, flies: Flies }
+pub data Item {
+  population: Name,
+  kind: Kind,
+  generation: Size,
+  made: Date,
+  flies: Flies,
+  parents: List<Id>,
+}
 
 pub type Book {
   pub readonly populations: Map<Name, Care> = Map(),
   pub readonly items: List<Item> = [],
 }
   claim every item in @items { @populations.has(item.population) }
+
+  // Parents come before their children, so ancestry can be traced in one pass.
+  claim every id, item in @items {
+    every parent in item.parents { parent < id }
+  }
 
   // A label comes from an item's position, so this is also why none is ever reused.
   claim every method { keeps_items(old self, self) }
@@ -43,13 +59,102 @@ pub fn Book.find_population(self, typed: Str) -> Name? {
   @populations.keys().first_where(name => name.equals_no_case_ascii(typed))
 }
 
-// Starts a population, with its bottles at generation 0.
-pub fn Book.found(edit self, name: Name, care: Care, counts: Counts, date: Date) {
+// Returns the item that has this label, in any case.
+pub fn Book.find(self, typed: Str) -> Id? {
+  claim if result is some(id) { id < @items.size }
+
+  id = try label.id_in(typed)
+  if id < @items.size and @label(id).equals_no_case_ascii(typed) { id } else { none }
+}
+
+pub fn Book.has_all(self, ids: [Id]) -> Bool { ids.all(id => id < @items.size) }
+
+// Says that `after` is `before` and one new item for each count, and that the rule holds of each.
+spec fn adds(before: Book, after: Book, counts: [Flies], rule: fn(Item) -> Bool) -> Bool {
+  after.items.size == before.items.size + counts.size and every at, flies in counts {
+    after.items[before.items.size + at].flies == flies and rule(after.items[before.items.size + at])
+  }
+}
+
+// Starts a population, with its bottles at generation 0. Its founders may come from the bottles of
+// other populations, whose mix-ups then reach it too.
+pub fn Book.found(edit self, name: Name, care: Care, parents: [Id], counts: Counts, date: Date) {
+  require @has_all(parents)
   claim if fails { identical(self, old self) }
+  claim if succeeds {
+    adds(
+      old self,
+      self,
+      counts,
+      item => item.population == name and item.generation == 0 and item.parents == parents,
+    )
+  }
 
   if @find_population(name) is some(taken) { fail Refusal.name_taken(taken) }
+  stock.check_sources(self, parents, date)
   @populations[name] = care
-  for flies in counts {
-    @items.push(Item { population: name, kind: :founder, generation: 0, made: date, flies })
+  @add_each(counts, Item {
+    population: name,
+    kind: :founder,
+    generation: 0,
+    made: date,
+    flies: counts[0],
+    parents: copy parents,
+  })
+}
+
+// Moves a population on to fresh bottles. Each of them descends from all of the parents.
+pub fn Book.transfer(edit self, parents: Sources, counts: Counts, date: Date) {
+  require @has_all(parents)
+  claim if fails { identical(self, old self) }
+  claim if succeeds {
+    adds(
+      old self,
+      self,
+      counts,
+      item => item.parents == parents
+        and parents.all(
+          parent => @items[parent].population == item.population
+            and @items[parent].generation < item.generation
+        ),
+    )
   }
+
+  stock.check_sources(self, parents, date)
+  parent = copy @items[@leading_source(parents)]
+  @add_each(counts, Item {
+    ..parent,
+    kind: :transferred,
+    generation: parent.generation + 1,
+    made: date,
+    parents,
+  })
+}
+
+// Returns the source of the highest generation, from which a pool counts its own. Fails if the
+// sources are of different populations.
+fn Book.leading_source(self, sources: Sources) -> Id {
+  require @has_all(sources)
+  claim if succeeds {
+    sources.has(result) and every source in sources {
+      @items[source].population == @items[result].population
+        and @items[source].generation <= @items[result].generation
+    }
+  }
+
+  leader = sources.max_by(source => @items[source].generation) else panic("there is a source")
+  if sources.first_where(source => @items[source].population != @items[leader].population)
+      is some(other) {
+    fail Refusal.different_populations(@label(leader), @label(other))
+  }
+
+  leader
+}
+
+// Adds an item like this one for each count of flies.
+fn Book.add_each(edit self, counts: [Flies], item: Item) {
+  proved require @has_all(item.parents) and @populations.has(item.population)
+  claim @items == old @items + counts.map(flies => Item { ..item, flies })
+
+  @items.append(counts.map(flies => Item { ..item, flies }))
 }

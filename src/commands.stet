@@ -1,17 +1,29 @@
 // The commands that change the book. Each returns what to print once the book is saved.
 import time { Date }
 import ./book { Book, Care }
-import ./label { Name }
-import ./options { Found }
+import ./label { Id, Name }
+import ./options { Found, Labels, Transfer }
 import ./refusal { Refusal }
 import ./reports
 
 pub fn found(edit book: Book, name: Name, given: Found, today: Date) -> Text {
   first_new = book.items.size
   care = Care { transfer_days: given.transfer_days else Care {}.transfer_days }
-  book.found(name, care, given.flies, work_date(given.date, today))
+  book.found(name, care, find_all(book, given.from), given.flies, work_date(given.date, today))
   reports.new_items(book, first_new)
 }
+
+pub fn transfer(edit book: Book, labels: Labels, given: Transfer, today: Date) -> Text {
+  first_new = book.items.size
+  book.transfer(find_all(book, labels), given.flies, work_date(given.date, today))
+  reports.new_items(book, first_new)
+}
+
+pub fn find(book: Book, label: Str) -> Id {
+  book.find(label) else fail Refusal.unknown_label(label)
+}
+
+fn find_all(book: Book, labels: [Text]) -> List<Id> { labels.map(label => find(book, label)) }
 
 fn work_date(given: Date?, today: Date) -> Date {
   date = given else today

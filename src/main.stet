@@ -19,6 +19,12 @@ fn run(command: Command, path: Path, today: Date) -> Text {
     }
     :found(name, given) =>
       storage.update(path, (edit book) => commands.found(edit book, name, given, today))
+    :transfer(labels, given) =>
+      storage.update(path, (edit book) => commands.transfer(edit book, labels, given, today))
+    :show(label) => {
+      book = storage.load(path)
+      reports.details(book, commands.find(book, label))
+    }
     :labels(day) => reports.labels(storage.load(path), day.date else today)
   }
 }

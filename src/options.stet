@@ -13,17 +13,29 @@ pub data Options {
 pub Options is cli.Cli { book as "--book FILE", command as "COMMAND" }
 
 pub type Command =
-  | init                      // start an empty book
-  | found(name: Name, Found)  // start a population at generation 0
-  | labels(Day)               // print the labels of all that was made today
+  | init                                 // start an empty book
+  | found(name: Name, Found)             // start a population at generation 0
+  | transfer(parents: Labels, Transfer)  // record a transfer from these bottles to fresh ones
+  | show(label: Text)                    // print what a label is, and its parents and children
+  | labels(Day)                          // print the labels of all that was made today
+
+pub type Labels = List<Text> where it.size > 0
 
 pub data Found {
+  from: List<Text>,      // a bottle of another population that the founders came from
   flies: Counts,         // the flies in a fresh bottle; repeat it for each bottle
   transfer_days: Days?,  // the days between transfers (default: 14)
   date: Date?,           // when it was done, if not today
 }
 
-pub Found is cli.Cli { flies as "-n --flies N" }
+pub Found is cli.Cli { from as "--from LABEL", flies as "-n --flies N" }
+
+pub data Transfer {
+  flies: Counts,  // the flies in a fresh bottle; repeat it for each bottle
+  date: Date?,    // when it was done, if not today
+}
+
+pub Transfer is cli.Cli { flies as "-n --flies N" }
 
 pub data Day {
   date: Date?,  // another day than today

@@ -1,11 +1,24 @@
 // The reasons why the book turns a command down. Nothing is recorded when it does.
 import time { Date }
 
-pub type Refusal = name_taken(name: Text) | in_the_future(Date)
+pub type Refusal =
+  | name_taken(name: Text)
+  | in_the_future(Date)
+  | unknown_label(label: Text)
+  | named_twice(label: Text)
+  | not_made_yet(label: Text, made: Date)
+  | already_transferred(label: Text, on: Date)
+  | different_populations(label: Text, other_label: Text)
 
 pub fn Refusal.message(self) -> Text {
   match self {
     :name_taken(name) => "there's already a population called {name}"
     :in_the_future(date) => "{date} is in the future, and only finished work is recorded"
+    :unknown_label(label) => "nothing has the label {label}"
+    :named_twice(label) => "{label} is named twice"
+    :not_made_yet(label, made) => "{label} wasn't made until {made}"
+    :already_transferred(label, on) =>
+      "{label} was transferred on {on}. To record more of that day's work, add --date {on}"
+    :different_populations(label, other) => "{label} and {other} are of different populations"
   }
 }

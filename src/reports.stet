@@ -13,6 +13,19 @@ pub fn labels(book: Book, date: Date) -> Text {
   item_table(book, ids_where(book, id => book.items[id].made == date))
 }
 
+pub fn details(book: Book, id: Id) -> Text {
+  children = ids_where(book, child => book.items[child].parents.has(id))
+  item_table(book, [id])
+    + section("Parents", item_table(book, book.items[id].parents))
+    + section("Children", item_table(book, children))
+}
+
+// A heading and its indented lines, or nothing if there are no lines.
+fn section(heading: Str, body: Str) -> Text {
+  if body.is_empty() { return "" }
+  "{heading}:\n" + body.lines().map(line => "  {line}\n").join("")
+}
+
 fn ids_where(book: Book, is_wanted: fn(Id) -> Bool) -> List<Id> {
   var ids = List<Id>()
   for id in 0..book.items.size {
