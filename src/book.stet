@@ -12,12 +12,13 @@ pub type Days = Int where it >= 1
 pub type Counts = List<Flies> where it.size > 0, "is needed, once for each fresh bottle"
 
 // How a population is looked after.
-pub data Care { transfer_days: Days = 14 }
+pub data Care { transfer_days: Days = 14, backup_days: Days = 42 }
 
 // The bottles that flies were drawn from. More than one is a pool.
 pub type Sources = List<Id> where it.size > 0
 
-pub type Kind = founder | transferred
+// The first cases are working bottles. A backup can still be used on the day that it expires.
+pub type Kind = founder | transferred | backup(expires: Date) | sample(note: Text)
 
 // Anything that has a label.
 pub data Item {
@@ -27,6 +28,11 @@ pub data Item {
   made: Date,
   flies: Flies,
   parents: List<Id>,
+}
+
+pub table is_bottle(kind: Kind) -> Bool {
+  :founder or :transferred => true
+  :backup(_) or :sample(_) => false
 }
 
 pub type Book {
@@ -53,6 +59,10 @@ pub spec fn keeps_items(before: Book, after: Book) -> Bool {
 pub fn Book.new() -> Book { Book {} }
 
 pub fn Book.label(self, id: Id) -> Text { label.text(@items[id].population, id) }
+
+pub fn Book.care(self, population: Str) -> Care {
+  @populations.get(population) else panic("the name comes from the book")
+}
 
 // Returns the population's name as it was first written, since people may type it in any case.
 pub fn Book.find_population(self, typed: Str) -> Name? {
@@ -129,6 +139,43 @@ pub fn Book.transfer(edit self, parents: Sources, counts: Counts, date: Date) {
     made: date,
     parents,
   })
+}
+
+// Retains flies from these bottles as backups, which are of the same generation.
+pub fn Book.back_up(edit self, parents: Sources, counts: Counts, date: Date, expiry: Date?) {
+  require @has_all(parents)
+  claim if fails { identical(self, old self) }
+  claim if succeeds {
+    adds(
+      old self,
+      self,
+      counts,
+      item => item.parents == parents
+        and parents.all(parent => @items[parent].population == item.population)
+        and parents.any(parent => @items[parent].generation == item.generation),
+    )
+  }
+
+  stock.check_sources(self, parents, date)
+  parent = copy @items[@leading_source(parents)]
+  expires = expiry
+    else date.plus_days(@care(parent.population).backup_days)
+    else fail Refusal.expiry_out_of_range
+  if expires < date { fail Refusal.expires_before_made(expires) }
+  @add_each(counts, Item { ..parent, kind: :backup(expires), made: date, parents })
+}
+
+// Records flies that were taken for study. They may come from a bottle that's no longer in use.
+pub fn Book.sample(edit self, source: Id, flies: Flies, note: Str, date: Date) {
+  require source < @items.size
+  claim if fails { identical(self, old self) }
+  claim if succeeds {
+    adds(old self, self, [flies], item => item.parents == [source])
+  }
+
+  stock.check_made_by(self, source, date)
+  parent = copy @items[source]
+  @add_each([flies], Item { ..parent, kind: :sample(note), made: date, parents: [source] })
 }
 
 // Returns the source of the highest generation, from which a pool counts its own. Fails if the

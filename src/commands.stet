@@ -2,20 +2,40 @@
 import time { Date }
 import ./book { Book, Care }
 import ./label { Id, Name }
-import ./options { Found, Labels, Transfer }
+import ./options { Backup, Found, Labels, Sample, Transfer }
 import ./refusal { Refusal }
 import ./reports
 
 pub fn found(edit book: Book, name: Name, given: Found, today: Date) -> Text {
   first_new = book.items.size
-  care = Care { transfer_days: given.transfer_days else Care {}.transfer_days }
+  usual = Care {}
+  care = Care {
+    transfer_days: given.transfer_days else usual.transfer_days,
+    backup_days: given.backup_days else usual.backup_days,
+  }
+
   book.found(name, care, find_all(book, given.from), given.flies, work_date(given.date, today))
   reports.new_items(book, first_new)
 }
 
 pub fn transfer(edit book: Book, labels: Labels, given: Transfer, today: Date) -> Text {
   first_new = book.items.size
-  book.transfer(find_all(book, labels), given.flies, work_date(given.date, today))
+  parents = find_all(book, labels)
+  date = work_date(given.date, today)
+  book.transfer(parents, given.flies, date)
+  if not given.backups.is_empty() { book.back_up(parents, given.backups, date, none) }
+  reports.new_items(book, first_new)
+}
+
+pub fn back_up(edit book: Book, labels: Labels, given: Backup, today: Date) -> Text {
+  first_new = book.items.size
+  book.back_up(find_all(book, labels), given.flies, work_date(given.date, today), given.expires)
+  reports.new_items(book, first_new)
+}
+
+pub fn sample(edit book: Book, label: Str, given: Sample, today: Date) -> Text {
+  first_new = book.items.size
+  book.sample(find(book, label), given.flies, given.note else "", work_date(given.date, today))
   reports.new_items(book, first_new)
 }
 

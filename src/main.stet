@@ -21,6 +21,10 @@ fn run(command: Command, path: Path, today: Date) -> Text {
       storage.update(path, (edit book) => commands.found(edit book, name, given, today))
     :transfer(labels, given) =>
       storage.update(path, (edit book) => commands.transfer(edit book, labels, given, today))
+    :backup(labels, given) =>
+      storage.update(path, (edit book) => commands.back_up(edit book, labels, given, today))
+    :sample(label, given) =>
+      storage.update(path, (edit book) => commands.sample(edit book, label, given, today))
     :show(label) => {
       book = storage.load(path)
       reports.details(book, commands.find(book, label))

@@ -116,3 +116,27 @@ test "a bottle can be drawn from again only on the day of its transfer" with sce
     expect output("transfer A-1 -n 80 --date 2027-02-28").starts_with("A-3  bottle  gen 1")
   })
 }
+
+test "backups and samples keep the generation of their source" with scenarios {
+  with_book(["found A -n 100 --backup-days 10 --date 2027-02-15"], () => {
+    expect output("transfer A-1 -n 150 --backup 60") == """
+      A-2  bottle  gen 1  2027-03-01  150 flies
+      A-3  backup  gen 0  2027-03-01  60 flies   expires 2027-03-11
+      """
+    expect output("backup A-2 -n 50 --expires 2028-01-01")
+      == "A-4  backup  gen 1  2027-03-01  50 flies  expires 2028-01-01"
+    expect output("sample A-3 -n 20 --note 'freezer 2'")
+      == "A-5  sample  gen 0  2027-03-01  20 flies  freezer 2"
+    expect refusal("{each("transfer", "backup")} {each("A-3", "A-5")} -n 9")
+      .ends_with("isn't a working bottle")
+  })
+}
+
+test "a backup's expiry has to be possible" with scenarios {
+  with_book(["found A -n 100 --backup-days 9223372036854775807"], () => {
+    expect refusal("backup A-1 -n 9 --expires 2027-02-28").contains("before it's made")
+
+    // The transfer isn't recorded without its backup.
+    expect refusal("transfer A-1 -n 9 --backup 9").contains("outlast the calendar")
+  })
+}

@@ -1,7 +1,7 @@
 // The command line. The comments on its types are the text of --help.
 import cli
 import time { Date }
-import ./book { Counts, Days }
+import ./book { Counts, Days, Flies }
 import ./label { Name }
 
 // Keeps the ancestry of fruit fly populations, traces mix-ups and finds clean backups.
@@ -16,6 +16,8 @@ pub type Command =
   | init                                 // start an empty book
   | found(name: Name, Found)             // start a population at generation 0
   | transfer(parents: Labels, Transfer)  // record a transfer from these bottles to fresh ones
+  | backup(bottles: Labels, Backup)      // retain flies from these bottles as a backup
+  | sample(label: Text, Sample)          // record flies that were taken for study
   | show(label: Text)                    // print what a label is, and its parents and children
   | labels(Day)                          // print the labels of all that was made today
 
@@ -25,17 +27,35 @@ pub data Found {
   from: List<Text>,      // a bottle of another population that the founders came from
   flies: Counts,         // the flies in a fresh bottle; repeat it for each bottle
   transfer_days: Days?,  // the days between transfers (default: 14)
+  backup_days: Days?,    // the days that a backup lasts (default: 42)
   date: Date?,           // when it was done, if not today
 }
 
 pub Found is cli.Cli { from as "--from LABEL", flies as "-n --flies N" }
 
 pub data Transfer {
-  flies: Counts,  // the flies in a fresh bottle; repeat it for each bottle
-  date: Date?,    // when it was done, if not today
+  flies: Counts,         // the flies in a fresh bottle; repeat it for each bottle
+  backups: List<Flies>,  // the flies retained from the parents as a backup; repeat it for each
+  date: Date?,           // when it was done, if not today
 }
 
-pub Transfer is cli.Cli { flies as "-n --flies N" }
+pub Transfer is cli.Cli { flies as "-n --flies N", backups as "--backup N" }
+
+pub data Backup {
+  flies: Counts,   // the flies in the backup; repeat it for each backup
+  expires: Date?,  // the last day that it can be used (default: by the population's backup days)
+  date: Date?,     // when it was done, if not today
+}
+
+pub Backup is cli.Cli { flies as "-n --flies N" }
+
+pub data Sample {
+  flies: Flies,  // the flies in the sample
+  note: Text?,   // what it's for, or where it's kept
+  date: Date?,   // when it was done, if not today
+}
+
+pub Sample is cli.Cli { flies as "-n --flies N" }
 
 pub data Day {
   date: Date?,  // another day than today

@@ -9,6 +9,9 @@ pub type Refusal =
   | not_made_yet(label: Text, made: Date)
   | already_transferred(label: Text, on: Date)
   | different_populations(label: Text, other_label: Text)
+  | not_a_bottle(label: Text)
+  | expires_before_made(expires: Date)
+  | expiry_out_of_range
 
 pub fn Refusal.message(self) -> Text {
   match self {
@@ -20,5 +23,8 @@ pub fn Refusal.message(self) -> Text {
     :already_transferred(label, on) =>
       "{label} was transferred on {on}. To record more of that day's work, add --date {on}"
     :different_populations(label, other) => "{label} and {other} are of different populations"
+    :not_a_bottle(label) => "{label} isn't a working bottle"
+    :expires_before_made(expires) => "a backup can't expire on {expires}, before it's made"
+    :expiry_out_of_range => "the backup would outlast the calendar. Give it a date with --expires"
   }
 }

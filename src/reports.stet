@@ -1,7 +1,7 @@
 // What the commands print about labeled items.
 import time { Date }
 import unicode
-import ./book { Book, Item }
+import ./book { Book, Item, Kind }
 import ./label { Id }
 
 // The labels of all that a command has just added.
@@ -41,5 +41,33 @@ fn item_table(book: Book, ids: [Id]) -> Text {
 }
 
 fn item_row(label: Str, item: Item) -> List<Text> {
-  [label, "bottle", "gen {item.generation}", "{item.made}", item.flies.with_noun("fly", "flies")]
+  var row: List<Text> = [
+    label,
+    noun(item.kind),
+    "gen {item.generation}",
+    "{item.made}",
+    fly_count(item.flies),
+  ]
+  remarks = remarks_on(item)
+  if not remarks.is_empty() { row.push(remarks.join("; ")) }
+  row
 }
+
+fn remarks_on(item: Item) -> List<Text> {
+  var remarks = List<Text>()
+  match item.kind {
+    :backup(expires) => remarks.push("expires {expires}")
+    :sample(note) => if not note.is_empty() { remarks.push(note) }
+    :founder | :transferred => {}
+  }
+
+  remarks
+}
+
+table noun(kind: Kind) -> Str {
+  :founder or :transferred => "bottle"
+  :backup(_)               => "backup"
+  :sample(_)               => "sample"
+}
+
+fn fly_count(flies: Int) -> Text { flies.with_noun("fly", "flies") }
