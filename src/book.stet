@@ -35,11 +35,19 @@ pub table is_bottle(kind: Kind) -> Bool {
   :backup(_) or :sample(_) => false
 }
 
+// A report that these items were compromised. One that's withdrawn is kept, but flags nothing.
+pub data Mixup { compromised: Sources, reported: Date, note: Text, is_withdrawn: Bool = false }
+
 pub type Book {
   pub readonly populations: Map<Name, Care> = Map(),
   pub readonly items: List<Item> = [],
+  pub readonly mixups: List<Mixup> = [],
 }
   claim every item in @items { @populations.has(item.population) }
+
+  claim every mixup in @mixups {
+    every id in mixup.compromised { id < @items.size }
+  }
 
   // Parents come before their children, so ancestry can be traced in one pass.
   claim every id, item in @items {
@@ -49,6 +57,9 @@ pub type Book {
   // A label comes from an item's position, so this is also why none is ever reused.
   claim every method { keeps_items(old self, self) }
 
+  // Only a withdrawal can take a mix-up out of force.
+  claim every method except [withdraw] { keeps_mixups(old self, self) }
+
 pub Book is Json { is_saved = true }
 
 pub spec fn keeps_items(before: Book, after: Book) -> Bool {
@@ -56,9 +67,25 @@ pub spec fn keeps_items(before: Book, after: Book) -> Bool {
     and every id, item in before.items { after.items[id] == item }
 }
 
+spec fn keeps_mixups(before: Book, after: Book) -> Bool {
+  before.mixups.size <= after.mixups.size
+    and every at, mixup in before.mixups { after.mixups[at] == mixup }
+}
+
 pub fn Book.new() -> Book { Book {} }
 
 pub fn Book.label(self, id: Id) -> Text { label.text(@items[id].population, id) }
+
+pub fn Book.labels(self, ids: [Id]) -> Text { ids.map(id => @label(id)).join(", ") }
+
+pub fn Book.ids_where(self, is_wanted: fn(Id) -> Bool) -> List<Id> {
+  var ids = List<Id>()
+  for id in 0..@items.size {
+    if is_wanted(id) { ids.push(id) }
+  }
+
+  ids
+}
 
 pub fn Book.care(self, population: Str) -> Care {
   @populations.get(population) else panic("the name comes from the book")
@@ -176,6 +203,22 @@ pub fn Book.sample(edit self, source: Id, flies: Flies, note: Str, date: Date) {
   stock.check_made_by(self, source, date)
   parent = copy @items[source]
   @add_each([flies], Item { ..parent, kind: :sample(note), made: date, parents: [source] })
+}
+
+pub fn Book.report_mixup(edit self, compromised: Sources, note: Str, today: Date) {
+  require @has_all(compromised)
+  claim @mixups == old @mixups + [Mixup { compromised, reported: today, note }]
+
+  @mixups.push(Mixup { compromised, reported: today, note })
+}
+
+// Takes back a report that was a false alarm.
+pub fn Book.withdraw(edit self, at: Size) {
+  require at < @mixups.size
+  claim @mixups.size == old @mixups.size and @mixups[at].is_withdrawn
+  claim every other, mixup in old @mixups { other == at or @mixups[other] == mixup }
+
+  @mixups[at].is_withdrawn = true
 }
 
 // Returns the source of the highest generation, from which a pool counts its own. Fails if the

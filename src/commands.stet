@@ -2,7 +2,8 @@
 import time { Date }
 import ./book { Book, Care }
 import ./label { Id, Name }
-import ./options { Backup, Found, Labels, Sample, Transfer }
+import ./mixup_reports
+import ./options { Backup, Found, Labels, Report, Sample, Transfer }
 import ./refusal { Refusal }
 import ./reports
 
@@ -37,6 +38,23 @@ pub fn sample(edit book: Book, label: Str, given: Sample, today: Date) -> Text {
   first_new = book.items.size
   book.sample(find(book, label), given.flies, given.note else "", work_date(given.date, today))
   reports.new_items(book, first_new)
+}
+
+pub fn report_mixup(edit book: Book, labels: Labels, given: Report, today: Date) -> Text {
+  book.report_mixup(find_all(book, labels), given.note else "", today)
+  mixup_reports.traced(book, book.mixups.size - 1)
+}
+
+pub fn withdraw(edit book: Book, number: Int) -> Text {
+  at = find_mixup(book, number)
+  book.withdraw(at)
+  mixup_reports.traced(book, at)
+}
+
+// People count mix-ups from 1.
+pub fn find_mixup(book: Book, number: Int) -> Size {
+  if not 1 <= number <= book.mixups.size { fail Refusal.unknown_mixup(number) }
+  number - 1
 }
 
 pub fn find(book: Book, label: Str) -> Id {

@@ -6,6 +6,7 @@ import system
 import time { Date }
 import zone
 import ./commands
+import ./mixup_reports
 import ./options { Command, Options }
 import ./refusal { Refusal }
 import ./reports
@@ -25,6 +26,14 @@ fn run(command: Command, path: Path, today: Date) -> Text {
       storage.update(path, (edit book) => commands.back_up(edit book, labels, given, today))
     :sample(label, given) =>
       storage.update(path, (edit book) => commands.sample(edit book, label, given, today))
+    :mixup(labels, given) =>
+      storage.update(path, (edit book) => commands.report_mixup(edit book, labels, given, today))
+    :withdraw(number) => storage.update(path, (edit book) => commands.withdraw(edit book, number))
+    :mixups => mixup_reports.list(storage.load(path))
+    :trace(number) => {
+      book = storage.load(path)
+      mixup_reports.traced(book, commands.find_mixup(book, number))
+    }
     :show(label) => {
       book = storage.load(path)
       reports.details(book, commands.find(book, label))

@@ -140,3 +140,54 @@ test "a backup's expiry has to be possible" with scenarios {
     expect refusal("transfer A-1 -n 9 --backup 9").contains("outlast the calendar")
   })
 }
+
+// A-1 and A-2 are kept apart for a generation, and then pooled into A-6. B is founded from that.
+fn with_pooled_book(scene: fn()) {
+  setup = [
+    "found A -n 100 -n 100 --date 2027-02-01",
+    "transfer A-1 -n 100 --date 2027-02-15",
+    "transfer A-2 -n 100 --backup 80 --date 2027-02-15",
+    "transfer A-3 A-4 -n 200 --backup 90",
+    "sample A-6 -n 20",
+    "found B --from A-6 -n 60",
+  ]
+  with_book(setup, scene)
+}
+
+test "a mix-up reaches pools, backups, samples and derived populations" with scenarios {
+  with_pooled_book(() => {
+    report = """
+      Mix-up 1 in A-1, reported 2027-03-01: white eyes
+      Affected bottles:
+        A-1  bottle  gen 0  2027-02-01  100 flies  FLAGGED
+        A-3  bottle  gen 1  2027-02-15  100 flies  FLAGGED
+        A-6  bottle  gen 2  2027-03-01  200 flies  FLAGGED
+        B-9  bottle  gen 0  2027-03-01  60 flies   FLAGGED
+      Affected backups:
+        A-7  backup  gen 1  2027-03-01  90 flies  FLAGGED; expires 2027-04-12
+      Affected samples:
+        A-8  sample  gen 2  2027-03-01  20 flies  FLAGGED
+      """
+    expect output("mixup A-1 --note 'white eyes'") == report
+    expect output("trace 1") == report
+
+    // So is what's made from them later.
+    expect output("transfer B-9 -n 100").ends_with("FLAGGED")
+  })
+}
+
+test "withdrawing a mix-up leaves the others in force" with scenarios {
+  with_pooled_book(() => {
+    expect output("mixups") == "No mix-ups have been reported."
+    _ = output("mixup A-1")
+    _ = output("mixup A-4 A-5")
+    _ = output("withdraw 1")
+    expect output("mixups") == """
+      Mix-up 1 in A-1, reported 2027-03-01 and withdrawn
+      Mix-up 2 in A-4, A-5, reported 2027-03-01
+      """
+    expect not output("show A-3").lines()[0].contains("FLAGGED")
+    expect output("show A-6").lines()[0].contains("FLAGGED")
+    expect refusal("{each("withdraw", "trace")} {each(0, 3)}").starts_with("there's no mix-up")
+  })
+}

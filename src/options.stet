@@ -18,6 +18,10 @@ pub type Command =
   | transfer(parents: Labels, Transfer)  // record a transfer from these bottles to fresh ones
   | backup(bottles: Labels, Backup)      // retain flies from these bottles as a backup
   | sample(label: Text, Sample)          // record flies that were taken for study
+  | mixup(compromised: Labels, Report)   // report a mix-up in these bottles, and trace it
+  | mixups                               // list the mix-ups
+  | trace(mixup: Int)                    // trace a mix-up again, by its number
+  | withdraw(mixup: Int)                 // take back a mix-up that was a false alarm
   | show(label: Text)                    // print what a label is, and its parents and children
   | labels(Day)                          // print the labels of all that was made today
 
@@ -56,6 +60,12 @@ pub data Sample {
 }
 
 pub Sample is cli.Cli { flies as "-n --flies N" }
+
+pub data Report {
+  note: Text?,  // what was found
+}
+
+pub Report is cli.Cli
 
 pub data Day {
   date: Date?,  // another day than today

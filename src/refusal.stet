@@ -12,6 +12,7 @@ pub type Refusal =
   | not_a_bottle(label: Text)
   | expires_before_made(expires: Date)
   | expiry_out_of_range
+  | unknown_mixup(number: Int)
 
 pub fn Refusal.message(self) -> Text {
   match self {
@@ -26,5 +27,6 @@ pub fn Refusal.message(self) -> Text {
     :not_a_bottle(label) => "{label} isn't a working bottle"
     :expires_before_made(expires) => "a backup can't expire on {expires}, before it's made"
     :expiry_out_of_range => "the backup would outlast the calendar. Give it a date with --expires"
+    :unknown_mixup(number) => "there's no mix-up {number}"
   }
 }
