@@ -1,6 +1,8 @@
 // The book: what the lab has recorded, and the only ways to add to it.
 import json { Json }
 import time { Date }
+import ./ancestry
+import ./backups
 import ./label { Id, Name }
 import ./refusal { Refusal }
 import ./stock
@@ -18,7 +20,7 @@ pub data Care { transfer_days: Days = 14, backup_days: Days = 42 }
 pub type Sources = List<Id> where it.size > 0
 
 // The first cases are working bottles. A backup can still be used on the day that it expires.
-pub type Kind = founder | transferred | backup(expires: Date) | sample(note: Text)
+pub type Kind = founder | transferred | restarted | backup(expires: Date) | sample(note: Text)
 
 // Anything that has a label.
 pub data Item {
@@ -28,11 +30,14 @@ pub data Item {
   made: Date,
   flies: Flies,
   parents: List<Id>,
+
+  // Founding or restarting a population begins a line, which is known by its first bottle.
+  line: Id,
 }
 
 pub table is_bottle(kind: Kind) -> Bool {
-  :founder or :transferred => true
-  :backup(_) or :sample(_) => false
+  :founder or :transferred or :restarted => true
+  :backup(_) or :sample(_)               => false
 }
 
 // A report that these items were compromised. One that's withdrawn is kept, but flags nothing.
@@ -54,6 +59,10 @@ pub type Book {
     every parent in item.parents { parent < id }
   }
 
+  claim every item in @items {
+    every parent in item.parents { parent < @items.size and is_fit_parent(@items[parent], item) }
+  }
+
   // A label comes from an item's position, so this is also why none is ever reused.
   claim every method { keeps_items(old self, self) }
 
@@ -61,6 +70,17 @@ pub type Book {
   claim every method except [withdraw] { keeps_mixups(old self, self) }
 
 pub Book is Json { is_saved = true }
+
+// However a bottle is recorded, its flies come from other bottles, or else from an unexpired backup
+// of its own population and generation.
+fn is_fit_parent(parent: Item, child: Item) -> Bool {
+  if is_bottle(parent.kind) or not is_bottle(child.kind) { return true }
+  parent.kind is :backup(expires)
+    and child.kind is :restarted
+    and child.made <= expires
+    and child.population == parent.population
+    and child.generation == parent.generation
+}
 
 pub spec fn keeps_items(before: Book, after: Book) -> Bool {
   before.items.size <= after.items.size
@@ -79,6 +99,9 @@ pub fn Book.label(self, id: Id) -> Text { label.text(@items[id].population, id) 
 pub fn Book.labels(self, ids: [Id]) -> Text { ids.map(id => @label(id)).join(", ") }
 
 pub fn Book.ids_where(self, is_wanted: fn(Id) -> Bool) -> List<Id> {
+  claim every id in result { id < @items.size and is_wanted(id) }
+  claim every id in 0..@items.size { if is_wanted(id) { result.has(id) } }
+
   var ids = List<Id>()
   for id in 0..@items.size {
     if is_wanted(id) { ids.push(id) }
@@ -137,6 +160,7 @@ pub fn Book.found(edit self, name: Name, care: Care, parents: [Id], counts: Coun
     made: date,
     flies: counts[0],
     parents: copy parents,
+    line: @items.size,
   })
 }
 
@@ -205,6 +229,37 @@ pub fn Book.sample(edit self, source: Id, flies: Flies, note: Str, date: Date) {
   @add_each([flies], Item { ..parent, kind: :sample(note), made: date, parents: [source] })
 }
 
+// Begins a new line from a backup. That retires the population's other bottles.
+pub fn Book.restart(edit self, population: Str, backup: Id, counts: Counts, date: Date) {
+  require backup < @items.size
+  claim succeeds == backups.is_usable(old self, population, backup, date)
+  claim if fails { identical(self, old self) }
+  claim if succeeds {
+    adds(
+      old self,
+      self,
+      counts,
+      item => item.parents == [backup]
+        and item.population == population
+        and item.generation == @items[backup].generation,
+    )
+  }
+
+  is_flagged = ancestry.flags(self)[backup]
+  if backups.objection(self, population, backup, date, is_flagged) is some(objection) {
+    fail Refusal.unusable_backup(@label(backup), objection)
+  }
+
+  parent = copy @items[backup]
+  @add_each(counts, Item {
+    ..parent,
+    kind: :restarted,
+    made: date,
+    parents: [backup],
+    line: @items.size,
+  })
+}
+
 pub fn Book.report_mixup(edit self, compromised: Sources, note: Str, today: Date) {
   require @has_all(compromised)
   claim @mixups == old @mixups + [Mixup { compromised, reported: today, note }]
@@ -244,6 +299,7 @@ fn Book.leading_source(self, sources: Sources) -> Id {
 // Adds an item like this one for each count of flies.
 fn Book.add_each(edit self, counts: [Flies], item: Item) {
   proved require @has_all(item.parents) and @populations.has(item.population)
+  proved require item.parents.all(parent => is_fit_parent(@items[parent], item))
   claim @items == old @items + counts.map(flies => Item { ..item, flies })
 
   @items.append(counts.map(flies => Item { ..item, flies }))

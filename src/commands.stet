@@ -3,7 +3,7 @@ import time { Date }
 import ./book { Book, Care }
 import ./label { Id, Name }
 import ./mixup_reports
-import ./options { Backup, Found, Labels, Report, Sample, Transfer }
+import ./options { Backup, Found, Labels, Report, Restart, Sample, Transfer }
 import ./refusal { Refusal }
 import ./reports
 
@@ -42,13 +42,28 @@ pub fn sample(edit book: Book, label: Str, given: Sample, today: Date) -> Text {
 
 pub fn report_mixup(edit book: Book, labels: Labels, given: Report, today: Date) -> Text {
   book.report_mixup(find_all(book, labels), given.note else "", today)
-  mixup_reports.traced(book, book.mixups.size - 1)
+  mixup_reports.traced(book, book.mixups.size - 1, today)
 }
 
-pub fn withdraw(edit book: Book, number: Int) -> Text {
+pub fn withdraw(edit book: Book, number: Int, today: Date) -> Text {
   at = find_mixup(book, number)
   book.withdraw(at)
-  mixup_reports.traced(book, at)
+  mixup_reports.traced(book, at, today)
+}
+
+pub fn restart(edit book: Book, name: Str, given: Restart, today: Date) -> Text {
+  first_new = book.items.size
+  book.restart(
+    find_population(book, name),
+    find(book, given.from),
+    given.flies,
+    work_date(given.date, today),
+  )
+  reports.new_items(book, first_new)
+}
+
+fn find_population(book: Book, name: Str) -> Name {
+  book.find_population(name) else fail Refusal.unknown_population(name)
 }
 
 // People count mix-ups from 1.

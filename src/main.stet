@@ -28,11 +28,14 @@ fn run(command: Command, path: Path, today: Date) -> Text {
       storage.update(path, (edit book) => commands.sample(edit book, label, given, today))
     :mixup(labels, given) =>
       storage.update(path, (edit book) => commands.report_mixup(edit book, labels, given, today))
-    :withdraw(number) => storage.update(path, (edit book) => commands.withdraw(edit book, number))
+    :withdraw(number) =>
+      storage.update(path, (edit book) => commands.withdraw(edit book, number, today))
+    :restart(name, given) =>
+      storage.update(path, (edit book) => commands.restart(edit book, name, given, today))
     :mixups => mixup_reports.list(storage.load(path))
     :trace(number) => {
       book = storage.load(path)
-      mixup_reports.traced(book, commands.find_mixup(book, number))
+      mixup_reports.traced(book, commands.find_mixup(book, number), today)
     }
     :show(label) => {
       book = storage.load(path)

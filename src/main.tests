@@ -167,6 +167,9 @@ test "a mix-up reaches pools, backups, samples and derived populations" with sce
         A-7  backup  gen 1  2027-03-01  90 flies  FLAGGED; expires 2027-04-12
       Affected samples:
         A-8  sample  gen 2  2027-03-01  20 flies  FLAGGED
+      What to do:
+        A: restart from A-5 at generation 0 (80 flies, expires 2027-03-29)
+        B: there's no clean, unexpired backup to restart from
       """
     expect output("mixup A-1 --note 'white eyes'") == report
     expect output("trace 1") == report
@@ -189,5 +192,56 @@ test "withdrawing a mix-up leaves the others in force" with scenarios {
     expect not output("show A-3").lines()[0].contains("FLAGGED")
     expect output("show A-6").lines()[0].contains("FLAGGED")
     expect refusal("{each("withdraw", "trace")} {each(0, 3)}").starts_with("there's no mix-up")
+  })
+}
+
+test "a restart resumes at the backup's generation, and retires the old bottles" with scenarios {
+  with_pooled_book(() => {
+    _ = output("mixup A-1")
+    expect output("restart a --from A-5 -n 70") == "A-10  bottle  gen 0  2027-03-01  70 flies"
+    expect output("transfer A-10 -n 120") == "A-11  bottle  gen 1  2027-03-01  120 flies"
+    expect refusal("transfer A-6 -n 9") == "A-6 was retired when its population restarted"
+    expect output("trace 1").contains("A: no restart is needed")
+  })
+}
+
+test "a restart needs a clean backup of the same population" with scenarios {
+  with_pooled_book(() => {
+    _ = output("mixup A-1")
+    expect refusal("restart A --from A-7 -n 9")
+      == "can't restart from A-7: it's flagged by a mix-up"
+    expect refusal("restart B --from A-5 -n 9").ends_with("it's from another population")
+    expect refusal("restart A --from A-4 -n 9").ends_with("it isn't a backup")
+    expect refusal("restart A --from A-5 -n 9 --date 2027-02-14").ends_with("made by then")
+    expect refusal("restart C --from A-5 -n 9") == "there's no population called C"
+  })
+}
+
+test "a backup lasts through its expiry date and no longer" with scenarios {
+  with_book(
+    ["found A -n 100", "backup A-1 -n 60 --expires 2027-03-01", "transfer A-1 -n 100"],
+    () => {
+      expect output("mixup A-3").contains("restart from A-2")
+      _ = output("restart A --from A-2 -n 50")
+      scenarios.move_clock(24h)
+      expect output("mixup A-4").contains("no clean, unexpired backup")
+      expect refusal("restart A --from A-2 -n 50").ends_with("it has expired")
+    },
+  )
+}
+
+test "the best backup has the highest generation, then the most flies, and no flag" with scenarios {
+  setup = [
+    "found A -n 900",
+    "transfer A-1 -n 500 -n 500 --backup 800",
+    "backup A-2 -n 70 -n 90 -n 90 -n 60",
+  ]
+  with_book(setup, () => {
+    expect output("mixup A-3").ends_with(
+      "A: restart from A-7 at generation 1 (90 flies, expires 2027-04-12). Still clean: A-2"
+    )
+    _ = output("mixup A-2")
+    expect output("trace 1")
+      .ends_with("A: restart from A-4 at generation 0 (800 flies, expires 2027-04-12)")
   })
 }

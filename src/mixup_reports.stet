@@ -1,8 +1,11 @@
 // What the commands print about mix-ups.
 import printf
+import time { Date }
 import ./ancestry
+import ./backups
 import ./book { Book, is_bottle }
 import ./reports
+import ./stock
 
 pub fn list(book: Book) -> Text {
   if book.mixups.is_empty() { return "No mix-ups have been reported.\n" }
@@ -11,20 +14,44 @@ pub fn list(book: Book) -> Text {
   lines
 }
 
-// All that one mix-up has reached.
-pub fn traced(book: Book, at: Size) -> Text {
+// All that one mix-up has reached, and where each of those populations can restart.
+pub fn traced(book: Book, at: Size, today: Date) -> Text {
   mixup = book.mixups[at]
   if mixup.is_withdrawn { return heading(book, at) }
 
   is_affected = ancestry.descendants(book, mixup.compromised)
   affected = book.ids_where(id => is_affected[id])
   bottles = affected.filter(id => is_bottle(book.items[id].kind))
-  backups = affected.filter(id => book.items[id].kind is :backup(_))
+  retained = affected.filter(id => book.items[id].kind is :backup(_))
   samples = affected.filter(id => book.items[id].kind is :sample(_))
+  populations = Set.of(affected.map(id => book.items[id].population))
+  advice = populations.map(name => "{name}: {advice_for(book, name, today)}\n").join("")
   heading(book, at)
     + reports.section("Affected bottles", reports.item_table(book, bottles))
-    + reports.section("Affected backups", reports.item_table(book, backups))
+    + reports.section("Affected backups", reports.item_table(book, retained))
     + reports.section("Affected samples", reports.item_table(book, samples))
+    + reports.section("What to do", advice)
+}
+
+// This goes by every mix-up in force, since a backup that one has spared may be flagged by another.
+fn advice_for(book: Book, population: Str, today: Date) -> Text {
+  flags = ancestry.flags(book)
+  live = stock.live_bottles(book, population)
+  clean = live.filter(id => not flags[id])
+  if clean.is_empty() { return proposal(book, population, today) }
+  if clean == live {
+    return "no restart is needed, as its current bottles are clean"
+  }
+
+  "{proposal(book, population, today)}. Still clean: {book.labels(clean)}"
+}
+
+fn proposal(book: Book, population: Str, today: Date) -> Text {
+  id = backups.best(book, population, today)
+    else return "there's no clean, unexpired backup to restart from"
+  backup = book.items[id]
+  :backup(expires) = backup.kind else panic("the best backup is a backup")
+  "restart from {book.label(id)} at generation {backup.generation} ({reports.fly_count(backup.flies)}, expires {expires})"
 }
 
 fn heading(book: Book, at: Size) -> Text {

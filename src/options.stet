@@ -22,6 +22,7 @@ pub type Command =
   | mixups                               // list the mix-ups
   | trace(mixup: Int)                    // trace a mix-up again, by its number
   | withdraw(mixup: Int)                 // take back a mix-up that was a false alarm
+  | restart(population: Text, Restart)   // restart a population from a clean backup
   | show(label: Text)                    // print what a label is, and its parents and children
   | labels(Day)                          // print the labels of all that was made today
 
@@ -66,6 +67,14 @@ pub data Report {
 }
 
 pub Report is cli.Cli
+
+pub data Restart {
+  from: Text,     // the backup that the flies came from
+  flies: Counts,  // the flies in a fresh bottle; repeat it for each bottle
+  date: Date?,    // when it was done, if not today
+}
+
+pub Restart is cli.Cli { from as "--from LABEL", flies as "-n --flies N" }
 
 pub data Day {
   date: Date?,  // another day than today

@@ -1,5 +1,6 @@
 // The reasons why the book turns a command down. Nothing is recorded when it does.
 import time { Date }
+import ./backups { Objection }
 
 pub type Refusal =
   | name_taken(name: Text)
@@ -13,6 +14,9 @@ pub type Refusal =
   | expires_before_made(expires: Date)
   | expiry_out_of_range
   | unknown_mixup(number: Int)
+  | unknown_population(name: Text)
+  | unusable_backup(label: Text, objection: Objection)
+  | retired(label: Text)
 
 pub fn Refusal.message(self) -> Text {
   match self {
@@ -28,5 +32,8 @@ pub fn Refusal.message(self) -> Text {
     :expires_before_made(expires) => "a backup can't expire on {expires}, before it's made"
     :expiry_out_of_range => "the backup would outlast the calendar. Give it a date with --expires"
     :unknown_mixup(number) => "there's no mix-up {number}"
+    :unknown_population(name) => "there's no population called {name}"
+    :unusable_backup(label, objection) => "can't restart from {label}: {objection.message}"
+    :retired(label) => "{label} was retired when its population restarted"
   }
 }

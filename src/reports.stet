@@ -53,16 +53,16 @@ fn remarks_on(item: Item, is_flagged: Bool) -> List<Text> {
   match item.kind {
     :backup(expires) => remarks.push("expires {expires}")
     :sample(note) => if not note.is_empty() { remarks.push(note) }
-    :founder | :transferred => {}
+    :founder | :transferred | :restarted => {}
   }
 
   remarks
 }
 
 table noun(kind: Kind) -> Str {
-  :founder or :transferred => "bottle"
-  :backup(_)               => "backup"
-  :sample(_)               => "sample"
+  :founder or :transferred or :restarted => "bottle"
+  :backup(_)                             => "backup"
+  :sample(_)                             => "sample"
 }
 
-fn fly_count(flies: Int) -> Text { flies.with_noun("fly", "flies") }
+pub fn fly_count(flies: Int) -> Text { flies.with_noun("fly", "flies") }

@@ -6,11 +6,15 @@ import ./refusal { Refusal }
 
 // Fails unless flies could have been drawn from each of these bottles on this date.
 pub fn check_sources(book: Book, sources: [Id], date: Date) {
+  claim if succeeds { sources.all(id => is_bottle(book.items[id].kind)) }
+
   for at, id in sources {
     // The same label twice is probably a slip for another, whose ancestry would be lost.
     if sources[..at].has(id) { fail Refusal.named_twice(book.label(id)) }
     if not is_bottle(book.items[id].kind) { fail Refusal.not_a_bottle(book.label(id)) }
     check_made_by(book, id, date)
+
+    if is_retired(book, id) { fail Refusal.retired(book.label(id)) }
 
     // Going back to an old bottle would be a restart that skipped a restart's checks.
     if transfer_date(book, id) is some(transferred) and transferred < date {
@@ -33,4 +37,22 @@ pub fn transfer_date(book: Book, id: Id) -> Date? {
       none
     })
     .min()
+}
+
+// A bottle is retired once its population has restarted without it.
+fn is_retired(book: Book, id: Id) -> Bool {
+  book.items[id].line != current_line(book, book.items[id].population)
+}
+
+// The line that a population's latest restart began, or else its founding.
+fn current_line(book: Book, population: Str) -> Id? {
+  book.items.last_where(item => is_bottle(item.kind) and item.population == population)?.line
+}
+
+// The bottles that carry a population now: those of its current line that await their transfer.
+pub fn live_bottles(book: Book, population: Str) -> List<Id> {
+  line = current_line(book, population) else return []
+  bottles = book.ids_where(id => book.items[id].line == line and is_bottle(book.items[id].kind))
+  transferred = Set.of(bottles.flat_map(id => book.items[id].parents))
+  bottles.filter(id => not transferred.has(id))
 }

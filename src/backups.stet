@@ -1,0 +1,58 @@
+// Which backups a population may restart from, and which of them is best.
+import time { Date }
+import ./ancestry
+import ./book { Book, Item }
+import ./label { Id }
+
+pub table Objection | message: Str {
+  not_a_backup      | "it isn't a backup"
+  other_population  | "it's from another population"
+  flagged           | "it's flagged by a mix-up"
+  not_made_yet      | "it hadn't been made by then"
+  expired           | "it has expired"
+}
+
+// The rule for a restart, in the spec's words.
+pub spec fn is_usable(book: Book, population: Str, id: Id, date: Date) -> Bool {
+  id < book.items.size
+    and book.items[id].kind is :backup(expires)
+    and book.items[id].made <= date <= expires
+    and book.items[id].population == population
+    and not ancestry.is_flagged(book, id)
+}
+
+// Returns why the population can't restart from this item on this date.
+pub fn objection(book: Book, population: Str, id: Id, date: Date, is_flagged: Bool) -> Objection? {
+  require id < book.items.size
+  claim if is_flagged == ancestry.is_flagged(book, id) {
+    (result is none) == is_usable(book, population, id, date)
+  }
+
+  item = book.items[id]
+  :backup(expires) = item.kind else return :not_a_backup
+  if item.population != population { return :other_population }
+  if is_flagged { return :flagged }
+  if date < item.made { return :not_made_yet }
+  if date > expires { return :expired }
+  none
+}
+
+// Returns the usable backup that loses the fewest generations. Ties go to the one with the most
+// flies, which has the most genetic variety, and then to the last one recorded.
+pub fn best(book: Book, population: Str, date: Date) -> Id? {
+  claim if result is some(chosen) { is_usable(book, population, chosen, date) }
+  claim every id in 0..book.items.size {
+    if is_usable(book, population, id, date) {
+      result is some(chosen) and is_as_good(book.items[chosen], book.items[id])
+    }
+  }
+
+  flags = ancestry.flags(book)
+  usable = book.ids_where(id => objection(book, population, id, date, flags[id]) is none)
+  usable.max_by(id => (book.items[id].generation, book.items[id].flies, id))
+}
+
+spec fn is_as_good(backup: Item, other: Item) -> Bool {
+  backup.generation > other.generation
+    or (backup.generation == other.generation and backup.flies >= other.flies)
+}
