@@ -8,17 +8,19 @@ pub table Objection | message: Str {
   not_a_backup      | "it isn't a backup"
   other_population  | "it's from another population"
   flagged           | "it's flagged by a mix-up"
+  removed           | "it's discarded or void"
   not_made_yet      | "it hadn't been made by then"
   expired           | "it has expired"
 }
 
-// The rule for a restart, in the spec's words.
+// The rule for a restart, in the spec's words. The backup also has to be on the shelf.
 pub spec fn is_usable(book: Book, population: Str, id: Id, date: Date) -> Bool {
   id < book.items.size
     and book.items[id].kind is :backup(expires)
     and book.items[id].made <= date <= expires
     and book.items[id].population == population
     and not ancestry.is_flagged(book, id)
+    and not book.removed.has(id)
 }
 
 // Returns why the population can't restart from this item on this date.
@@ -32,6 +34,7 @@ pub fn objection(book: Book, population: Str, id: Id, date: Date, is_flagged: Bo
   :backup(expires) = item.kind else return :not_a_backup
   if item.population != population { return :other_population }
   if is_flagged { return :flagged }
+  if book.removed.has(id) { return :removed }
   if date < item.made { return :not_made_yet }
   if date > expires { return :expired }
   none
@@ -55,4 +58,11 @@ pub fn best(book: Book, population: Str, date: Date) -> Id? {
 spec fn is_as_good(backup: Item, other: Item) -> Bool {
   backup.generation > other.generation
     or (backup.generation == other.generation and backup.flies >= other.flies)
+}
+
+// The backups that have expired and are still on the shelf.
+pub fn expired(book: Book, date: Date) -> List<Id> {
+  book.ids_where(
+    id => book.items[id].kind is :backup(expires) and expires < date and not book.removed.has(id)
+  )
 }

@@ -43,10 +43,14 @@ pub table is_bottle(kind: Kind) -> Bool {
 // A report that these items were compromised. One that's withdrawn is kept, but flags nothing.
 pub data Mixup { compromised: Sources, reported: Date, note: Text, is_withdrawn: Bool = false }
 
+// A discarded item was thrown away or used up. A void one was recorded by mistake.
+pub type Removal = discarded | void
+
 pub type Book {
   pub readonly populations: Map<Name, Care> = Map(),
   pub readonly items: List<Item> = [],
   pub readonly mixups: List<Mixup> = [],
+  pub readonly removed: Map<Id, Removal> = Map(),
 }
   claim every item in @items { @populations.has(item.population) }
 
@@ -100,7 +104,9 @@ pub fn Book.labels(self, ids: [Id]) -> Text { ids.map(id => @label(id)).join(", 
 
 pub fn Book.ids_where(self, is_wanted: fn(Id) -> Bool) -> List<Id> {
   claim every id in result { id < @items.size and is_wanted(id) }
-  claim every id in 0..@items.size { if is_wanted(id) { result.has(id) } }
+  claim every id in 0..@items.size {
+    if is_wanted(id) { result.has(id) }
+  }
 
   var ids = List<Id>()
   for id in 0..@items.size {
@@ -108,6 +114,10 @@ pub fn Book.ids_where(self, is_wanted: fn(Id) -> Bool) -> List<Id> {
   }
 
   ids
+}
+
+pub fn Book.children(self, id: Id) -> List<Id> {
+  @ids_where(child => @items[child].parents.has(id))
 }
 
 pub fn Book.care(self, population: Str) -> Care {
@@ -125,6 +135,13 @@ pub fn Book.find(self, typed: Str) -> Id? {
 
   id = try label.id_in(typed)
   if id < @items.size and @label(id).equals_no_case_ascii(typed) { id } else { none }
+}
+
+pub fn Book.is_void(self, id: Id) -> Bool { @removed.get(id) is some(:void) }
+
+// False if the population's founding was voided.
+pub fn Book.has_records(self, population: Str) -> Bool {
+  not @ids_where(id => @items[id].population == population and not @is_void(id)).is_empty()
 }
 
 pub fn Book.has_all(self, ids: [Id]) -> Bool { ids.all(id => id < @items.size) }
@@ -150,7 +167,10 @@ pub fn Book.found(edit self, name: Name, care: Care, parents: [Id], counts: Coun
     )
   }
 
-  if @find_population(name) is some(taken) { fail Refusal.name_taken(taken) }
+  if @find_population(name) is some(taken) and (taken != name or @has_records(taken)) {
+    fail Refusal.name_taken(taken)
+  }
+
   stock.check_sources(self, parents, date)
   @populations[name] = care
   @add_each(counts, Item {
@@ -224,7 +244,7 @@ pub fn Book.sample(edit self, source: Id, flies: Flies, note: Str, date: Date) {
     adds(old self, self, [flies], item => item.parents == [source])
   }
 
-  stock.check_made_by(self, source, date)
+  stock.check_existed(self, source, date)
   parent = copy @items[source]
   @add_each([flies], Item { ..parent, kind: :sample(note), made: date, parents: [source] })
 }
@@ -262,7 +282,13 @@ pub fn Book.restart(edit self, population: Str, backup: Id, counts: Counts, date
 
 pub fn Book.report_mixup(edit self, compromised: Sources, note: Str, today: Date) {
   require @has_all(compromised)
-  claim @mixups == old @mixups + [Mixup { compromised, reported: today, note }]
+  claim fails == compromised.any(id => @is_void(id))
+  claim if succeeds {
+    @mixups == old @mixups + [Mixup { compromised, reported: today, note }]
+  }
+
+  // The real bottle has been given another label, which a report on this one wouldn't flag.
+  if compromised.first_where(id => @is_void(id)) is some(id) { fail Refusal.void(@label(id)) }
 
   @mixups.push(Mixup { compromised, reported: today, note })
 }
@@ -274,6 +300,28 @@ pub fn Book.withdraw(edit self, at: Size) {
   claim every other, mixup in old @mixups { other == at or @mixups[other] == mixup }
 
   @mixups[at].is_withdrawn = true
+}
+
+// Marks an item as gone. It stays in the ancestry, and can still be named in a mix-up.
+pub fn Book.discard(edit self, id: Id) {
+  if @is_void(id) { fail Refusal.void(@label(id)) }
+  @removed[id] = :discarded
+}
+
+pub fn Book.undo_discard(edit self, id: Id) {
+  if @removed.get(id) is not some(:discarded) { fail Refusal.not_discarded(@label(id)) }
+  _ = @removed.swap_remove(id)
+}
+
+// Strikes out a record for good. Its label stays taken.
+pub fn Book.void(edit self, id: Id) {
+  // Recording the bottle again would otherwise clear it of the mix-up.
+  if ancestry.reported(self).has(id) { fail Refusal.in_a_mixup(@label(id)) }
+  if @children(id).first_where(child => not @is_void(child)) is some(child) {
+    fail Refusal.has_child(@label(id), @label(child))
+  }
+
+  @removed[id] = :void
 }
 
 // Returns the source of the highest generation, from which a pool counts its own. Fails if the

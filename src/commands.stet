@@ -1,5 +1,6 @@
 // The commands that change the book. Each returns what to print once the book is saved.
 import time { Date }
+import ./backups
 import ./book { Book, Care }
 import ./label { Id, Name }
 import ./mixup_reports
@@ -60,6 +61,29 @@ pub fn restart(edit book: Book, name: Str, given: Restart, today: Date) -> Text 
     work_date(given.date, today),
   )
   reports.new_items(book, first_new)
+}
+
+pub fn discard(edit book: Book, labels: Labels) -> Text {
+  change_each(edit book, find_all(book, labels), (edit changed, id) => changed.discard(id))
+}
+
+pub fn discard_expired(edit book: Book, today: Date) -> Text {
+  change_each(edit book, backups.expired(book, today), (edit changed, id) => changed.discard(id))
+}
+
+pub fn undo_discard(edit book: Book, labels: Labels) -> Text {
+  change_each(edit book, find_all(book, labels), (edit changed, id) => changed.undo_discard(id))
+}
+
+pub fn void(edit book: Book, labels: Labels) -> Text {
+  change_each(edit book, find_all(book, labels), (edit changed, id) => changed.void(id))
+}
+
+// Goes from the newest item to the oldest, so that one command can void a child and its parent.
+fn change_each<E>(edit book: Book, ids: [Id], change: fn(edit Book, Id) fails E) -> Text {
+  oldest_first = Set.of(ids).keys().sorted()
+  for id in reverse oldest_first { change(edit book, id) }
+  reports.item_table(book, oldest_first)
 }
 
 fn find_population(book: Book, name: Str) -> Name {

@@ -32,6 +32,12 @@ fn run(command: Command, path: Path, today: Date) -> Text {
       storage.update(path, (edit book) => commands.withdraw(edit book, number, today))
     :restart(name, given) =>
       storage.update(path, (edit book) => commands.restart(edit book, name, given, today))
+    :discard(labels) => storage.update(path, (edit book) => commands.discard(edit book, labels))
+    :discard_expired =>
+      storage.update(path, (edit book) => commands.discard_expired(edit book, today))
+    :undo_discard(labels) =>
+      storage.update(path, (edit book) => commands.undo_discard(edit book, labels))
+    :void(labels) => storage.update(path, (edit book) => commands.void(edit book, labels))
     :mixups => mixup_reports.list(storage.load(path))
     :trace(number) => {
       book = storage.load(path)

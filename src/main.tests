@@ -245,3 +245,55 @@ test "the best backup has the highest generation, then the most flies, and no fl
       .ends_with("A: restart from A-4 at generation 0 (800 flies, expires 2027-04-12)")
   })
 }
+
+test "what's discarded can't be used, but is still traced" with scenarios {
+  with_pooled_book(() => {
+    _ = output("discard A-3 A-5 A-6")
+    expect refusal("transfer A-6 -n 9") == "A-6 has been discarded"
+    expect refusal("restart A --from A-5 -n 9").ends_with("it's discarded or void")
+    report = output("mixup A-3")
+    expect report.contains("A-8  sample") and report.contains("A: there's no clean")
+
+    _ = output("undo-discard A-5")
+    expect output("trace 1").contains("A: restart from A-5")
+    expect refusal("undo-discard A-5") == "A-5 hasn't been discarded"
+  })
+}
+
+test "only expired backups are cleared from the shelf" with scenarios {
+  setup = [
+    "found A -n 100 --date 2027-02-01",
+    "backup A-1 -n 60 --date 2027-02-01 --expires 2027-02-28",
+    "backup A-1 -n 60 --date 2027-02-01 --expires 2027-03-01",
+  ]
+  with_book(setup, () => {
+    expect output("discard-expired")
+      == "A-2  backup  gen 0  2027-02-01  60 flies  discarded; expires 2027-02-28"
+    expect output("discard-expired") == ""
+  })
+}
+
+test "a void record no longer counts, and its label isn't reused" with scenarios {
+  with_book(["found A -n 100 --date 2027-02-01", "transfer A-1 -n 10 --date 2027-02-28"], () => {
+    expect refusal("void A-1") == "A-1 can't be voided, because A-2 came from it"
+    expect output("void A-2") == "A-2  bottle  gen 1  2027-02-28  10 flies  void"
+    expect output("labels --date 2027-02-28") == ""
+    for command in ["transfer A-2 -n 9", "sample A-2 -n 9", "mixup A-2", "discard A-2"] {
+      expect refusal(command) == "A-2 is void"
+    }
+
+    expect output("transfer A-1 -n 100").starts_with("A-3  bottle  gen 1")
+    _ = output("void A-1 A-3")
+    expect output("found A -n 100").starts_with("A-4  bottle  gen 0")
+  })
+}
+
+test "voiding a restart brings the old line back, but voiding can't clear a mix-up" with scenarios {
+  with_pooled_book(() => {
+    _ = output("restart A --from A-5 -n 70")
+    _ = output("void A-10")
+    expect output("transfer A-6 -n 100").starts_with("A-11  bottle  gen 3")
+    _ = output("mixup A-11")
+    expect refusal("void A-11") == "A-11 can't be voided while a mix-up names it"
+  })
+}

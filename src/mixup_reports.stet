@@ -20,7 +20,7 @@ pub fn traced(book: Book, at: Size, today: Date) -> Text {
   if mixup.is_withdrawn { return heading(book, at) }
 
   is_affected = ancestry.descendants(book, mixup.compromised)
-  affected = book.ids_where(id => is_affected[id])
+  affected = book.ids_where(id => is_affected[id] and not book.is_void(id))
   bottles = affected.filter(id => is_bottle(book.items[id].kind))
   retained = affected.filter(id => book.items[id].kind is :backup(_))
   samples = affected.filter(id => book.items[id].kind is :sample(_))

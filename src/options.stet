@@ -23,6 +23,10 @@ pub type Command =
   | trace(mixup: Int)                    // trace a mix-up again, by its number
   | withdraw(mixup: Int)                 // take back a mix-up that was a false alarm
   | restart(population: Text, Restart)   // restart a population from a clean backup
+  | discard(labels: Labels)              // record that these were thrown away or used up
+  | discard_expired                      // record that every expired backup was thrown away
+  | undo_discard(labels: Labels)         // take back a discard
+  | void(labels: Labels)                 // strike out records that were made by mistake
   | show(label: Text)                    // print what a label is, and its parents and children
   | labels(Day)                          // print the labels of all that was made today
 

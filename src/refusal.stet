@@ -17,6 +17,11 @@ pub type Refusal =
   | unknown_population(name: Text)
   | unusable_backup(label: Text, objection: Objection)
   | retired(label: Text)
+  | discarded(label: Text)
+  | not_discarded(label: Text)
+  | void(label: Text)
+  | in_a_mixup(label: Text)
+  | has_child(label: Text, child: Text)
 
 pub fn Refusal.message(self) -> Text {
   match self {
@@ -35,5 +40,10 @@ pub fn Refusal.message(self) -> Text {
     :unknown_population(name) => "there's no population called {name}"
     :unusable_backup(label, objection) => "can't restart from {label}: {objection.message}"
     :retired(label) => "{label} was retired when its population restarted"
+    :discarded(label) => "{label} has been discarded"
+    :not_discarded(label) => "{label} hasn't been discarded"
+    :void(label) => "{label} is void"
+    :in_a_mixup(label) => "{label} can't be voided while a mix-up names it"
+    :has_child(label, child) => "{label} can't be voided, because {child} came from it"
   }
 }

@@ -2,7 +2,7 @@
 import time { Date }
 import unicode
 import ./ancestry
-import ./book { Book, Item, Kind }
+import ./book { Book, Item, Kind, Removal }
 import ./label { Id }
 
 // The labels of all that a command has just added.
@@ -11,14 +11,13 @@ pub fn new_items(book: Book, first_new: Id) -> Text {
 }
 
 pub fn labels(book: Book, date: Date) -> Text {
-  item_table(book, book.ids_where(id => book.items[id].made == date))
+  item_table(book, book.ids_where(id => book.items[id].made == date and not book.removed.has(id)))
 }
 
 pub fn details(book: Book, id: Id) -> Text {
-  children = book.ids_where(child => book.items[child].parents.has(id))
   item_table(book, [id])
     + section("Parents", item_table(book, book.items[id].parents))
-    + section("Children", item_table(book, children))
+    + section("Children", item_table(book, book.children(id)))
 }
 
 // A heading and its indented lines, or nothing if there are no lines.
@@ -42,14 +41,15 @@ fn item_row(book: Book, id: Id, is_flagged: Bool) -> List<Text> {
     "{item.made}",
     fly_count(item.flies),
   ]
-  remarks = remarks_on(item, is_flagged)
+  remarks = remarks_on(item, is_flagged, book.removed.get(id))
   if not remarks.is_empty() { row.push(remarks.join("; ")) }
   row
 }
 
-fn remarks_on(item: Item, is_flagged: Bool) -> List<Text> {
+fn remarks_on(item: Item, is_flagged: Bool, removal: Removal?) -> List<Text> {
   var remarks = List<Text>()
   if is_flagged { remarks.push("FLAGGED") }
+  if removal is some(reason) { remarks.push(reason.name) }
   match item.kind {
     :backup(expires) => remarks.push("expires {expires}")
     :sample(note) => if not note.is_empty() { remarks.push(note) }
