@@ -9,12 +9,18 @@ import ./stock
 
 pub type Flies = Int where it >= 1
 pub type Days = Int where it >= 1
+pub type Percent = Int where 1 <= it <= 100
 
 // The number of flies in each of some fresh bottles.
 pub type Counts = List<Flies> where it.size > 0, "is needed, once for each fresh bottle"
 
 // How a population is looked after.
-pub data Care { transfer_days: Days = 14, backup_days: Days = 42 }
+pub data Care {
+  transfer_days: Days = 14,
+  backup_days: Days = 42,
+  min_flies: Flies = 50,
+  drop_percent: Percent = 50,
+}
 
 // The bottles that flies were drawn from. More than one is a pool.
 pub type Sources = List<Id> where it.size > 0
@@ -182,6 +188,12 @@ pub fn Book.found(edit self, name: Name, care: Care, parents: [Id], counts: Coun
     parents: copy parents,
     line: @items.size,
   })
+}
+
+pub fn Book.set_care(edit self, population: Name, care: Care) {
+  require @populations.has(population)
+
+  @populations[population] = care
 }
 
 // Moves a population on to fresh bottles. Each of them descends from all of the parents.

@@ -4,20 +4,37 @@ import ./backups
 import ./book { Book, Care }
 import ./label { Id, Name }
 import ./mixup_reports
-import ./options { Backup, Found, Labels, Report, Restart, Sample, Transfer }
+import ./options { Backup, CareOptions, Found, Labels, Report, Restart, Sample, Transfer }
+import ./population_reports
 import ./refusal { Refusal }
 import ./reports
 
-pub fn found(edit book: Book, name: Name, given: Found, today: Date) -> Text {
+pub fn found(
+  edit book: Book,
+  name: Name,
+  given: Found,
+  given_care: CareOptions,
+  today: Date,
+) -> Text {
   first_new = book.items.size
-  usual = Care {}
-  care = Care {
-    transfer_days: given.transfer_days else usual.transfer_days,
-    backup_days: given.backup_days else usual.backup_days,
-  }
-
+  care = changed_care(Care {}, given_care)
   book.found(name, care, find_all(book, given.from), given.flies, work_date(given.date, today))
-  reports.new_items(book, first_new)
+  new_bottles(book, first_new)
+}
+
+pub fn set_care(edit book: Book, name: Str, given: CareOptions) -> Text {
+  population = find_population(book, name)
+  book.set_care(population, changed_care(book.care(population), given))
+  population_reports.care(book, population)
+}
+
+fn changed_care(care: Care, given: CareOptions) -> Care {
+  Care {
+    transfer_days: given.transfer_days else care.transfer_days,
+    backup_days: given.backup_days else care.backup_days,
+    min_flies: given.min_flies else care.min_flies,
+    drop_percent: given.drop_percent else care.drop_percent,
+  }
 }
 
 pub fn transfer(edit book: Book, labels: Labels, given: Transfer, today: Date) -> Text {
@@ -26,7 +43,7 @@ pub fn transfer(edit book: Book, labels: Labels, given: Transfer, today: Date) -
   date = work_date(given.date, today)
   book.transfer(parents, given.flies, date)
   if not given.backups.is_empty() { book.back_up(parents, given.backups, date, none) }
-  reports.new_items(book, first_new)
+  new_bottles(book, first_new)
 }
 
 pub fn back_up(edit book: Book, labels: Labels, given: Backup, today: Date) -> Text {
@@ -60,7 +77,11 @@ pub fn restart(edit book: Book, name: Str, given: Restart, today: Date) -> Text 
     given.flies,
     work_date(given.date, today),
   )
-  reports.new_items(book, first_new)
+  new_bottles(book, first_new)
+}
+
+fn new_bottles(book: Book, first_new: Id) -> Text {
+  reports.new_items(book, first_new) + population_reports.drop_warning(book, first_new)
 }
 
 pub fn discard(edit book: Book, labels: Labels) -> Text {
@@ -86,7 +107,7 @@ fn change_each<E>(edit book: Book, ids: [Id], change: fn(edit Book, Id) fails E)
   reports.item_table(book, oldest_first)
 }
 
-fn find_population(book: Book, name: Str) -> Name {
+pub fn find_population(book: Book, name: Str) -> Name {
   book.find_population(name) else fail Refusal.unknown_population(name)
 }
 

@@ -8,6 +8,7 @@ import zone
 import ./commands
 import ./mixup_reports
 import ./options { Command, Options }
+import ./population_reports
 import ./refusal { Refusal }
 import ./reports
 import ./storage { StorageError }
@@ -18,8 +19,8 @@ fn run(command: Command, path: Path, today: Date) -> Text {
       storage.create(path)
       "Started an empty book.\n"
     }
-    :found(name, given) =>
-      storage.update(path, (edit book) => commands.found(edit book, name, given, today))
+    :found(name, given, care) =>
+      storage.update(path, (edit book) => commands.found(edit book, name, given, care, today))
     :transfer(labels, given) =>
       storage.update(path, (edit book) => commands.transfer(edit book, labels, given, today))
     :backup(labels, given) =>
@@ -38,6 +39,13 @@ fn run(command: Command, path: Path, today: Date) -> Text {
     :undo_discard(labels) =>
       storage.update(path, (edit book) => commands.undo_discard(edit book, labels))
     :void(labels) => storage.update(path, (edit book) => commands.void(edit book, labels))
+    :care(name, given) =>
+      storage.update(path, (edit book) => commands.set_care(edit book, name, given))
+    :history(name) => {
+      book = storage.load(path)
+      population_reports.history(book, commands.find_population(book, name))
+    }
+    :drops => population_reports.drops(storage.load(path))
     :mixups => mixup_reports.list(storage.load(path))
     :trace(number) => {
       book = storage.load(path)

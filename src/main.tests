@@ -198,7 +198,10 @@ test "withdrawing a mix-up leaves the others in force" with scenarios {
 test "a restart resumes at the backup's generation, and retires the old bottles" with scenarios {
   with_pooled_book(() => {
     _ = output("mixup A-1")
-    expect output("restart a --from A-5 -n 70") == "A-10  bottle  gen 0  2027-03-01  70 flies"
+    expect output("restart a --from A-5 -n 70") == """
+      A-10  bottle  gen 0  2027-03-01  70 flies
+      A: severe drop at generation 0 on 2027-03-01, from 200 to 70 flies
+      """
     expect output("transfer A-10 -n 120") == "A-11  bottle  gen 1  2027-03-01  120 flies"
     expect refusal("transfer A-6 -n 9") == "A-6 was retired when its population restarted"
     expect output("trace 1").contains("A: no restart is needed")
@@ -295,5 +298,54 @@ test "voiding a restart brings the old line back, but voiding can't clear a mix-
     expect output("transfer A-6 -n 100").starts_with("A-11  bottle  gen 3")
     _ = output("mixup A-11")
     expect refusal("void A-11") == "A-11 can't be voided while a mix-up names it"
+  })
+}
+
+test "losing half of the flies, or falling below the minimum, is a severe drop" with scenarios {
+  with_book(["found A -n 200 -n 200", "transfer A-1 A-2 -n 201"], () => {
+    expect output("drops") == "There have been no severe drops."
+    expect output("transfer A-3 -n 100")
+      .ends_with("A: severe drop at generation 2 on 2027-03-01, from 201 to 100 flies")
+    expect output("transfer A-4 -n 50").contains("severe drop")
+    expect not output("transfer A-5 -n 50").contains("severe drop")
+    expect output("transfer A-6 -n 49").contains("severe drop")
+    expect output("drops").lines().size == 3
+
+    expect output("care A --min-flies 10 --drop-percent 51")
+      == "A: transfer every 14 days, backups last 42 days, a severe drop is a loss of 51% or a count below 10"
+    expect output("drops") == "There have been no severe drops."
+  })
+}
+
+test "a generation isn't judged until all of its bottles are in" with scenarios {
+  with_book(["found A -n 100 -n 100 -n 100"], () => {
+    expect not output("transfer A-1 -n 100").contains("severe drop")
+    expect output("history A").ends_with("transfer under way")
+    _ = output("discard A-2 A-3")
+    expect output("drops") == "A: severe drop at generation 1 on 2027-03-01, from 300 to 100 flies"
+  })
+}
+
+test "a restart is counted apart from the line that it replaces" with scenarios {
+  with_pooled_book(() => {
+    _ = output("restart A --from A-5 -n 70")
+    _ = output("transfer A-10 -n 120")
+    expect output("history A") == """
+      A: transfer every 14 days, backups last 42 days, a severe drop is a loss of 50% or a count below 50
+      gen  began       bottles  flies
+        0  2027-02-01        2    200
+        1  2027-02-15        2    200
+        2  2027-03-01        1    200
+        0  2027-03-01        1     70  restarted from A-5; SEVERE DROP
+        1  2027-03-01        1    120
+      """
+  })
+}
+
+test "the largest counts add up" with scenarios {
+  most = "-n {Int.max_value()}"
+  with_book(["found A {most} {most}"], () => {
+    expect output("transfer A-1 A-2 {most}")
+      .ends_with("from 18446744073709551614 to 9223372036854775807 flies")
   })
 }

@@ -1,7 +1,7 @@
 // The command line. The comments on its types are the text of --help.
 import cli
 import time { Date }
-import ./book { Counts, Days, Flies }
+import ./book { Counts, Days, Flies, Percent }
 import ./label { Name }
 
 // Keeps the ancestry of fruit fly populations, traces mix-ups and finds clean backups.
@@ -13,31 +13,41 @@ pub data Options {
 pub Options is cli.Cli { book as "--book FILE", command as "COMMAND" }
 
 pub type Command =
-  | init                                 // start an empty book
-  | found(name: Name, Found)             // start a population at generation 0
-  | transfer(parents: Labels, Transfer)  // record a transfer from these bottles to fresh ones
-  | backup(bottles: Labels, Backup)      // retain flies from these bottles as a backup
-  | sample(label: Text, Sample)          // record flies that were taken for study
-  | mixup(compromised: Labels, Report)   // report a mix-up in these bottles, and trace it
-  | mixups                               // list the mix-ups
-  | trace(mixup: Int)                    // trace a mix-up again, by its number
-  | withdraw(mixup: Int)                 // take back a mix-up that was a false alarm
-  | restart(population: Text, Restart)   // restart a population from a clean backup
-  | discard(labels: Labels)              // record that these were thrown away or used up
-  | discard_expired                      // record that every expired backup was thrown away
-  | undo_discard(labels: Labels)         // take back a discard
-  | void(labels: Labels)                 // strike out records that were made by mistake
-  | show(label: Text)                    // print what a label is, and its parents and children
-  | labels(Day)                          // print the labels of all that was made today
+  | init                                   // start an empty book
+  | found(name: Name, Found, CareOptions)  // start a population at generation 0
+  | transfer(parents: Labels, Transfer)    // record a transfer from these bottles to fresh ones
+  | backup(bottles: Labels, Backup)        // retain flies from these bottles as a backup
+  | sample(label: Text, Sample)            // record flies that were taken for study
+  | mixup(compromised: Labels, Report)     // report a mix-up in these bottles, and trace it
+  | mixups                                 // list the mix-ups
+  | trace(mixup: Int)                      // trace a mix-up again, by its number
+  | withdraw(mixup: Int)                   // take back a mix-up that was a false alarm
+  | restart(population: Text, Restart)     // restart a population from a clean backup
+  | discard(labels: Labels)                // record that these were thrown away or used up
+  | discard_expired                        // record that every expired backup was thrown away
+  | undo_discard(labels: Labels)           // take back a discard
+  | void(labels: Labels)                   // strike out records that were made by mistake
+  | show(label: Text)                      // print what a label is, and its parents and children
+  | care(population: Text, CareOptions)    // print or change how a population is looked after
+  | history(population: Text)              // print a population's count for each generation
+  | drops                                  // list every severe drop
+  | labels(Day)                            // print the labels of all that was made today
 
 pub type Labels = List<Text> where it.size > 0
 
+pub data CareOptions {
+  transfer_days: Days?,    // the days between transfers (at first 14)
+  backup_days: Days?,      // the days that a new backup lasts (at first 42)
+  min_flies: Flies?,       // a generation with fewer flies is a severe drop (at first 50)
+  drop_percent: Percent?,  // and so is one that has lost this share (at first 50)
+}
+
+pub CareOptions is cli.Cli
+
 pub data Found {
-  from: List<Text>,      // a bottle of another population that the founders came from
-  flies: Counts,         // the flies in a fresh bottle; repeat it for each bottle
-  transfer_days: Days?,  // the days between transfers (default: 14)
-  backup_days: Days?,    // the days that a backup lasts (default: 42)
-  date: Date?,           // when it was done, if not today
+  from: List<Text>,  // a bottle of another population that the founders came from
+  flies: Counts,     // the flies in a fresh bottle; repeat it for each bottle
+  date: Date?,       // when it was done, if not today
 }
 
 pub Found is cli.Cli { from as "--from LABEL", flies as "-n --flies N" }
