@@ -6,6 +6,7 @@ import system
 import time { Date }
 import zone
 import ./commands
+import ./daily_reports
 import ./mixup_reports
 import ./options { Command, Options }
 import ./population_reports
@@ -55,6 +56,8 @@ fn run(command: Command, path: Path, today: Date) -> Text {
       book = storage.load(path)
       reports.details(book, commands.find(book, label))
     }
+    :status => daily_reports.status(storage.load(path), today)
+    :today(day) => daily_reports.today(storage.load(path), day.date else today)
     :labels(day) => reports.labels(storage.load(path), day.date else today)
   }
 }

@@ -46,7 +46,7 @@ fn advice_for(book: Book, population: Str, today: Date) -> Text {
   "{proposal(book, population, today)}. Still clean: {book.labels(clean)}"
 }
 
-fn proposal(book: Book, population: Str, today: Date) -> Text {
+pub fn proposal(book: Book, population: Str, today: Date) -> Text {
   id = backups.best(book, population, today)
     else return "there's no clean, unexpired backup to restart from"
   backup = book.items[id]

@@ -13,25 +13,27 @@ pub data Options {
 pub Options is cli.Cli { book as "--book FILE", command as "COMMAND" }
 
 pub type Command =
-  | init                                   // start an empty book
+  | init  // start an empty book
   | found(name: Name, Found, CareOptions)  // start a population at generation 0
-  | transfer(parents: Labels, Transfer)    // record a transfer from these bottles to fresh ones
-  | backup(bottles: Labels, Backup)        // retain flies from these bottles as a backup
-  | sample(label: Text, Sample)            // record flies that were taken for study
-  | mixup(compromised: Labels, Report)     // report a mix-up in these bottles, and trace it
-  | mixups                                 // list the mix-ups
-  | trace(mixup: Int)                      // trace a mix-up again, by its number
-  | withdraw(mixup: Int)                   // take back a mix-up that was a false alarm
-  | restart(population: Text, Restart)     // restart a population from a clean backup
-  | discard(labels: Labels)                // record that these were thrown away or used up
-  | discard_expired                        // record that every expired backup was thrown away
-  | undo_discard(labels: Labels)           // take back a discard
-  | void(labels: Labels)                   // strike out records that were made by mistake
-  | show(label: Text)                      // print what a label is, and its parents and children
-  | care(population: Text, CareOptions)    // print or change how a population is looked after
-  | history(population: Text)              // print a population's count for each generation
-  | drops                                  // list every severe drop
-  | labels(Day)                            // print the labels of all that was made today
+  | transfer(parents: Labels, Transfer)  // record a transfer from these bottles to fresh ones
+  | backup(bottles: Labels, Backup)  // retain flies from these bottles as a backup
+  | sample(label: Text, Sample)  // record flies that were taken for study
+  | mixup(compromised: Labels, Report)  // report a mix-up in these bottles, and trace it
+  | mixups  // list the mix-ups
+  | trace(mixup: Int)  // trace a mix-up again, by its number
+  | withdraw(mixup: Int)  // take back a mix-up that was a false alarm
+  | restart(population: Text, Restart)  // restart a population from a clean backup
+  | discard(labels: Labels)  // record that these were thrown away or used up
+  | discard_expired  // record that every expired backup was thrown away
+  | undo_discard(labels: Labels)  // take back a discard
+  | void(labels: Labels)  // strike out records that were made by mistake
+  | show(label: Text)  // print what a label is, and its parents and children
+  | care(population: Text, CareOptions)  // print or change how a population is looked after
+  | history(population: Text)  // print a population's count for each generation
+  | drops  // list every severe drop
+  | status  // list each population's generation, bottles and best backup
+  | today(Day)  // print today's tasks, warnings and labels
+  | labels(Day)  // print the labels of all that was made today
 
 pub type Labels = List<Text> where it.size > 0
 
