@@ -64,6 +64,10 @@ pub type Book {
     every id in mixup.compromised { id < @items.size }
   }
 
+  // These are also tested as a book is read, so a damaged one is rejected.
+  claim every item in @items { item.kind is :founder or item.parents.size > 0 }
+  claim every id, item in @items { item.generation <= id }
+
   // Parents come before their children, so ancestry can be traced in one pass.
   claim every id, item in @items {
     every parent in item.parents { parent < id }
@@ -359,6 +363,7 @@ fn Book.leading_source(self, sources: Sources) -> Id {
 // Adds an item like this one for each count of flies.
 fn Book.add_each(edit self, counts: [Flies], item: Item) {
   proved require @has_all(item.parents) and @populations.has(item.population)
+  proved require (item.kind is :founder or item.parents.size > 0) and item.generation <= @items.size
   proved require item.parents.all(parent => is_fit_parent(@items[parent], item))
   claim @items == old @items + counts.map(flies => Item { ..item, flies })
 

@@ -401,3 +401,14 @@ test "flagged bottles are never scheduled, and a restart is asked for until it's
     expect output("today --date 2027-03-02") == "Tasks for 2027-03-02:\n  none"
   })
 }
+
+test "a book whose ancestry is broken is rejected" with scenarios {
+  with_pooled_book(() => {
+    saved = read_file("flybook.json") else panic("the book was saved")
+    write_file(
+      "flybook.json",
+      saved.replace(`"parents":[0]`, each(`"parents":[]`, `"parents":[7]`)),
+    )
+    expect run_command("history A").stderr.contains("can't be read as a book")
+  })
+}
