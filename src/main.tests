@@ -1,5 +1,7 @@
 // These tests run the real main on a simulated machine, where today is 2027-03-01.
-import server/scenarios { CommandResult, read_file, run_command, write_file }
+import server/scenarios {
+  CommandResult, check_all_or_nothing, check_concurrent, read_file, run_command, write_file,
+}
 
 fn with_no_book(scene: fn()) { scenarios.run(main, autostart: false, scene) }
 
@@ -410,5 +412,30 @@ test "a book whose ancestry is broken is rejected" with scenarios {
       saved.replace(`"parents":[0]`, each(`"parents":[]`, `"parents":[7]`)),
     )
     expect run_command("history A").stderr.contains("can't be read as a book")
+  })
+}
+
+table Job  | arguments: Str {
+  transfer | "transfer A-6 -n 150 --backup 60"
+  mixup    | "mixup A-2"
+  restart  | "restart A --from A-5 -n 150"
+  today    | "today"
+}
+
+test "two commands at once act as if one ran after the other" with scenarios {
+  with_pooled_book(() => check_concurrent(each(Job.all).arguments, each(Job.all).arguments))
+}
+
+test "after a kill, a power loss or a disk fault, a command is recorded whole or not at all"
+    with scenarios {
+  command = each(Job.transfer, Job.mixup).arguments
+  with_pooled_book(() => check_all_or_nothing(command, reads: ["labels", "mixups"]))
+}
+
+test "a label isn't printed unless it has been saved" with scenarios {
+  with_pooled_book(() => {
+    scenarios.set_disk_fault(:full)
+    result = run_command("transfer A-6 -n 150")
+    expect result.exit_code == 2 and result.stdout == ""
   })
 }

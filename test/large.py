@@ -1,0 +1,64 @@
+#!/usr/bin/env python3
+# Runs each command on a book of 60 populations and 500 generations, which has 180,240 labels.
+import datetime, json, os, subprocess, time
+
+POPULATIONS, GENERATIONS, BOTTLES = 60, 500, 4
+
+# In this time zone it's about noon, so the date can't change during the run.
+now = datetime.datetime.now(datetime.timezone.utc)
+os.environ["TZ"] = f"LAB{now.hour - 12:+d}"
+today = now.date()
+items, live = [], {}
+
+
+def add(population, kind, generation, made, parents, line):
+    items.append(dict(population=population, kind=kind, generation=generation, made=str(made),
+                      flies=200, parents=parents, line=line))
+    return len(items) - 1
+
+
+def label(position):
+    return f"{items[position]['population']}-{position + 1}"
+
+
+def run(*arguments):
+    start = time.monotonic()
+    output = subprocess.run([os.environ["PROGRAM"], *arguments], check=True, text=True,
+                            stdout=subprocess.PIPE).stdout
+    print(f"{time.monotonic() - start:5.2f} s  {' '.join(arguments)}")
+    return output
+
+
+names = [f"P{number}" for number in range(POPULATIONS)]
+for generation in range(GENERATIONS + 1):
+    made = today - datetime.timedelta(days=14 * (GENERATIONS + 1 - generation))
+    for name in names:
+        parents = live.get(name, [])
+        line = items[parents[0]]["line"] if parents else len(items)
+        kind = "transferred" if parents else "founder"
+        live[name] = [add(name, kind, generation, made, parents, line) for _ in range(BOTTLES)]
+        if parents:
+            expires = made + datetime.timedelta(days=42)
+            add(name, {"backup": str(expires)}, generation - 1, made, parents, line)
+            add(name, {"sample": ""}, generation, made, live[name][:1], line)
+
+with open("flybook.json", "w") as book:
+    json.dump(dict(populations={name: {} for name in names}, items=items), book)
+
+assert run("today").count(": transfer ") == POPULATIONS
+assert len(run("status").splitlines()) == 1 + POPULATIONS
+assert len(run("history", "P0").splitlines()) == 2 + GENERATIONS + 1
+assert "no severe drops" in run("drops")
+assert "Children" in run("show", "P0-1")
+assert "gen 501" in run("transfer", *map(label, live["P1"]), "-n", "800", "--backup", "100")
+
+# A mix-up in one founder reaches all that its population ever had, apart from the other founders.
+assert run("mixup", "P0-1").count("FLAGGED") == 1 + GENERATIONS * (BOTTLES + 2)
+assert "no clean, unexpired backup" in run("trace", "1")
+
+backup = label(live["P2"][-1] + 1)
+assert f"restart from {backup} at generation 499" in run("mixup", *map(label, live["P2"]))
+assert "gen 499" in run("restart", "P2", "--from", backup, "-n", "800")
+assert len(run("labels").splitlines()) == 3
+assert len(run("discard-expired").splitlines()) == POPULATIONS * (GENERATIONS - 3)
+assert "(expired)" not in run("today")
