@@ -1,5 +1,6 @@
 // Counts each generation of a population, and finds the severe drops.
 import time { Date }
+import ./ancestry
 import ./book { Book, Care }
 import ./label { Id }
 import ./stock
@@ -42,9 +43,11 @@ pub fn generations(book: Book, population: Str) -> List<Generation> {
     generation.flies_before = by_key.get(previous_key(book, generation))?.flies
   }
 
+  // A flagged bottle is set aside, so waiting for its transfer would hide the drop that it causes.
+  flags = ancestry.flags(book)
   if edit all.last() is some(latest) {
-    latest.is_partial =
-      stock.live_bottles(book, population).any(id => book.items[id].generation == latest.number - 1)
+    latest.is_partial = stock.live_bottles(book, population)
+      .any(id => not flags[id] and book.items[id].generation == latest.number - 1)
   }
 
   all

@@ -81,7 +81,8 @@ pub fn restart(edit book: Book, name: Str, given: Restart, today: Date) -> Text 
 }
 
 fn new_bottles(book: Book, first_new: Id) -> Text {
-  reports.new_items(book, first_new) + population_reports.drop_warning(book, first_new)
+  reports.new_items(book, first_new)
+    + population_reports.drop_warnings(book, book.items[first_new].population, [first_new])
 }
 
 pub fn discard(edit book: Book, labels: Labels) -> Text {

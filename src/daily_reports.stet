@@ -17,9 +17,7 @@ pub fn today(book: Book, date: Date) -> Text {
       tasks.add("{name}: {describe(book, name, task, date)}\n")
     }
 
-    if stock.live_bottles(book, name).last() is some(newest) {
-      warnings.add(population_reports.drop_warning(book, newest))
-    }
+    warnings.add(population_reports.drop_warnings(book, name, stock.live_bottles(book, name)))
   }
 
   reports.section("Tasks for {date}", if tasks.is_empty() { "none" } else { tasks })

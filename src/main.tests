@@ -328,6 +328,13 @@ test "a generation isn't judged until all of its bottles are in" with scenarios 
   })
 }
 
+test "bottles that are set aside don't hold up a warning" with scenarios {
+  with_book(["found A -n 100 -n 100 -n 100", "mixup A-2 A-3"], () => {
+    expect output("transfer A-1 -n 100").ends_with("from 300 to 100 flies")
+    expect output("today").contains("Warnings:\n  A: severe drop at generation 1")
+  })
+}
+
 test "a restart is counted apart from the line that it replaces" with scenarios {
   with_pooled_book(() => {
     _ = output("restart A --from A-5 -n 70")

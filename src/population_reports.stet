@@ -43,13 +43,14 @@ pub fn drops(book: Book) -> Text {
   if lines.is_empty() { "There have been no severe drops.\n" } else { lines }
 }
 
-// A warning if this bottle's generation is a severe drop, or else nothing.
-pub fn drop_warning(book: Book, id: Id) -> Text {
-  bottle = book.items[id]
+// A warning for each severe drop among the generations of these bottles of one population.
+pub fn drop_warnings(book: Book, population: Str, bottles: [Id]) -> Text {
   drops_where(
     book,
-    bottle.population,
-    each => each.line == bottle.line and each.number == bottle.generation,
+    population,
+    each => bottles.any(
+      id => book.items[id].line == each.line and book.items[id].generation == each.number
+    ),
   )
 }
 
