@@ -52,6 +52,7 @@ pub data Mixup { compromised: Sources, reported: Date, note: Text, is_withdrawn:
 // A discarded item was thrown away or used up. A void one was recorded by mistake.
 pub type Removal = discarded | void
 
+// Its claims on the data are also tested as a book is read, so one that breaks them is rejected.
 pub type Book {
   pub readonly populations: Map<Name, Care> = Map(),
   pub readonly items: List<Item> = [],
@@ -64,7 +65,6 @@ pub type Book {
     every id in mixup.compromised { id < @items.size }
   }
 
-  // These are also tested as a book is read, so a damaged one is rejected.
   claim every item in @items { item.kind is :founder or item.parents.size > 0 }
   claim every id, item in @items { item.generation <= id }
 
@@ -96,7 +96,7 @@ fn is_fit_parent(parent: Item, child: Item) -> Bool {
     and child.generation == parent.generation
 }
 
-pub spec fn keeps_items(before: Book, after: Book) -> Bool {
+spec fn keeps_items(before: Book, after: Book) -> Bool {
   before.items.size <= after.items.size
     and every id, item in before.items { after.items[id] == item }
 }
@@ -154,7 +154,7 @@ pub fn Book.has_records(self, population: Str) -> Bool {
   not @ids_where(id => @items[id].population == population and not @is_void(id)).is_empty()
 }
 
-pub fn Book.has_all(self, ids: [Id]) -> Bool { ids.all(id => id < @items.size) }
+spec fn Book.has_all(self, ids: [Id]) -> Bool { ids.all(id => id < @items.size) }
 
 // Says that `after` is `before` and one new item for each count, and that the rule holds of each.
 spec fn adds(before: Book, after: Book, counts: [Flies], rule: fn(Item) -> Bool) -> Bool {
@@ -166,7 +166,7 @@ spec fn adds(before: Book, after: Book, counts: [Flies], rule: fn(Item) -> Bool)
 // Starts a population, with its bottles at generation 0. Its founders may come from the bottles of
 // other populations, whose mix-ups then reach it too.
 pub fn Book.found(edit self, name: Name, care: Care, parents: [Id], counts: Counts, date: Date) {
-  require @has_all(parents)
+  proved require @has_all(parents)
   claim if fails { identical(self, old self) }
   claim if succeeds {
     adds(
@@ -202,7 +202,7 @@ pub fn Book.set_care(edit self, population: Name, care: Care) {
 
 // Moves a population on to fresh bottles. Each of them descends from all of the parents.
 pub fn Book.transfer(edit self, parents: Sources, counts: Counts, date: Date) {
-  require @has_all(parents)
+  proved require @has_all(parents)
   claim if fails { identical(self, old self) }
   claim if succeeds {
     adds(
@@ -230,7 +230,7 @@ pub fn Book.transfer(edit self, parents: Sources, counts: Counts, date: Date) {
 
 // Retains flies from these bottles as backups, which are of the same generation.
 pub fn Book.back_up(edit self, parents: Sources, counts: Counts, date: Date, expiry: Date?) {
-  require @has_all(parents)
+  proved require @has_all(parents)
   claim if fails { identical(self, old self) }
   claim if succeeds {
     adds(
@@ -297,7 +297,7 @@ pub fn Book.restart(edit self, population: Str, backup: Id, counts: Counts, date
 }
 
 pub fn Book.report_mixup(edit self, compromised: Sources, note: Str, today: Date) {
-  require @has_all(compromised)
+  proved require @has_all(compromised)
   claim fails == compromised.any(id => @is_void(id))
   claim if succeeds {
     @mixups == old @mixups + [Mixup { compromised, reported: today, note }]
@@ -343,7 +343,7 @@ pub fn Book.void(edit self, id: Id) {
 // Returns the source of the highest generation, from which a pool counts its own. Fails if the
 // sources are of different populations.
 fn Book.leading_source(self, sources: Sources) -> Id {
-  require @has_all(sources)
+  proved require @has_all(sources)
   claim if succeeds {
     sources.has(result) and every source in sources {
       @items[source].population == @items[result].population
@@ -368,4 +368,12 @@ fn Book.add_each(edit self, counts: [Flies], item: Item) {
   claim @items == old @items + counts.map(flies => Item { ..item, flies })
 
   @items.append(counts.map(flies => Item { ..item, flies }))
+}
+
+// No two items in a book have the same label.
+pub proof fn labels_are_unique(book: Book, id: Id, other: Id) {
+  require id < book.items.size and other < book.items.size and id != other
+  claim if book.label(id) returns first and book.label(other) returns second { first != second }
+
+  label.labels_differ(book.items[id].population, id, book.items[other].population, other)
 }
