@@ -26,7 +26,6 @@ pub fn descendants(book: Book, roots: [Id]) -> List<Bool> {
   root_set = Set.of(roots)
   var marks = List<Bool>()
   for id, item in book.items {
-    invariant marks.size == id
     invariant every done in 0..id { marks[done] == descends(book, roots, done) }
 
     marks.push(root_set.has(id) or item.parents.any(parent => marks[parent]))

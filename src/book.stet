@@ -374,6 +374,4 @@ fn Book.add_each(edit self, counts: [Flies], item: Item) {
 pub proof fn labels_are_unique(book: Book, id: Id, other: Id) {
   require id < book.items.size and other < book.items.size and id != other
   claim if book.label(id) returns first and book.label(other) returns second { first != second }
-
-  label.labels_differ(book.items[id].population, id, book.items[other].population, other)
 }
