@@ -83,6 +83,11 @@ pub type Book {
   // Only a withdrawal can take a mix-up out of force.
   claim every method except [withdraw] { keeps_mixups(old self, self) }
 
+  // Only a restart can make a bottle from a backup, so nothing skips the check that it's clean.
+  claim every pub method except [restart] {
+    every id in (old @items.size)..@items.size { @items[id].kind is not :restarted }
+  }
+
 pub Book is Json { is_saved = true }
 
 // However a bottle is recorded, its flies come from other bottles, or else from an unexpired backup
