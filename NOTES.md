@@ -20,3 +20,33 @@
 6. What has been recorded is never lost or rewritten, by a crash, a refused command or two
    technicians working at once.
 7. A severe drop in a population never goes unreported.
+
+## Other rules
+- A label is the population's name and a serial number that runs through the whole book. Bottles,
+  backups and samples share the numbers. Names and labels can be typed in any case.
+- A name is ASCII letters and digits, with `-`, `.` or `_` after the first.
+- Each fresh bottle of a transfer descends from all of its parents. To keep bottles apart, record
+  one transfer for each. A pool's generation is one more than its highest parent's.
+- A transfer's parents are of one population. To derive or cross populations, use `found --from`,
+  which starts at generation 0 and inherits mix-ups.
+- A backup or a sample has its source's generation. So `transfer --backup` retains the parents'
+  generation, and `backup` on a fresh bottle retains the new one.
+- A bottle can be transferred, backed up or founded from up to the day of its first transfer, unless
+  it's discarded or retired. A sample can be taken from anything that isn't void.
+- Work can't be dated in the future, or before its source was made. Dates are in the local time zone.
+- A flagged bottle is never scheduled, but work on it can still be recorded, and is flagged too.
+- A backup can be used on its expiry date. A restart with `--date` is judged by that date's expiry
+  and by today's flags. A backup stays usable after a restart, until it's discarded.
+- Backups of one generation are ranked by their flies, and then the last recorded wins. A clean
+  backup from a line that was abandoned still counts.
+- A restart retires all of the population's other bottles, even clean ones. If some current bottles
+  are still clean, a trace names them beside the backup, and `today` carries on with them.
+- A drop compares the totals of two generations. A restart is compared with its backup's generation.
+  The newest generation isn't judged while clean bottles of the one before await their transfer.
+- `today` warns of a drop while that generation has current bottles. `drops` lists them all, by the
+  population's present limits.
+- `today --date` and `labels --date` apply that date to the book as it is now.
+- A population with no current bottles and no usable backup has ended, and has no tasks but to
+  discard its expired backups.
+- A void is final. It's refused while a mix-up names the item, or something that isn't void came from
+  it. If all of a population's records are void, it can be founded again, spelled the same way.

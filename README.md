@@ -1,3 +1,85 @@
 # flybook
 
-A generation book for fruit fly populations. SPEC.md says what it is for.
+A generation book for an evolution lab's fruit fly populations. It records transfers, backups and
+samples, warns of severe drops, and prints the day's tasks and labels. When a mix-up is reported, it
+lists all that descends from it, and proposes the best clean backup for each population.
+
+Build it with `stet build -o flybook`, and put that file on your PATH.
+
+## A first book
+
+```sh
+flybook init                                    # makes flybook.json
+flybook found C1 -n 200 -n 200                  # two bottles of 200 flies: C1-1 and C1-2
+flybook transfer C1-1 -n 210                    # C1-3, at generation 1
+flybook transfer C1-2 -n 190 --backup 120       # C1-4, and C1-5 is retained from C1-2
+flybook transfer C1-3 C1-4 -n 400               # a pool: C1-6
+flybook sample C1-6 -n 30 --note "freezer 2"    # C1-7
+flybook today                                   # tasks, warnings and labels
+flybook mixup C1-3 --note "white eyes"
+```
+
+On 2027-01-07, the last command prints:
+
+```text
+Mix-up 1 in C1-3, reported 2027-01-07: white eyes
+Affected bottles:
+  C1-3  bottle  gen 1  2027-01-07  210 flies  FLAGGED
+  C1-6  bottle  gen 2  2027-01-07  400 flies  FLAGGED
+Affected samples:
+  C1-7  sample  gen 2  2027-01-07  30 flies  FLAGGED; freezer 2
+What to do:
+  C1: restart from C1-5 at generation 0 (120 flies, expires 2027-02-18)
+```
+
+```sh
+flybook restart C1 --from C1-5 -n 120           # C1-8, at generation 0
+flybook history C1
+```
+
+## Commands
+
+| To | Run |
+|-|-|
+| Record work | `found`, `transfer`, `backup`, `sample`, `restart`, `discard`, `discard-expired` |
+| Deal with a mix-up | `mixup`, `mixups`, `trace` |
+| Mend a mistake | `void` a record, `undo-discard`, `withdraw` a mix-up |
+| Look | `today`, `labels`, `status`, `history`, `drops`, `show` |
+| Change a population's schedule and limits | `care` |
+
+`flybook COMMAND --help` lists the options. Each `-n` is one fresh bottle, and `--date` records an
+earlier day's work. At first, transfers are due every 14 days and backups last 42. A drop is severe
+if a generation has lost half of the flies, or has fewer than 50. NOTES.md has the finer rules.
+
+The book is the file that `--book` or `FLYBOOK` names, or else flybook.json. Several people can use
+it at once on one machine. An older copy of it doesn't know the labels that were issued since, so
+going back to one would issue them again.
+
+The exit code is 0 for success, 1 if the book refuses the command, 2 for a bad command line or
+trouble with the file, and 3 if the command was carried out but its output was lost.
+
+## What's proved and what's tested
+
+Proved, for every book:
+- An item is flagged exactly when a mix-up that hasn't been withdrawn names it or one of its
+  ancestors, through any pool. Transfers, backups, samples and restarts record all of their parents.
+- A restart is accepted exactly when the backup is of that population, clean, on the shelf and
+  unexpired on the restart's date. Its bottles get the backup's generation. No other command can make
+  a bottle from a backup.
+- If there's such a backup, one is chosen, and no other has a higher generation, or the same
+  generation and more flies.
+- No two items in a book have the same label, and recording never changes or removes an item. A
+  discard or a void is a mark beside it.
+- Given its counts, a finished generation is a severe drop exactly when it crosses one of the
+  population's two limits.
+
+Only tested:
+- Reading the command line and today's date, and printing those answers.
+- Which bottles are in use, adding up a generation, and the day's tasks. Random lab histories compare
+  the first two, and the printed traces, with a plain model.
+- Saving. A command is recorded whole or not at all through kills, power losses and disk faults, and
+  commands that run at once take turns.
+- Size. With 60 populations of 500 generations (180,000 labels), each command takes about a second
+  or less.
+
+Each time the book is read, it's checked that every item's parents exist and come before it.
