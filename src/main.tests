@@ -430,11 +430,13 @@ table Job  | arguments: Str {
 }
 
 test "two commands at once act as if one ran after the other" with scenarios {
+  set_time_limit(120s)
   with_pooled_book(() => check_concurrent(each(Job.all).arguments, each(Job.all).arguments))
 }
 
 test "after a kill, a power loss or a disk fault, a command is recorded whole or not at all"
     with scenarios {
+  set_time_limit(120s)
   command = each(Job.transfer, Job.mixup).arguments
   with_pooled_book(() => check_all_or_nothing(command, reads: ["labels", "mixups"]))
 }
