@@ -168,6 +168,28 @@ spec fn adds(before: Book, after: Book, counts: [Flies], rule: fn(Item) -> Bool)
   }
 }
 
+// The item came from just these parents, is of their population, and is so many generations on from
+// the highest of them, whose line it's in.
+spec fn continues(book: Book, parents: [Id], item: Item, generations_on: Int) -> Bool {
+  item.parents == parents
+    and book.has_all(parents)
+    and every parent in parents {
+      book.items[parent].population == item.population
+        and book.items[parent].generation + generations_on <= item.generation
+    }
+    and any parent in parents {
+      book.items[parent].generation + generations_on == item.generation
+        and book.items[parent].line == item.line
+    }
+}
+
+// A new backup's last day: the one that was given, or else the one that its population's care sets.
+spec fn expiry_of(book: Book, population: Str, made: Date, given: Date?) -> Date? {
+  if given is not none { return given }
+  care = book.populations.get(population) else return none
+  made.plus_days(care.backup_days)
+}
+
 // Starts a population, with its bottles at generation 0. Its founders may come from the bottles of
 // other populations, whose mix-ups then reach it too.
 pub fn Book.found(edit self, name: Name, care: Care, parents: [Id], counts: Counts, date: Date) {
@@ -178,7 +200,12 @@ pub fn Book.found(edit self, name: Name, care: Care, parents: [Id], counts: Coun
       old self,
       self,
       counts,
-      item => item.population == name and item.generation == 0 and item.parents == parents,
+      item => item.kind is :founder
+        and item.made == date
+        and item.parents == parents
+        and item.population == name
+        and item.generation == 0
+        and item.line == old @items.size,
     )
   }
 
@@ -214,11 +241,9 @@ pub fn Book.transfer(edit self, parents: Sources, counts: Counts, date: Date) {
       old self,
       self,
       counts,
-      item => item.parents == parents
-        and parents.all(
-          parent => @items[parent].population == item.population
-            and @items[parent].generation < item.generation
-        ),
+      item => item.kind is :transferred
+        and item.made == date
+        and continues(old self, parents, item, generations_on: 1),
     )
   }
 
@@ -242,9 +267,10 @@ pub fn Book.back_up(edit self, parents: Sources, counts: Counts, date: Date, exp
       old self,
       self,
       counts,
-      item => item.parents == parents
-        and parents.all(parent => @items[parent].population == item.population)
-        and parents.any(parent => @items[parent].generation == item.generation),
+      item => item.kind is :backup(expires)
+        and expires == expiry_of(old self, item.population, date, expiry)
+        and item.made == date
+        and continues(old self, parents, item, generations_on: 0),
     )
   }
 
@@ -262,7 +288,15 @@ pub fn Book.sample(edit self, source: Id, flies: Flies, note: Str, date: Date) {
   require source < @items.size
   claim if fails { identical(self, old self) }
   claim if succeeds {
-    adds(old self, self, [flies], item => item.parents == [source])
+    adds(
+      old self,
+      self,
+      [flies],
+      item => item.kind is :sample(kept_note)
+        and kept_note == note
+        and item.made == date
+        and continues(old self, [source], item, generations_on: 0),
+    )
   }
 
   stock.check_existed(self, source, date)
@@ -280,9 +314,12 @@ pub fn Book.restart(edit self, population: Str, backup: Id, counts: Counts, date
       old self,
       self,
       counts,
-      item => item.parents == [backup]
+      item => item.kind is :restarted
+        and item.made == date
+        and item.parents == [backup]
         and item.population == population
-        and item.generation == @items[backup].generation,
+        and item.generation == @items[backup].generation
+        and item.line == old @items.size,
     )
   }
 
