@@ -123,6 +123,8 @@ pub fn Book.ids_where(self, is_wanted: fn(Id) -> Bool) -> List<Id> {
     if is_wanted(id) { result.has(id) }
   }
 
+  claim result.is_sorted()
+
   var ids = List<Id>()
   for id in 0..@items.size {
     if is_wanted(id) { ids.push(id) }
@@ -132,6 +134,10 @@ pub fn Book.ids_where(self, is_wanted: fn(Id) -> Bool) -> List<Id> {
 }
 
 pub fn Book.children(self, id: Id) -> List<Id> {
+  claim every child: Id {
+    result.has(child) == (child < @items.size and @items[child].parents.has(id))
+  }
+
   @ids_where(child => @items[child].parents.has(id))
 }
 
@@ -190,10 +196,26 @@ spec fn expiry_of(book: Book, population: Str, made: Date, given: Date?) -> Date
   made.plus_days(care.backup_days)
 }
 
+spec fn are_one_population(book: Book, ids: Sources) -> Bool {
+  book.has_all(ids)
+    and every id in ids { book.items[id].population == book.items[ids[0]].population }
+}
+
+spec fn can_pool(book: Book, sources: Sources, date: Date) -> Bool {
+  stock.can_draw_all(book, sources, date) and are_one_population(book, sources)
+}
+
+// A name can be used again, with the same spelling, once all of its records are void.
+spec fn is_free(book: Book, name: Str) -> Bool {
+  taken = book.find_population(name) else return true
+  taken == name and every id, item in book.items { item.population != name or book.is_void(id) }
+}
+
 // Starts a population, with its bottles at generation 0. Its founders may come from the bottles of
 // other populations, whose mix-ups then reach it too.
 pub fn Book.found(edit self, name: Name, care: Care, parents: [Id], counts: Counts, date: Date) {
   proved require @has_all(parents)
+  claim succeeds == (is_free(old self, name) and stock.can_draw_all(old self, parents, date))
   claim if fails { identical(self, old self) }
   claim if succeeds {
     adds(
@@ -235,6 +257,7 @@ pub fn Book.set_care(edit self, population: Name, care: Care) {
 // Moves a population on to fresh bottles. Each of them descends from all of the parents.
 pub fn Book.transfer(edit self, parents: Sources, counts: Counts, date: Date) {
   proved require @has_all(parents)
+  claim succeeds == can_pool(old self, parents, date)
   claim if fails { identical(self, old self) }
   claim if succeeds {
     adds(
@@ -261,6 +284,10 @@ pub fn Book.transfer(edit self, parents: Sources, counts: Counts, date: Date) {
 // Retains flies from these bottles as backups, which are of the same generation.
 pub fn Book.back_up(edit self, parents: Sources, counts: Counts, date: Date, expiry: Date?) {
   proved require @has_all(parents)
+  claim succeeds
+    == (can_pool(old self, parents, date)
+      and expiry_of(old self, (old @items)[parents[0]].population, date, expiry) is some(expires)
+      and date <= expires)
   claim if fails { identical(self, old self) }
   claim if succeeds {
     adds(
@@ -286,6 +313,7 @@ pub fn Book.back_up(edit self, parents: Sources, counts: Counts, date: Date, exp
 // Records flies that were taken for study. They may come from a bottle that's no longer in use.
 pub fn Book.sample(edit self, source: Id, flies: Flies, note: Str, date: Date) {
   require source < @items.size
+  claim succeeds == stock.existed(old self, source, date)
   claim if fails { identical(self, old self) }
   claim if succeeds {
     adds(
@@ -386,6 +414,7 @@ pub fn Book.void(edit self, id: Id) {
 // sources are of different populations.
 fn Book.leading_source(self, sources: Sources) -> Id {
   proved require @has_all(sources)
+  claim succeeds == are_one_population(self, sources)
   claim if succeeds {
     sources.has(result) and every source in sources {
       @items[source].population == @items[result].population

@@ -4,9 +4,57 @@ import ./book { Book, is_bottle }
 import ./label { Id }
 import ./refusal { Refusal }
 
+// The item is one of the population's working bottles, past or present.
+pub spec fn is_bottle_of(book: Book, population: Str, id: Id) -> Bool {
+  id < book.items.size
+    and book.items[id].kind is :founder | :transferred | :restarted
+    and book.items[id].population == population
+    and book.removed.get(id) is not some(:void)
+}
+
+spec fn is_newest(book: Book, population: Str, id: Id) -> Bool {
+  is_bottle_of(book, population, id) and every other in 0..book.items.size {
+    if is_bottle_of(book, population, other) { other <= id }
+  }
+}
+
+pub spec fn is_current_line(book: Book, population: Str, line: Id) -> Bool {
+  any id in 0..book.items.size {
+    is_newest(book, population, id) and book.items[id].line == line
+  }
+}
+
+pub spec fn existed(book: Book, id: Id, date: Date) -> Bool {
+  id < book.items.size and book.items[id].made <= date and book.removed.get(id) is not some(:void)
+}
+
+spec fn is_transfer_from(book: Book, id: Id, child: Id) -> Bool {
+  child < book.items.size
+    and book.items[child].kind is :transferred
+    and book.items[child].parents.has(id)
+    and book.removed.get(child) is not some(:void)
+}
+
+spec fn was_transferred_before(book: Book, id: Id, date: Date) -> Bool {
+  any child, item in book.items { is_transfer_from(book, id, child) and item.made < date }
+}
+
+// The rule for the source of a transfer, a backup or a founding.
+pub spec fn can_draw(book: Book, id: Id, date: Date) -> Bool {
+  existed(book, id, date)
+    and book.items[id].kind is :founder | :transferred | :restarted
+    and not book.removed.has(id)
+    and is_current_line(book, book.items[id].population, book.items[id].line)
+    and not was_transferred_before(book, id, date)
+}
+
+pub spec fn can_draw_all(book: Book, sources: [Id], date: Date) -> Bool {
+  every at, id in sources { can_draw(book, id, date) and not sources[..at].has(id) }
+}
+
 // Fails unless flies could have been drawn from each of these bottles on this date.
 pub fn check_sources(book: Book, sources: [Id], date: Date) {
-  claim if succeeds { sources.all(id => is_bottle(book.items[id].kind)) }
+  claim succeeds == can_draw_all(book, sources, date)
 
   for at, id in sources {
     // The same label twice is probably a slip for another, whose ancestry would be lost.
@@ -25,6 +73,8 @@ pub fn check_sources(book: Book, sources: [Id], date: Date) {
 }
 
 pub fn check_existed(book: Book, id: Id, date: Date) {
+  claim succeeds == existed(book, id, date)
+
   if book.is_void(id) { fail Refusal.void(book.label(id)) }
   made = book.items[id].made
   if date < made { fail Refusal.not_made_yet(book.label(id), made) }
@@ -32,10 +82,18 @@ pub fn check_existed(book: Book, id: Id, date: Date) {
 
 // Returns the day on which a bottle was first transferred.
 fn transfer_date(book: Book, id: Id) -> Date? {
-  book.children(id)
+  claim if result is some(first) {
+    any child, item in book.items { is_transfer_from(book, id, child) and item.made == first }
+  }
+
+  claim every child, item in book.items {
+    if is_transfer_from(book, id, child) { result is some(first) and first <= item.made }
+  }
+
+  transfers = book.children(id)
     .filter(child => book.items[child].kind is :transferred and not book.is_void(child))
-    .map(child => book.items[child].made)
-    .min()
+  prove every child: Id { transfers.has(child) == is_transfer_from(book, id, child) }
+  transfers.map(child => book.items[child].made).min()
 }
 
 // A bottle is retired once its population has restarted without it.
@@ -45,11 +103,16 @@ fn is_retired(book: Book, id: Id) -> Bool {
 
 // The line that a population's latest restart began, or else its founding.
 fn current_line(book: Book, population: Str) -> Id? {
+  claim every line: Id { (result == line) == is_current_line(book, population, line) }
+
   book.items[try bottles(book, population).last()].line
 }
 
 // Every working bottle that a population has had, in the order they were recorded.
 pub fn bottles(book: Book, population: Str) -> List<Id> {
+  claim every id: Id { result.has(id) == is_bottle_of(book, population, id) }
+  claim result.is_sorted()
+
   book.ids_where(
     id => is_bottle(book.items[id].kind)
       and book.items[id].population == population
