@@ -66,7 +66,8 @@ pub type Book {
   }
 
   claim every item in @items { item.kind is :founder or item.parents.size > 0 }
-  claim every id, item in @items { item.generation <= id }
+  claim every id, item in @items { item.generation <= id and item.line <= id }
+  claim every id, _ in @removed { id < @items.size }
 
   // Parents come before their children, so ancestry can be traced in one pass.
   claim every id, item in @items {
@@ -74,7 +75,11 @@ pub type Book {
   }
 
   claim every item in @items {
-    every parent in item.parents { parent < @items.size and is_fit_parent(@items[parent], item) }
+    every parent in item.parents {
+      parent < @items.size
+        and is_fit_parent(@items[parent], item)
+        and is_in_right_line(@items[parent], item)
+    }
   }
 
   // A label comes from an item's position, so this is also why none is ever reused.
@@ -99,6 +104,12 @@ fn is_fit_parent(parent: Item, child: Item) -> Bool {
     and child.made <= expires
     and child.population == parent.population
     and child.generation == parent.generation
+}
+
+// Only a founding or a restart leaves its parents' line.
+fn is_in_right_line(parent: Item, child: Item) -> Bool {
+  if child.kind is :founder | :restarted { return child.line > parent.line }
+  child.line == parent.line and child.population == parent.population
 }
 
 spec fn keeps_items(before: Book, after: Book) -> Bool {
@@ -270,6 +281,15 @@ pub fn Book.transfer(edit self, parents: Sources, counts: Counts, date: Date) {
     )
   }
 
+  // The fresh bottles take the place of their parents, and of no others.
+  claim if succeeds {
+    every id, item in @items {
+      stock.is_live(self, item.population, id)
+        == (id >= old @items.size
+          or (stock.is_live(old self, item.population, id) and not parents.has(id)))
+    }
+  }
+
   stock.check_sources(self, parents, date)
   parent = copy @items[@leading_source(parents)]
   @add_each(counts, Item {
@@ -351,6 +371,28 @@ pub fn Book.restart(edit self, population: Str, backup: Id, counts: Counts, date
     )
   }
 
+  // The new bottles alone carry the population, and nothing can be drawn from its older ones.
+  claim if succeeds {
+    every id in 0..@items.size {
+      stock.is_live(self, population, id) == (id >= old @items.size)
+    }
+  }
+
+  claim if succeeds {
+    every id, item in old @items {
+      if item.population == population {
+        every day: Date { not stock.can_draw(self, id, day) }
+      }
+    }
+  }
+
+  // No other population loses a bottle.
+  claim every id, item in old @items {
+    if item.population != population {
+      stock.is_live(self, item.population, id) == stock.is_live(old self, item.population, id)
+    }
+  }
+
   is_flagged = ancestry.flags(self)[backup]
   if backups.objection(self, population, backup, date, is_flagged) is some(objection) {
     fail Refusal.unusable_backup(@label(backup), objection)
@@ -364,6 +406,11 @@ pub fn Book.restart(edit self, population: Str, backup: Id, counts: Counts, date
     parents: [backup],
     line: @items.size,
   })
+
+  prove stock.is_bottle_of(self, population, @items.size - 1)
+  prove every line: Id {
+    if stock.is_current_line(self, population, line) { line == old @items.size }
+  }
 }
 
 pub fn Book.report_mixup(edit self, compromised: Sources, note: Str, today: Date) {
@@ -390,6 +437,8 @@ pub fn Book.withdraw(edit self, at: Size) {
 
 // Marks an item as gone. It stays in the ancestry, and can still be named in a mix-up.
 pub fn Book.discard(edit self, id: Id) {
+  require id < @items.size
+
   if @is_void(id) { fail Refusal.void(@label(id)) }
   @removed[id] = :discarded
 }
@@ -401,6 +450,8 @@ pub fn Book.undo_discard(edit self, id: Id) {
 
 // Strikes out a record for good. Its label stays taken.
 pub fn Book.void(edit self, id: Id) {
+  require id < @items.size
+
   // Recording the bottle again would otherwise clear it of the mix-up.
   if ancestry.reported(self).has(id) { fail Refusal.in_a_mixup(@label(id)) }
   if @children(id).first_where(child => not @is_void(child)) is some(child) {
@@ -436,6 +487,8 @@ fn Book.add_each(edit self, counts: [Flies], item: Item) {
   proved require @has_all(item.parents) and @populations.has(item.population)
   proved require (item.kind is :founder or item.parents.size > 0) and item.generation <= @items.size
   proved require item.parents.all(parent => is_fit_parent(@items[parent], item))
+  proved require item.parents.all(parent => is_in_right_line(@items[parent], item))
+  proved require item.line <= @items.size
   claim @items == old @items + counts.map(flies => Item { ..item, flies })
 
   @items.append(counts.map(flies => Item { ..item, flies }))

@@ -422,6 +422,19 @@ test "a book whose ancestry is broken is rejected" with scenarios {
   })
 }
 
+test "a book with a bottle in the wrong line, or a mark on no item, is rejected" with scenarios {
+  with_book(["found A -n 100", "transfer A-1 -n 100", "discard A-2"], () => {
+    saved = read_file("flybook.json") else panic("the book was saved")
+    (right, wrong) = each(
+      (`[0],"line":0`, `[0],"line":1`),
+      (`"line":0`, `"line":2`),
+      (`[1,"discarded"]`, `[2,"discarded"]`),
+    )
+    write_file("flybook.json", saved.replace(right, wrong))
+    expect run_command("status").stderr.contains("can't be read as a book")
+  })
+}
+
 table Job  | arguments: Str {
   transfer | "transfer A-6 -n 150 --backup 60"
   mixup    | "mixup A-2"

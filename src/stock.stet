@@ -39,6 +39,14 @@ spec fn was_transferred_before(book: Book, id: Id, date: Date) -> Bool {
   any child, item in book.items { is_transfer_from(book, id, child) and item.made < date }
 }
 
+// The bottle carries its population now, and awaits its transfer.
+pub spec fn is_live(book: Book, population: Str, id: Id) -> Bool {
+  is_bottle_of(book, population, id)
+    and not book.removed.has(id)
+    and is_current_line(book, population, book.items[id].line)
+    and not any child in 0..book.items.size { is_transfer_from(book, id, child) }
+}
+
 // The rule for the source of a transfer, a backup or a founding.
 pub spec fn can_draw(book: Book, id: Id, date: Date) -> Bool {
   existed(book, id, date)
@@ -122,8 +130,34 @@ pub fn bottles(book: Book, population: Str) -> List<Id> {
 
 // The bottles that carry a population now: those of its current line that await their transfer.
 pub fn live_bottles(book: Book, population: Str) -> List<Id> {
+  claim every id: Id { result.has(id) == is_live(book, population, id) }
+
   line = current_line(book, population)
   in_line = bottles(book, population).filter(id => book.items[id].line == line)
-  transferred = Set.of(in_line.flat_map(id => book.items[id].parents))
+  transferred = parents_of(book, in_line)
+  prove every id: Id {
+    in_line.has(id) == (is_bottle_of(book, population, id) and book.items[id].line == line)
+  }
+
+  // Within a line, a bottle can only come from another by a transfer.
+  prove every id in in_line {
+    every child, item in book.items {
+      is_transfer_from(book, id, child) == (in_line.has(child) and item.parents.has(id))
+    }
+  }
+
+  prove every id in in_line {
+    transferred.has(id) == any child in 0..book.items.size { is_transfer_from(book, id, child) }
+  }
+
   in_line.filter(id => not transferred.has(id) and not book.removed.has(id))
+}
+
+fn parents_of(book: Book, ids: [Id]) -> Set<Id> {
+  proved require every id in ids { id < book.items.size }
+  claim every parent: Id {
+    result.has(parent) == any id in ids { book.items[id].parents.has(parent) }
+  }
+
+  Set.of(ids.flat_map(id => book.items[id].parents))
 }
