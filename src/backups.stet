@@ -62,6 +62,13 @@ spec fn is_as_good(backup: Item, other: Item) -> Bool {
 
 // The backups that have expired and are still on the shelf.
 pub fn expired(book: Book, date: Date) -> List<Id> {
+  // Clearing these away never costs a population a backup that it could have restarted from.
+  claim every id in result {
+    id < book.items.size
+      and book.items[id].kind is :backup(_)
+      and not is_usable(book, book.items[id].population, id, date)
+  }
+
   book.ids_where(
     id => book.items[id].kind is :backup(expires) and expires < date and not book.removed.has(id)
   )

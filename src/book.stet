@@ -88,6 +88,17 @@ pub type Book {
   // Only a withdrawal can take a mix-up out of force.
   claim every method except [withdraw] { keeps_mixups(old self, self) }
 
+  // A void is final.
+  claim every method {
+    every id: Id {
+      if (old @removed).get(id) is some(:void) { @removed.get(id) is some(:void) }
+    }
+  }
+
+  claim every method except [discard, undo_discard, void] { identical(@removed, old @removed) }
+  claim every method except [report_mixup] { @mixups.size == old @mixups.size }
+  claim every method except [found, set_care] { identical(@populations, old @populations) }
+
   // Only a restart can make a bottle from a backup, so nothing skips the check that it's clean.
   claim every pub method except [restart] {
     every id in (old @items.size)..@items.size { @items[id].kind is not :restarted }
@@ -429,21 +440,35 @@ pub fn Book.report_mixup(edit self, compromised: Sources, note: Str, today: Date
 // Takes back a report that was a false alarm.
 pub fn Book.withdraw(edit self, at: Size) {
   require at < @mixups.size
-  claim @mixups.size == old @mixups.size and @mixups[at].is_withdrawn
+  claim @mixups.size == old @mixups.size
+    and @mixups[at] == Mixup { ..(old @mixups)[at], is_withdrawn: true }
   claim every other, mixup in old @mixups { other == at or @mixups[other] == mixup }
 
   @mixups[at].is_withdrawn = true
 }
 
+// Says that this item has this mark in `after`, and that the other items and marks are as they
+// were.
+spec fn marks(before: Book, after: Book, id: Id, mark: Removal?) -> Bool {
+  after.items == before.items and every other: Id {
+    after.removed.get(other) == if other == id { mark } else { before.removed.get(other) }
+  }
+}
+
 // Marks an item as gone. It stays in the ancestry, and can still be named in a mix-up.
 pub fn Book.discard(edit self, id: Id) {
   require id < @items.size
+  claim fails == (old self).is_void(id)
+  claim if fails { identical(self, old self) } else { marks(old self, self, id, :discarded) }
 
   if @is_void(id) { fail Refusal.void(@label(id)) }
   @removed[id] = :discarded
 }
 
 pub fn Book.undo_discard(edit self, id: Id) {
+  claim succeeds == ((old @removed).get(id) is some(:discarded))
+  claim if fails { identical(self, old self) } else { marks(old self, self, id, none) }
+
   if @removed.get(id) is not some(:discarded) { fail Refusal.not_discarded(@label(id)) }
   _ = @removed.swap_remove(id)
 }
@@ -451,6 +476,10 @@ pub fn Book.undo_discard(edit self, id: Id) {
 // Strikes out a record for good. Its label stays taken.
 pub fn Book.void(edit self, id: Id) {
   require id < @items.size
+  claim fails
+    == (ancestry.is_reported(old self, id)
+      or any child, item in old @items { item.parents.has(id) and not (old self).is_void(child) })
+  claim if fails { identical(self, old self) } else { marks(old self, self, id, :void) }
 
   // Recording the bottle again would otherwise clear it of the mix-up.
   if ancestry.reported(self).has(id) { fail Refusal.in_a_mixup(@label(id)) }

@@ -5,6 +5,7 @@ import settings
 import system
 import time { Date }
 import zone
+import ./book { Book }
 import ./commands
 import ./daily_reports
 import ./mixup_reports
@@ -15,6 +16,12 @@ import ./reports
 import ./storage { StorageError }
 
 fn run(command: Command, path: Path, today: Date) -> Text {
+  // Nothing is taken off the shelf, put back or cleared of a mix-up as a side effect of other work.
+  claim before Book.discard(_, _) { command is :discard(_) | :discard_expired }
+  claim before Book.undo_discard(_, _) { command is :undo_discard(_) }
+  claim before Book.void(_, _) { command is :void(_) }
+  claim before Book.withdraw(_, _) { command is :withdraw(_) }
+
   match command {
     :init => {
       storage.create(path)
