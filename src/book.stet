@@ -169,12 +169,27 @@ pub fn Book.care(self, population: Str) -> Care {
 
 // Returns the population's name as it was first written, since people may type it in any case.
 pub fn Book.find_population(self, typed: Str) -> Name? {
+  claim if result is some(name) { @populations.has(name) and name.equals_no_case_ascii(typed) }
+  claim every name, _ in @populations {
+    if name.equals_no_case_ascii(typed) { result is not none }
+  }
+
   @populations.keys().first_where(name => name.equals_no_case_ascii(typed))
 }
 
-// Returns the item that has this label, in any case.
+// What was typed is this item's label, in any case.
+pub spec fn Book.is_labeled(self, id: Id, typed: Str) -> Bool {
+  id < @items.size and label.spells(typed, @items[id].population, id)
+}
+
+// Returns the one item that has this label.
 pub fn Book.find(self, typed: Str) -> Id? {
-  claim if result is some(id) { id < @items.size }
+  claim if result is some(id) { @is_labeled(id, typed) }
+  claim every id, item in @items {
+    if @is_labeled(id, typed) { result == id }
+  } by {
+    label.reads_back_in_any_case(item.population, id, typed)
+  }
 
   id = try label.id_in(typed)
   if id < @items.size and @label(id).equals_no_case_ascii(typed) { id } else { none }

@@ -1,5 +1,6 @@
 // The commands that change the book. Each returns what to print once the book is saved.
 import time { Date }
+import ./ancestry
 import ./backups
 import ./book { Book, Care }
 import ./label { Id, Name }
@@ -59,6 +60,15 @@ pub fn sample(edit book: Book, label: Str, given: Sample, today: Date) -> Text {
 }
 
 pub fn report_mixup(edit book: Book, labels: Labels, given: Report, today: Date) -> Text {
+  // The report is about the items whose labels were typed, and no others.
+  claim if succeeds {
+    every id: Id {
+      ancestry.is_reported(book, id)
+        == (ancestry.is_reported(old book, id)
+          or any typed in labels { (old book).is_labeled(id, typed) })
+    }
+  }
+
   book.report_mixup(find_all(book, labels), given.note else "", today)
   mixup_reports.traced(book, book.mixups.size - 1, today)
 }
@@ -70,6 +80,17 @@ pub fn withdraw(edit book: Book, number: Int, today: Date) -> Text {
 }
 
 pub fn restart(edit book: Book, name: Str, given: Restart, today: Date) -> Text {
+  // The restart is of the population that was typed, from the backup whose label was typed.
+  claim if succeeds {
+    (old book).find(given.from) is some(backup)
+      and every item in book.items[old book.items.size..] {
+        item.parents == [backup]
+          and item.population.equals_no_case_ascii(name)
+          and item.made == (given.date else today)
+          and backups.is_usable(old book, item.population, backup, item.made)
+      }
+  }
+
   first_new = book.items.size
   book.restart(
     find_population(book, name),
@@ -122,7 +143,13 @@ pub fn find(book: Book, label: Str) -> Id {
   book.find(label) else fail Refusal.unknown_label(label)
 }
 
-fn find_all(book: Book, labels: [Text]) -> List<Id> { labels.map(label => find(book, label)) }
+fn find_all(book: Book, labels: [Text]) -> List<Id> {
+  claim if succeeds {
+    result.size == labels.size and every at, id in result { book.is_labeled(id, labels[at]) }
+  }
+
+  labels.map(label => find(book, label))
+}
 
 fn work_date(given: Date?, today: Date) -> Date {
   date = given else today

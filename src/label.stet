@@ -14,7 +14,19 @@ fn is_name(text: Str) -> Bool {
     and text.bytes.all(byte => byte.is_letter() or byte.is_digit() or byte is '-' | '.' | '_')
 }
 
-pub fn text(population: Str, id: Id) -> Text { "{population}-{id + 1}" }
+spec fn spelling(population: Str, id: Id) -> [u8] {
+  population.bytes + "-" + signed_decimal(id + 1)
+}
+
+pub spec fn spells(typed: Str, population: Str, id: Id) -> Bool {
+  spelling(population, id).equals_no_case_ascii(typed)
+}
+
+pub fn text(population: Str, id: Id) -> Text {
+  claim result.bytes == spelling(population, id)
+
+  "{population}-{id + 1}"
+}
 
 // Returns the position that a label names, without looking at its population.
 pub fn id_in(label: Str) -> Id? {
@@ -30,6 +42,19 @@ pub proof fn labels_differ(population: Str, id: Id, other_population: Str, other
 }
 
 pub proof fn reads_back(population: Str, id: Id) { claim id_in(text(population, id)) == id }
+
+pub proof fn reads_back_in_any_case(population: Str, id: Id, typed: Str) {
+  claim if spells(typed, population, id) { id_in(typed) == id }
+
+  if not spells(typed, population, id) { return }
+
+  // Only the population's name has letters, so the rest was typed exactly.
+  digits = signed_decimal(id + 1)
+  prove typed.bytes[population.size] == '-'
+  prove every digit in digits { digit is '0'..='9' }
+  prove every at, digit in digits { typed.bytes[population.size + 1 + at] == digit }
+  prove typed.bytes[population.size + 1..] == digits
+}
 
 expect text("C1", 0) == "C1-1" and id_in("cold-2-17") == 16
 expect id_in(each("C1", "C1-", "C1-0", "C1-x", "C1-99999999999999999999")) is none
