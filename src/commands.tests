@@ -1,0 +1,450 @@
+// Plays random lab histories through the commands, and on a plain model that's written from the
+// rules in NOTES.md and calls none of the book's code.
+import json
+import ./book { Flies, Removal }
+import ./census
+import ./stock
+
+type Few = Int where 0 <= it <= 3
+
+// Most picks are of something that a technician would use, so that histories get deep.
+type Pick = newest_live | live(Few) | backup(Few) | recent(Few) | anywhere(u8)
+type Picks = one(Pick) | two(Pick, Pick) | all_live(Pick)
+
+// These fall on and around the limits of `usual_care`.
+type Count = Int where 1 <= it <= 8
+type Fresh = List<Count> where 1 <= it.size <= 3
+
+table When  | days_ago: Int? {
+  unsaid    | none
+  today     | 0
+  yesterday | 1
+  earlier   | 3
+}
+
+type Step =
+  | found(name: Few, from: Picks?, Fresh, When)
+  | transfer(Picks, Fresh, When)
+  | transfer_and_back_up(Picks, Fresh, backups: Fresh, When)
+  | back_up(Picks, Fresh, lasts: Few?, When)
+  | sample(Pick, When)
+  | mixup(Picks)
+  | withdraw(Few)
+  | restart(backup: Few, Fresh, When)
+  | restart_from_anything(population_of: Pick, Pick, When)
+  | discard(Picks)
+  | discard_expired
+  | undo_discard(Picks)
+  | undo_last_discard
+  | void(Picks)
+  | set_care(Pick, days: Few, min_flies: Count, quarters: Few)
+  | wait(days: Few)
+
+type Role = founder | transferred | restarted | backup(last_day: Int) | sample
+
+type Entry {
+  population: Text,
+  role: Role,
+  day: Int,
+  generation: Int = 0,
+
+  // Which of the lab's foundings and restarts its line began with.
+  start: Int,
+  flies: Int = 0,
+  parents: List<Id> = [],
+  ancestors: Set<Id> = Set(),
+  mark: Removal? = none,
+}
+
+type Model {
+  day: Int = 0,
+  starts: Int = 0,
+  care: Map<Text, Care> = Map(),
+  entries: List<Entry> = [],
+
+  // One that's withdrawn names nothing.
+  mixups: List<List<Id>> = [],
+}
+
+const usual_care = Care { transfer_days: 2, backup_days: 4, min_flies: 3, drop_percent: 50 }
+
+fn as_options(care: Care) -> CareOptions {
+  Care { transfer_days, backup_days, min_flies, drop_percent } = care
+  CareOptions { transfer_days, backup_days, min_flies, drop_percent }
+}
+
+fn date_of(day: Int) -> Date {
+  Date { year: 2026, month: 12, day: 28 }.plus_days(day) else panic("a history is short")
+}
+
+fn Model.day_of(self, when: When) -> Int { @day - (when.days_ago else 0) }
+
+fn Model.typed_date(self, when: When) -> Date? { when.days_ago.map(days => date_of(@day - days)) }
+
+fn Model.label(self, id: Id) -> Text { "{@entries[id].population}-{id + 1}" }
+
+fn Model.typed(self, ids: [Id]) -> List<Text> { ids.map(id => @label(id).lower_ascii()) }
+
+fn Model.ids(self, is_wanted: fn(Id, Entry) -> Bool) -> List<Id> {
+  var ids = List<Id>()
+  for id, entry in @entries {
+    if is_wanted(id, entry) { ids.push(id) }
+  }
+
+  ids
+}
+
+fn Entry.is_void(self) -> Bool { @mark is some(:void) }
+
+fn Entry.counts_as_bottle(self) -> Bool {
+  @role is :founder | :transferred | :restarted and not @is_void()
+}
+
+fn Model.is_flagged(self, id: Id) -> Bool {
+  @mixups.any(roots => roots.any(root => @entries[id].ancestors.has(root)))
+}
+
+fn Model.is_retired(self, id: Id) -> Bool {
+  @entries.any(
+    other => other.role is :restarted
+      and not other.is_void()
+      and other.population == @entries[id].population
+      and other.start > @entries[id].start
+  )
+}
+
+fn Model.is_in_use(self, id: Id, day: Int) -> Bool {
+  entry = @entries[id]
+  was_transferred = @entries.any(
+    child => child.role is :transferred
+      and not child.is_void()
+      and child.parents.has(id)
+      and child.day < day
+  )
+  entry.counts_as_bottle()
+    and entry.mark is none
+    and entry.day <= day
+    and not was_transferred
+    and not @is_retired(id)
+}
+
+fn Model.is_live(self, id: Id) -> Bool { @is_in_use(id, @day + 1) }
+
+fn Model.live(self, population: Str) -> List<Id> {
+  @ids((id, entry) => entry.population == population and @is_live(id))
+}
+
+fn Model.can_draw(self, ids: [Id], day: Int) -> Bool {
+  Set.of(ids).size == ids.size and ids.all(id => @is_in_use(id, day))
+}
+
+fn Model.can_pool(self, ids: [Id], day: Int) -> Bool {
+  @can_draw(ids, day) and Set.of(ids.map(id => @entries[id].population)).size == 1
+}
+
+fn Model.can_restart(self, population: Str, id: Id, day: Int) -> Bool {
+  entry = @entries[id]
+  entry.role is :backup(last_day)
+    and entry.day <= day <= last_day
+    and entry.population == population
+    and entry.mark is none
+    and not @is_flagged(id)
+}
+
+fn Model.best_backup(self, population: Str, day: Int) -> Id? {
+  @ids((id, _) => @can_restart(population, id, day))
+    .sorted_by(id => (@entries[id].generation, @entries[id].flies))
+    .last()
+}
+
+fn Model.expired(self, day: Int) -> List<Id> {
+  @ids((_, entry) => entry.role is :backup(last_day) and last_day < day and entry.mark is none)
+}
+
+// Counts back from the last of these, or else picks the book's first item.
+fn from_last(ids: [Id], back: Int) -> Id {
+  if ids.is_empty() { 0 } else { ids[ids.size - 1 - back % ids.size] }
+}
+
+fn Model.pick(self, pick: Pick) -> Id {
+  match pick {
+    :newest_live => @pick(:live(0))
+    :live(back) => from_last(@ids((id, _) => @is_live(id)), back)
+    :backup(back) => from_last(@ids((_, entry) => entry.role is :backup(_)), back)
+    :recent(back) => from_last(@ids((_, _) => true), back)
+    :anywhere(back) => from_last(@ids((_, _) => true), back)
+  }
+}
+
+fn Model.pick_all(self, picks: Picks) -> List<Id> {
+  match picks {
+    :one(pick) => [@pick(pick)]
+    :two(one, other) => [@pick(one), @pick(other)]
+    :all_live(pick) => {
+      live = @live(@entries[@pick(pick)].population)
+      if live.is_empty() { [@pick(pick)] } else { live }
+    }
+  }
+}
+
+fn Model.add(edit self, parents: [Id], fresh: [Count], entry: Entry) {
+  for flies in fresh {
+    var ancestors = Set<Id>()
+    ancestors.add(@entries.size)
+    for parent in parents { ancestors.add_all(@entries[parent].ancestors) }
+    @entries.push(Entry { ..entry, flies, parents: copy parents, ancestors, mark: none })
+  }
+}
+
+// Adds items that stay in their parents' line.
+fn Model.draw(edit self, parents: [Id], fresh: [Count], role: Role, day: Int) {
+  highest = parents.map(id => @entries[id].generation).max() else panic("there is a parent")
+  generation = if role is :transferred { highest + 1 } else { highest }
+  @add(parents, fresh, Entry { ..@entries[parents[0]], role, day, generation })
+}
+
+fn Model.backup_days(self, id: Id) -> Int { @care[@entries[id].population].backup_days }
+
+// The book and the model, which take each step together.
+type Lab { book: Book = Book.new(), model: Model = Model {} }
+
+fn as_flies(fresh: [Count]) -> List<Flies> { fresh.map(count => Flies(count)) }
+
+// Expects a command to be accepted just when the model allows it. As in storage.update, the book is
+// kept only if it was.
+fn Lab.agrees(
+  edit self,
+  is_allowed: Bool,
+  command: fn(edit Book, Date) -> Text fails Refusal,
+) -> Bool {
+  var changed = copy @book
+  _ = command(edit changed, date_of(@model.day)) catch _ {
+    expect not is_allowed
+    return false
+  }
+
+  expect is_allowed
+  @book = changed
+  true
+}
+
+fn Lab.found(edit self, name: Name, parents: [Id], fresh: Fresh, when: When) {
+  day = @model.day_of(when)
+  given = Found {
+    from: @model.typed(parents),
+    flies: as_flies(fresh),
+    date: @model.typed_date(when),
+  }
+
+  is_free = @model.entries.all(
+    entry => entry.population.lower_ascii() != name.lower_ascii()
+      or (entry.population == name and entry.is_void())
+  )
+  is_allowed = is_free and @model.can_draw(parents, day)
+  care = as_options(usual_care)
+  if @agrees(is_allowed, (edit book, today) => found(edit book, name, given, care, today)) {
+    @model.starts += 1
+    @model.care[name] = usual_care
+    @model.add(parents, fresh, Entry {
+      population: name,
+      role: :founder,
+      day,
+      start: @model.starts,
+    })
+  }
+}
+
+fn Lab.transfer(edit self, parents: [Id], fresh: Fresh, retained: [Count], when: When) {
+  day = @model.day_of(when)
+  labels = @model.typed(parents)
+  given = Transfer {
+    flies: as_flies(fresh),
+    backups: as_flies(retained),
+    date: @model.typed_date(when),
+  }
+
+  is_allowed = @model.can_pool(parents, day)
+  if @agrees(is_allowed, (edit book, today) => transfer(edit book, labels, given, today)) {
+    @model.draw(parents, fresh, :transferred, day)
+    @model.draw(parents, retained, :backup(day + @model.backup_days(parents[0])), day)
+  }
+}
+
+fn Lab.back_up(edit self, parents: [Id], fresh: Fresh, lasts: Few?, when: When) {
+  day = @model.day_of(when)
+  last_day = day + (lasts.map(days => days - 1) else @model.backup_days(parents[0]))
+  labels = @model.typed(parents)
+  expires = lasts.map(_ => date_of(last_day))
+  given = Backup { flies: as_flies(fresh), expires, date: @model.typed_date(when) }
+  is_allowed = @model.can_pool(parents, day) and day <= last_day
+  if @agrees(is_allowed, (edit book, today) => back_up(edit book, labels, given, today)) {
+    @model.draw(parents, fresh, :backup(last_day), day)
+  }
+}
+
+fn Lab.sample(edit self, id: Id, when: When) {
+  day = @model.day_of(when)
+  source = @model.label(id)
+  given = Sample { flies: 1, note: none, date: @model.typed_date(when) }
+  is_allowed = not @model.entries[id].is_void() and @model.entries[id].day <= day
+  if @agrees(is_allowed, (edit book, today) => sample(edit book, source, given, today)) {
+    @model.draw([id], [1], :sample, day)
+  }
+}
+
+fn Lab.restart(edit self, population_of: Id, id: Id, fresh: Fresh, when: When) {
+  day = @model.day_of(when)
+  population = copy @model.entries[population_of].population
+  given = Restart { from: @model.label(id), flies: as_flies(fresh), date: @model.typed_date(when) }
+  is_allowed = @model.can_restart(population, id, day)
+  if @agrees(is_allowed, (edit book, today) => restart(edit book, population, given, today)) {
+    @model.starts += 1
+    @model.add([id], fresh, Entry {
+      ..@model.entries[id],
+      role: :restarted,
+      day,
+      start: @model.starts,
+    })
+  }
+}
+
+fn Lab.report_mixup(edit self, ids: [Id]) {
+  labels = @model.typed(ids)
+  given = Report { note: none }
+  is_allowed = ids.all(id => not @model.entries[id].is_void())
+  if @agrees(is_allowed, (edit book, today) => report_mixup(edit book, labels, given, today)) {
+    @model.mixups.push(copy ids)
+  }
+}
+
+// Discards or voids these items, or with no mark, undoes their discard.
+fn Lab.mark(edit self, ids: [Id], mark: Removal?) {
+  labels = @model.typed(ids)
+  is_allowed = ids.all(id => match mark {
+    some(:discarded) => not @model.entries[id].is_void()
+    none => @model.entries[id].mark is some(:discarded)
+    some(:void) => not @model.mixups.any(roots => roots.has(id))
+      and @model
+        .ids((_, entry) => entry.parents.has(id) and not entry.is_void())
+        .all(child => ids.has(child))
+  })
+
+  is_done = @agrees(is_allowed, (edit book, _) => match mark {
+    some(:discarded) => discard(edit book, labels)
+    none => undo_discard(edit book, labels)
+    some(:void) => void(edit book, labels)
+  })
+
+  if is_done {
+    for id in ids { @model.entries[id].mark = mark }
+  }
+}
+
+fn Lab.set_care(edit self, population: Text, care: Care) {
+  _ = @agrees(true, (edit book, _) => set_care(edit book, population, as_options(care)))
+  @model.care[population] = care
+}
+
+fn Lab.play(edit self, step: Step) {
+  model = copy @model
+  match step {
+    :found(name, from, fresh, when) => @found(
+      ["A", "B", "b", "B-1"][name],
+      from.map(picks => model.pick_all(picks)) else [],
+      fresh,
+      when,
+    )
+    :transfer(picks, fresh, when) => @transfer(model.pick_all(picks), fresh, [], when)
+    :transfer_and_back_up(picks, fresh, retained, when) =>
+      @transfer(model.pick_all(picks), fresh, retained, when)
+    :back_up(picks, fresh, lasts, when) => @back_up(model.pick_all(picks), fresh, lasts, when)
+    :sample(pick, when) => @sample(model.pick(pick), when)
+    :mixup(picks) => @report_mixup(model.pick_all(picks))
+    :withdraw(at) => if @agrees(
+      at < model.mixups.size,
+      (edit book, today) => withdraw(edit book, at + 1, today),
+    ) {
+      @model.mixups[at] = []
+    }
+    :restart(back, fresh, when) =>
+      @restart(model.pick(:backup(back)), model.pick(:backup(back)), fresh, when)
+    :restart_from_anything(owner, pick, when) =>
+      @restart(model.pick(owner), model.pick(pick), [4], when)
+    :discard(picks) => @mark(model.pick_all(picks), :discarded)
+    :discard_expired => {
+      _ = @agrees(true, (edit book, today) => discard_expired(edit book, today))
+      for id in model.expired(model.day) { @model.entries[id].mark = :discarded }
+    }
+    :undo_discard(picks) => @mark(model.pick_all(picks), none)
+    :undo_last_discard =>
+      @mark([from_last(model.ids((_, entry) => entry.mark is some(:discarded)), 0)], none)
+    :void(picks) => @mark(model.pick_all(picks), :void)
+    :set_care(pick, days, min_flies, quarters) => @set_care(
+      model.entries[model.pick(pick)].population,
+      Care {
+        transfer_days: days + 1,
+        backup_days: 5 - days,
+        min_flies,
+        drop_percent: 25 * (quarters + 1),
+      },
+    )
+    :wait(days) => @model.day += days + 1
+  }
+}
+
+fn Lab.check_items(self) {
+  flags = ancestry.flags(@book)
+  expect flags.size == @model.entries.size
+  for id, entry in @model.entries {
+    item = @book.items[id]
+    expect flags[id] == @model.is_flagged(id) and @book.removed.get(id) == entry.mark
+    expect item.generation == entry.generation and item.parents == entry.parents
+    expect item.made == date_of(entry.day) and item.flies == entry.flies
+    if entry.role is :backup(last_day) { expect item.kind == :backup(date_of(last_day)) }
+  }
+}
+
+fn Lab.check_population(self, population: Str) {
+  var totals = Map<(Int, Int), i128>()
+  for entry in @model.entries {
+    if entry.population == population and entry.counts_as_bottle() {
+      totals.get_or_insert((entry.start, entry.generation), 0) += entry.flies
+    }
+  }
+
+  expect stock.live_bottles(@book, population) == @model.live(population)
+  expect backups.best(@book, population, date_of(@model.day))
+    == @model.best_backup(population, @model.day)
+  expect census.generations(@book, population).map(each => (Int(each.number), each.flies))
+    == totals.map(((_, generation), flies) => (generation, flies))
+}
+
+// The printed trace has to name each descendant that isn't void, and nothing else.
+fn Lab.check_trace(self, at: Size) {
+  printed = mixup_reports.traced(@book, at, date_of(@model.day))
+  for id, entry in @model.entries {
+    is_affected = @model.mixups[at].any(root => entry.ancestors.has(root)) and not entry.is_void()
+    expect printed.contains("\n  {@model.label(id)} ") == is_affected
+  }
+}
+
+fn play_history(steps: [Step]) {
+  var lab = Lab {}
+  lab.found("A", [], [4, 4], :earlier)
+  for step in steps {
+    lab.play(step)
+    lab.check_items()
+    for population, _ in lab.model.care { lab.check_population(population) }
+  }
+
+  for at in 0..lab.model.mixups.size { lab.check_trace(at) }
+  expect json.decode_saved<Book>(json.encode(lab.book)) == lab.book
+}
+
+test "the commands agree with a plain model" (steps: List<Step>) { play_history(steps) }
+
+// Generated lists are mostly short, and seldom get as far as a second restart.
+test "the commands agree with a plain model through a long history" (steps: [Step; 60]) {
+  set_time_limit(120s)
+  play_history(steps)
+}
