@@ -3,6 +3,7 @@
 import json
 import ./book { Flies, Removal }
 import ./census
+import ./daily_reports
 import ./stock
 
 type Few = Int where 0 <= it <= 3
@@ -161,6 +162,118 @@ fn Model.expired(self, day: Int) -> List<Id> {
   @ids((_, entry) => entry.role is :backup(last_day) and last_day < day and entry.mark is none)
 }
 
+type Tally {
+  population: Text,
+  start: Int,
+  number: Int,
+  began: Int,
+  flies: Int,
+  flies_before: Int?,
+  is_partial: Bool,
+}
+
+fn Model.generation(self, start: Int, number: Int) -> List<Id> {
+  @ids(
+    (_, entry) => entry.counts_as_bottle() and entry.start == start and entry.generation == number
+  )
+}
+
+fn Model.tallies(self, population: Str) -> List<Tally> {
+  waiting = @live(population).filter(id => not @is_flagged(id))
+  var tallies = List<Tally>()
+  for id, entry in @entries {
+    if entry.population != population { continue }
+    bottles = @generation(entry.start, entry.generation)
+    if bottles.first() != id { continue }
+
+    previous = if entry.role is :restarted {
+      @generation(@entries[entry.parents[0]].start, @entries[entry.parents[0]].generation)
+    } else {
+      @generation(entry.start, entry.generation - 1)
+    }
+
+    is_newest = @generation(entry.start, entry.generation + 1).is_empty()
+    tallies.push(Tally {
+      population,
+      start: entry.start,
+      number: entry.generation,
+      began: entry.day,
+      flies: bottles.sum(bottle => @entries[bottle].flies),
+      flies_before: if entry.role is :founder {
+        none
+      } else {
+        previous.sum(bottle => @entries[bottle].flies)
+      },
+      is_partial: is_newest and previous.any(bottle => waiting.has(bottle)),
+    })
+  }
+
+  tallies
+}
+
+fn Tally.is_severe(self, care: Care) -> Bool {
+  has_fallen =
+    @flies_before is some(before) and 100 * (before - @flies) >= care.drop_percent * before
+  not @is_partial and (has_fallen or @flies < care.min_flies)
+}
+
+fn Model.severe_drops(self) -> List<Tally> {
+  @care.keys().flat_map(name => @tallies(name).filter(tally => tally.is_severe(@care[name])))
+}
+
+fn Tally.warning(self) -> Text {
+  from = @flies_before.map(before => "from {before} ") else ""
+  "{@population}: severe drop at generation {@number} on {date_of(@began)}, {from}to {@flies.with_noun("fly", "flies")}"
+}
+
+fn Model.labels(self, ids: [Id]) -> Text { ids.map(id => @label(id)).join(", ") }
+
+fn Model.proposal(self, population: Str, day: Int) -> Text {
+  id = @best_backup(population, day)
+    else return "there's no clean, unexpired backup to restart from"
+  entry = @entries[id]
+  :backup(last_day) = entry.role else panic("only a backup can be restarted from")
+  "restart from {@label(id)} at generation {entry.generation} "
+    + "({entry.flies.with_noun("fly", "flies")}, expires {date_of(last_day)})"
+}
+
+fn Model.advice(self, population: Str) -> Text {
+  clean = @live(population).filter(id => not @is_flagged(id))
+  if clean.is_empty() { return @proposal(population, @day) }
+  if @live(population).any(id => @is_flagged(id)) {
+    return "{@proposal(population, @day)}. Still clean: {@labels(clean)}"
+  }
+
+  "no restart is needed, as its current bottles are clean"
+}
+
+fn Model.tasks(self, population: Str, day: Int) -> List<Text> {
+  flagged = @live(population).filter(id => @is_flagged(id))
+  clean = @live(population).filter(id => not @is_flagged(id))
+  has_backup = @best_backup(population, day) is not none
+  has_ended = flagged.is_empty() and clean.is_empty() and not has_backup
+  expired = @expired(day).filter(id => @entries[id].population == population)
+
+  var tasks = List<Text>()
+  if not flagged.is_empty() { tasks.push("set aside {@labels(flagged)} (FLAGGED)") }
+  if clean.is_empty() and not has_ended { tasks.push(@proposal(population, day)) }
+  for made in Set.of(clean.map(id => @entries[id].day)) {
+    bottles = @labels(clean.filter(id => @entries[id].day == made))
+    days_late = day - (made + @care[population].transfer_days)
+    if days_late == 0 { tasks.push("transfer {bottles}") }
+    if days_late > 0 {
+      tasks.push("transfer {bottles} ({days_late.with_noun("day", "days")} late)")
+    }
+  }
+
+  if not clean.is_empty() and not has_backup {
+    tasks.push("retain a backup, as there's no clean, unexpired one")
+  }
+
+  if not expired.is_empty() { tasks.push("discard {@labels(expired)} (expired)") }
+  tasks.map(task => "{population}: {task}")
+}
+
 // Counts back from the last of these, or else picks the book's first item.
 fn from_last(ids: [Id], back: Int) -> Id {
   if ids.is_empty() { 0 } else { ids[ids.size - 1 - back % ids.size] }
@@ -206,7 +319,7 @@ fn Model.draw(edit self, parents: [Id], fresh: [Count], role: Role, day: Int) {
 fn Model.backup_days(self, id: Id) -> Int { @care[@entries[id].population].backup_days }
 
 // The book and the model, which take each step together.
-type Lab { book: Book = Book.new(), model: Model = Model {} }
+type Lab { book: Book = Book.new(), model: Model = Model {}, printed: Text = "" }
 
 fn as_flies(fresh: [Count]) -> List<Flies> { fresh.map(count => Flies(count)) }
 
@@ -218,7 +331,7 @@ fn Lab.agrees(
   command: fn(edit Book, Date) -> Text fails Refusal,
 ) -> Bool {
   var changed = copy @book
-  _ = command(edit changed, date_of(@model.day)) catch _ {
+  @printed = command(edit changed, date_of(@model.day)) catch _ {
     expect not is_allowed
     return false
   }
@@ -347,6 +460,7 @@ fn Lab.set_care(edit self, population: Text, care: Care) {
 
 fn Lab.play(edit self, step: Step) {
   model = copy @model
+  @printed = ""
   match step {
     :found(name, from, fresh, when) => @found(
       ["A", "B", "b", "B-1"][name],
@@ -405,38 +519,93 @@ fn Lab.check_items(self) {
 }
 
 fn Lab.check_population(self, population: Str) {
-  var totals = Map<(Int, Int), i128>()
-  for entry in @model.entries {
-    if entry.population == population and entry.counts_as_bottle() {
-      totals.get_or_insert((entry.start, entry.generation), 0) += entry.flies
-    }
-  }
-
   expect stock.live_bottles(@book, population) == @model.live(population)
   expect backups.best(@book, population, date_of(@model.day))
     == @model.best_backup(population, @model.day)
-  expect census.generations(@book, population).map(each => (Int(each.number), each.flies))
-    == totals.map(((_, generation), flies) => (generation, flies))
+
+  generations = census.generations(@book, population)
+  tallies = @model.tallies(population)
+  expect generations.size == tallies.size
+  for at, tally in tallies {
+    counted = generations[at]
+    expect counted.number == tally.number and counted.flies == tally.flies
+    expect counted.flies_before.map(flies => Int(flies)) == tally.flies_before
+    expect counted.is_partial == tally.is_partial
+  }
 }
 
-// The printed trace has to name each descendant that isn't void, and nothing else.
+fn warnings_in(printed: Str) -> List<Text> {
+  printed.lines().filter(line => line.contains(": severe drop")).map(line => "{line.trim()}")
+}
+
+// The indented lines below a heading.
+fn section_of(printed: Str, heading: Str) -> List<Text> {
+  var lines = List<Text>(), is_inside = false
+  for line in printed.lines() {
+    if not line.starts_with("  ") {
+      is_inside = line == "{heading}:"
+    } else if is_inside {
+      lines.push(line.trim())
+    }
+  }
+
+  lines
+}
+
+// A command has to warn of a drop in a generation that it has added bottles to.
+fn Lab.check_warnings(self, before: Model) {
+  drops = @model.severe_drops()
+  expect warnings_in(population_reports.drops(@book)) == drops.map(drop => drop.warning())
+
+  due = drops.filter(
+    drop => @model.generation(drop.start, drop.number).any(id => id >= before.entries.size)
+  )
+  expect warnings_in(@printed) == due.map(drop => drop.warning())
+}
+
+fn Lab.check_day(self, day: Int) {
+  printed = daily_reports.today(@book, date_of(day))
+  var tasks = @model.care.keys().flat_map(name => @model.tasks(name, day))
+  if tasks.is_empty() { tasks.push("none") }
+  expect section_of(printed, "Tasks for {date_of(day)}") == tasks
+
+  current = @model.severe_drops()
+    .filter(drop => @model.generation(drop.start, drop.number).any(id => @model.is_live(id)))
+  expect section_of(printed, "Warnings") == current.map(drop => drop.warning())
+
+  made = @model.ids((_, entry) => entry.day == day and entry.mark is none)
+  expect section_of(printed, "Labels").map(line => "{line.cut(' ').0}")
+    == made.map(id => @model.label(id))
+}
+
+// The printed trace has to name each descendant that isn't void, and nothing else, and to say where
+// each of their populations can restart.
 fn Lab.check_trace(self, at: Size) {
   printed = mixup_reports.traced(@book, at, date_of(@model.day))
+  var populations = List<Text>()
   for id, entry in @model.entries {
     is_affected = @model.mixups[at].any(root => entry.ancestors.has(root)) and not entry.is_void()
     expect printed.contains("\n  {@model.label(id)} ") == is_affected
+    if is_affected { populations.push_unique(entry.population) }
   }
+
+  expect section_of(printed, "What to do")
+    == populations.map(name => "{name}: {@model.advice(name)}")
 }
 
 fn play_history(steps: [Step]) {
   var lab = Lab {}
   lab.found("A", [], [4, 4], :earlier)
   for step in steps {
+    before = copy lab.model
     lab.play(step)
     lab.check_items()
+    lab.check_warnings(before)
+    lab.check_day(lab.model.day)
     for population, _ in lab.model.care { lab.check_population(population) }
   }
 
+  for days_later in [-2, 3] { lab.check_day(lab.model.day + days_later) }
   for at in 0..lab.model.mixups.size { lab.check_trace(at) }
   expect json.decode_saved<Book>(json.encode(lab.book)) == lab.book
 }
