@@ -43,6 +43,8 @@
   are still clean, a trace names them beside the backup, and `today` carries on with them.
 - A drop compares the totals of two generations. A restart is compared with its backup's generation.
   The newest generation isn't judged while clean bottles of the one before await their transfer.
+- A command warns of each drop that it brings to light or whose counts it changes, in any generation.
+  That includes a discard, a void, a mix-up and a change of limits.
 - `today` warns of a drop while that generation has current bottles. `drops` lists them all, by the
   population's present limits.
 - `today --date` and `labels --date` apply that date to the book as it is now.

@@ -139,6 +139,10 @@ pub fn Book.label(self, id: Id) -> Text { label.text(@items[id].population, id) 
 
 pub fn Book.labels(self, ids: [Id]) -> Text { ids.map(id => @label(id)).join(", ") }
 
+pub fn Book.populations_of(self, ids: [Id]) -> List<Name> {
+  Set.of(ids.map(id => @items[id].population)).keys()
+}
+
 pub fn Book.ids_where(self, is_wanted: fn(Id) -> Bool) -> List<Id> {
   claim every id in result { id < @items.size and is_wanted(id) }
   claim every id in 0..@items.size {

@@ -83,3 +83,7 @@ pub fn is_severe_drop(generation: Generation, care: Care) -> Bool {
   before = generation.flies_before else return false
   generation.flies * 100 <= before * (100 - care.drop_percent)
 }
+
+pub fn severe_drops(book: Book, population: Str) -> List<Generation> {
+  generations(book, population).filter(each => is_severe_drop(each, book.care(population)))
+}

@@ -2,11 +2,11 @@
 import time { Date }
 import ./ancestry
 import ./backups
-import ./book { Book, Care }
+import ./book { Book, Care, is_bottle }
 import ./label { Id, Name }
 import ./mixup_reports
 import ./options { Backup, CareOptions, Found, Labels, Report, Restart, Sample, Transfer }
-import ./population_reports
+import ./population_reports { KnownDrops }
 import ./refusal { Refusal }
 import ./reports
 
@@ -19,14 +19,16 @@ pub fn found(
 ) -> Text {
   first_new = book.items.size
   care = changed_care(Care {}, given_care)
+  known = KnownDrops(book, [name])
   book.found(name, care, find_all(book, given.from), given.flies, work_date(given.date, today))
-  new_bottles(book, first_new)
+  reports.new_items(book, first_new) + known.new_warnings(book)
 }
 
 pub fn set_care(edit book: Book, name: Str, given: CareOptions) -> Text {
   population = find_population(book, name)
+  known = KnownDrops(book, [population])
   book.set_care(population, changed_care(book.care(population), given))
-  population_reports.care(book, population)
+  population_reports.care(book, population) + known.new_warnings(book)
 }
 
 fn changed_care(care: Care, given: CareOptions) -> Care {
@@ -42,9 +44,10 @@ pub fn transfer(edit book: Book, labels: Labels, given: Transfer, today: Date) -
   first_new = book.items.size
   parents = find_all(book, labels)
   date = work_date(given.date, today)
+  known = KnownDrops(book, book.populations_of(parents))
   book.transfer(parents, given.flies, date)
   if not given.backups.is_empty() { book.back_up(parents, given.backups, date, none) }
-  new_bottles(book, first_new)
+  reports.new_items(book, first_new) + known.new_warnings(book)
 }
 
 pub fn back_up(edit book: Book, labels: Labels, given: Backup, today: Date) -> Text {
@@ -69,8 +72,11 @@ pub fn report_mixup(edit book: Book, labels: Labels, given: Report, today: Date)
     }
   }
 
-  book.report_mixup(find_all(book, labels), given.note else "", today)
-  mixup_reports.traced(book, book.mixups.size - 1, today)
+  compromised = find_all(book, labels)
+  is_affected = ancestry.descendants(book, compromised)
+  known = KnownDrops(book, book.populations_of(book.ids_where(id => is_affected[id])))
+  book.report_mixup(compromised, given.note else "", today)
+  mixup_reports.traced(book, book.mixups.size - 1, today) + known.new_warnings(book)
 }
 
 pub fn withdraw(edit book: Book, number: Int, today: Date) -> Text {
@@ -92,18 +98,10 @@ pub fn restart(edit book: Book, name: Str, given: Restart, today: Date) -> Text 
   }
 
   first_new = book.items.size
-  book.restart(
-    find_population(book, name),
-    find(book, given.from),
-    given.flies,
-    work_date(given.date, today),
-  )
-  new_bottles(book, first_new)
-}
-
-fn new_bottles(book: Book, first_new: Id) -> Text {
-  reports.new_items(book, first_new)
-    + population_reports.drop_warnings(book, book.items[first_new].population, [first_new])
+  population = find_population(book, name)
+  known = KnownDrops(book, [population])
+  book.restart(population, find(book, given.from), given.flies, work_date(given.date, today))
+  reports.new_items(book, first_new) + known.new_warnings(book)
 }
 
 pub fn discard(edit book: Book, labels: Labels) -> Text {
@@ -125,8 +123,10 @@ pub fn void(edit book: Book, labels: Labels) -> Text {
 // Goes from the newest item to the oldest, so that one command can void a child and its parent.
 fn change_each<E>(edit book: Book, ids: [Id], change: fn(edit Book, Id) fails E) -> Text {
   oldest_first = Set.of(ids).keys().sorted()
+  bottles = oldest_first.filter(id => is_bottle(book.items[id].kind))
+  known = KnownDrops(book, book.populations_of(bottles))
   for id in reverse oldest_first { change(edit book, id) }
-  reports.item_table(book, oldest_first)
+  reports.item_table(book, oldest_first) + known.new_warnings(book)
 }
 
 pub fn find_population(book: Book, name: Str) -> Name {

@@ -552,15 +552,15 @@ fn section_of(printed: Str, heading: Str) -> List<Text> {
   lines
 }
 
-// A command has to warn of a drop in a generation that it has added bottles to.
+// Whatever a command does, it has to warn of each drop that's new or has changed, in any
+// population.
 fn Lab.check_warnings(self, before: Model) {
   drops = @model.severe_drops()
   expect warnings_in(population_reports.drops(@book)) == drops.map(drop => drop.warning())
 
-  due = drops.filter(
-    drop => @model.generation(drop.start, drop.number).any(id => id >= before.entries.size)
-  )
-  expect warnings_in(@printed) == due.map(drop => drop.warning())
+  known = before.severe_drops()
+  due = drops.filter(drop => not known.has(drop))
+  expect warnings_in(@printed).sorted() == due.map(drop => drop.warning()).sorted()
 }
 
 fn Lab.check_day(self, day: Int) {

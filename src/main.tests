@@ -335,6 +335,34 @@ test "bottles that are set aside don't hold up a warning" with scenarios {
   })
 }
 
+test "a drop that was waiting for a bottle is reported by whatever ends the wait" with scenarios {
+  with_book(["found A -n 100 -n 100", "transfer A-1 -n 3 --backup 100"], () => {
+    command =
+      each("transfer A-3 -n 100", "restart A --from A-4 -n 200", "discard A-2 A-3", "mixup A-2")
+    expect output(command)
+      .ends_with("\nA: severe drop at generation 1 on 2027-03-01, from 200 to 3 flies")
+  })
+}
+
+test "a late bottle, a void or a tighter limit can bring a drop to light" with scenarios {
+  setup = [
+    "found A -n 100 -n 100",
+    "transfer A-1 -n 150",
+    "transfer A-3 -n 60 -n 40",
+    "transfer A-4 -n 100",
+  ]
+  with_book(setup, () => {
+    expect output("drops") == "There have been no severe drops."
+    (command, counts) = each(
+      ("transfer A-2 -n 150", "from 300 to 100"),
+      ("void A-5", "from 150 to 60"),
+      ("care A --drop-percent 30", "from 150 to 100"),
+    )
+    expect output(command)
+      .ends_with("\nA: severe drop at generation 2 on 2027-03-01, {counts} flies")
+  })
+}
+
 test "a restart is counted apart from the line that it replaces" with scenarios {
   with_pooled_book(() => {
     _ = output("restart A --from A-5 -n 70")

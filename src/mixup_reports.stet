@@ -24,7 +24,7 @@ pub fn traced(book: Book, at: Size, today: Date) -> Text {
   bottles = affected.filter(id => is_bottle(book.items[id].kind))
   retained = affected.filter(id => book.items[id].kind is :backup(_))
   samples = affected.filter(id => book.items[id].kind is :sample(_))
-  populations = Set.of(affected.map(id => book.items[id].population))
+  populations = book.populations_of(affected)
   advice = populations.map(name => "{name}: {advice_for(book, name, today)}\n").join("")
   heading(book, at)
     + reports.section("Affected bottles", reports.item_table(book, bottles))

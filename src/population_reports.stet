@@ -2,7 +2,7 @@
 import unicode
 import ./book { Book, Care }
 import ./census { Generation }
-import ./label { Id }
+import ./label { Id, Name }
 
 pub fn care(book: Book, population: Str) -> Text {
   Care { transfer_days, backup_days, min_flies, drop_percent } = book.care(population)
@@ -39,28 +39,42 @@ fn remarks_on(book: Book, generation: Generation, limits: Care) -> List<Text> {
 
 // Every severe drop in the book.
 pub fn drops(book: Book) -> Text {
-  lines = book.populations.keys().map(name => drops_where(book, name, _ => true)).join("")
+  lines =
+    book.populations.keys().map(name => warnings(name, census.severe_drops(book, name))).join("")
   if lines.is_empty() { "There have been no severe drops.\n" } else { lines }
 }
 
 // A warning for each severe drop among the generations of these bottles of one population.
 pub fn drop_warnings(book: Book, population: Str, bottles: [Id]) -> Text {
-  drops_where(
-    book,
-    population,
-    each => bottles.any(
-      id => book.items[id].line == each.line and book.items[id].generation == each.number
-    ),
+  among_bottles = census.severe_drops(book, population).filter(
+    drop => bottles.any(
+      id => book.items[id].line == drop.line and book.items[id].generation == drop.number
+    )
   )
+  warnings(population, among_bottles)
 }
 
-fn drops_where(book: Book, population: Str, is_wanted: fn(Generation) -> Bool) -> Text {
-  var lines = ""
-  for generation in census.generations(book, population) {
-    if not (is_wanted(generation) and census.is_severe_drop(generation, book.care(population))) {
-      continue
-    }
+// The severe drops that some populations had before a command. The command can bring one to light
+// in any of their generations, such as one that was waiting for a bottle that it discards.
+pub type KnownDrops { by_population: Map<Name, List<Generation>> }
 
+pub fn KnownDrops.new(book: Book, populations: [Name]) -> KnownDrops {
+  KnownDrops { by_population: Map.of(populations, name => (name, census.severe_drops(book, name))) }
+}
+
+// A warning for each drop that's new since then, or whose counts have changed.
+pub fn KnownDrops.new_warnings(self, book: Book) -> Text {
+  var lines = ""
+  for name, known in @by_population {
+    lines.add(warnings(name, census.severe_drops(book, name).filter(drop => not known.has(drop))))
+  }
+
+  lines
+}
+
+fn warnings(population: Str, severe: [Generation]) -> Text {
+  var lines = ""
+  for generation in severe {
     lines.add("{population}: severe drop at generation {generation.number} on {generation.began}, ")
     if generation.flies_before is some(before) { lines.add("from {before} ") }
     lines.add("to {generation.flies} {if generation.flies == 1 { "fly" } else { "flies" }}\n")
