@@ -1,7 +1,7 @@
 // Counts each generation of a population, and finds the severe drops.
 import time { Date }
 import ./ancestry
-import ./book { Book, Care }
+import ./book { Book, Care, Item }
 import ./label { Id }
 import ./stock
 
@@ -22,11 +22,141 @@ pub data Generation {
   is_partial: Bool = false,
 }
 
+spec fn is_in(book: Book, population: Str, line: Id, number: Int, id: Int) -> Bool {
+  0 <= id < book.items.size
+    and stock.is_bottle_of(book, population, id)
+    and book.items[id].line == line
+    and book.items[id].generation == number
+}
+
+// The item is the first bottle of one of the population's generations, and stands for it below.
+spec fn is_first(book: Book, population: Str, id: Id) -> Bool {
+  stock.is_bottle_of(book, population, id) and every earlier in 0..id {
+    not is_in(book, population, book.items[id].line, book.items[id].generation, earlier)
+  }
+}
+
+// The flies in a generation's bottles, among the items before `end`.
+spec fn total(book: Book, population: Str, line: Id, number: Int, end: Int) -> Int {
+  claim result >= 0
+
+  if end <= 0 { return 0 }
+  last = if is_in(book, population, line, number, end - 1) { book.items[end - 1].flies } else { 0 }
+  total(book, population, line, number, end - 1) + last
+}
+
+spec fn total_with(book: Book, population: Str, item: Item) -> Int {
+  total(book, population, item.line, item.generation, book.items.size)
+}
+
+// The flies in the generation that this bottle's is measured against, or 0 if there's none.
+spec fn total_before(book: Book, population: Str, first: Id) -> Int {
+  bottle = book.items.get(first) else return 0
+  if bottle.kind is :restarted {
+    return total_with(book, population, book.items[bottle.parents[0]])
+  }
+
+  total(book, population, bottle.line, bottle.generation - 1, book.items.size)
+}
+
+spec fn is_newest(book: Book, population: Str, first: Id) -> Bool {
+  every id in 0..book.items.size {
+    if is_first(book, population, id) { id <= first }
+  }
+}
+
+spec fn has_clean_bottle(book: Book, population: Str, number: Int) -> Bool {
+  any id, item in book.items {
+    stock.is_live(book, population, id)
+      and not ancestry.is_flagged(book, id)
+      and item.generation == number
+  }
+}
+
+spec fn is_begun(book: Book, population: Str, generation: Generation) -> Bool {
+  is_first(book, population, generation.first_bottle)
+    and is_in(book, population, generation.line, generation.number, generation.first_bottle)
+}
+
+spec fn is_counted(book: Book, population: Str, generation: Generation) -> Bool {
+  is_begun(book, population, generation)
+    and generation.flies == total_with(book, population, book.items[generation.first_bottle])
+    and generation.flies > 0
+    and (generation.flies_before else 0) == total_before(book, population, generation.first_bottle)
+}
+
+// The list has each of the population's generations, with the right counts.
+spec fn is_census(book: Book, population: Str, all: [Generation]) -> Bool {
+  every each in all { is_counted(book, population, each) } and every id: Id {
+    if is_first(book, population, id) {
+      any each in all { each.first_bottle == id }
+    }
+  }
+}
+
+spec fn is_in_order(all: [Generation]) -> Bool {
+  every at, each in all {
+    every earlier in 0..at { all[earlier].first_bottle < each.first_bottle }
+  }
+}
+
 // A population's generations, in the order they were begun.
 pub fn generations(book: Book, population: Str) -> List<Generation> {
+  claim is_census(book, population, result)
+  claim every each in result {
+    each.is_partial
+      == (is_newest(book, population, each.first_bottle)
+        and has_clean_bottle(book, population, each.number - 1))
+  }
+
+  var all = counted(book, population)
+  prove every at, each in all {
+    is_newest(book, population, each.first_bottle) == (at == all.size - 1)
+  } by {
+    prove if all.last() is some(last) { is_first(book, population, last.first_bottle) }
+  }
+
+  spec before = all
+  if edit all.last() is some(latest) {
+    latest.is_partial = awaits_transfer(book, population, latest.number - 1)
+  }
+
+  prove every at, each in before { all[at].first_bottle == each.first_bottle }
+  all
+}
+
+fn counted(book: Book, population: Str) -> List<Generation> {
+  claim is_census(book, population, result) and is_in_order(result)
+  claim every each in result { not each.is_partial }
+
+  by_key = tally(book, population)
+  prove every id, item in book.items {
+    if is_first(book, population, id) {
+      by_key.get((item.line, item.generation))?.first_bottle == id
+    }
+  }
+
+  prove every id: Id {
+    if is_first(book, population, id) {
+      any each in by_key.values() { each.first_bottle == id }
+    }
+  }
+
+  all = by_key.values()
+    .map(each => Generation { ..each, flies_before: by_key.get(previous_key(book, each))?.flies })
+  prove every at, each in by_key.values() { all[at].first_bottle == each.first_bottle }
+  all
+}
+
+// Adds up each generation, under its line and number.
+fn tally(book: Book, population: Str) -> Map<(Id, Int), Generation> {
+  claim is_tally(book, population, result, book.items.size)
+
   var by_key = Map<(Id, Int), Generation>()
-  for id in stock.bottles(book, population) {
-    bottle = book.items[id]
+  for id, bottle in book.items {
+    invariant is_tally(book, population, by_key, id)
+
+    if not stock.counts_toward(book, population, id) { continue }
     edit generation = by_key.get_or_insert((bottle.line, bottle.generation), Generation {
       line: bottle.line,
       number: bottle.generation,
@@ -38,26 +168,50 @@ pub fn generations(book: Book, population: Str) -> List<Generation> {
     generation.flies += bottle.flies
   }
 
-  var all = by_key.values()
-  for edit generation in all {
-    generation.flies_before = by_key.get(previous_key(book, generation))?.flies
-  }
+  by_key
+}
 
-  // A flagged bottle is set aside, so waiting for its transfer would hide the drop that it causes.
+// The map has the generations of the items before `end`, in the order they were begun.
+spec fn is_tally(
+  book: Book,
+  population: Str,
+  by_key: Map<(Id, Int), Generation>,
+  end: Int,
+) -> Bool {
+  every key: (Id, Int) {
+    (by_key.get(key)?.flies else 0) == total(book, population, key.0, key.1, end)
+  }
+    and every id, item in book.items {
+      if id < end and stock.is_bottle_of(book, population, id) {
+        by_key.has((item.line, item.generation))
+      }
+    }
+    and every key, each in by_key {
+      key.0 == each.line
+        and key.1 == each.number
+        and is_begun(book, population, each)
+        and each.first_bottle < end
+        and each.flies > 0
+        and not each.is_partial
+    }
+    and is_in_order(by_key.values())
+}
+
+// A flagged bottle is set aside, so waiting for its transfer would hide the drop that it causes.
+fn awaits_transfer(book: Book, population: Str, number: Int) -> Bool {
+  claim result == has_clean_bottle(book, population, number)
+
   flags = ancestry.flags(book)
-  if edit all.last() is some(latest) {
-    latest.is_partial = stock.live_bottles(book, population)
-      .any(id => not flags[id] and book.items[id].generation == latest.number - 1)
-  }
-
-  all
+  stock.live_bottles(book, population)
+    .any(id => not flags[id] and book.items[id].generation == number)
 }
 
 // A restart is measured against the generation that its backup was taken from.
 fn previous_key(book: Book, generation: Generation) -> (Id, Int) {
   first = book.items[generation.first_bottle]
   if first.kind is :restarted {
-    return (book.items[first.parents[0]].line, generation.number)
+    backup = book.items[first.parents[0]]
+    return (backup.line, backup.generation)
   }
 
   (generation.line, generation.number - 1)
@@ -84,6 +238,22 @@ pub fn is_severe_drop(generation: Generation, care: Care) -> Bool {
   generation.flies * 100 <= before * (100 - care.drop_percent)
 }
 
+// The rule for a severe drop, in terms of the book's records alone.
+spec fn has_dropped(book: Book, population: Str, care: Care, first: Id) -> Bool {
+  if not is_first(book, population, first) { return false }
+  flies = total_with(book, population, book.items[first])
+  before = total_before(book, population, first)
+  is_under_way = is_newest(book, population, first)
+    and has_clean_bottle(book, population, book.items[first].generation - 1)
+  not is_under_way
+    and (flies < care.min_flies or 100 * (before - flies) >= care.drop_percent * before)
+}
+
 pub fn severe_drops(book: Book, population: Str) -> List<Generation> {
+  claim every id: Id {
+    has_dropped(book, population, book.care(population), id)
+      == any drop in result { drop.first_bottle == id }
+  }
+
   generations(book, population).filter(each => is_severe_drop(each, book.care(population)))
 }

@@ -121,11 +121,15 @@ pub fn bottles(book: Book, population: Str) -> List<Id> {
   claim every id: Id { result.has(id) == is_bottle_of(book, population, id) }
   claim result.is_sorted()
 
-  book.ids_where(
-    id => is_bottle(book.items[id].kind)
-      and book.items[id].population == population
-      and not book.is_void(id)
-  )
+  book.ids_where(id => counts_toward(book, population, id))
+}
+
+pub inline fn counts_toward(book: Book, population: Str, id: Id) -> Bool {
+  claim result == is_bottle_of(book, population, id)
+
+  is_bottle(book.items[id].kind)
+    and book.items[id].population == population
+    and not book.is_void(id)
 }
 
 // The bottles that carry a population now: those of its current line that await their transfer.
