@@ -2,7 +2,7 @@
 import time { Date }
 import ./ancestry
 import ./backups
-import ./book { Book }
+import ./book { Book, Days }
 import ./label { Id }
 import ./stock
 
@@ -13,9 +13,27 @@ pub type Task =
   | back_up
   | discard(expired: List<Id>)
 
+spec fn is_scheduled(tasks: [Task], id: Id) -> Bool {
+  any task in tasks { task is :transfer(bottles, _) and bottles.has(id) }
+}
+
+spec fn is_due(book: Book, id: Id, interval: Days, date: Date) -> Bool {
+  id < book.items.size and time.days_between(book.items[id].made, date) >= interval
+}
+
 // What one population needs, with the most urgent first. One that has neither bottles nor a usable
 // backup has ended, and needs only its expired backups cleared.
 pub fn tasks(book: Book, population: Str, date: Date) -> List<Task> {
+  require book.populations.has(population)
+
+  // No flagged bottle is carried on, and no clean one is forgotten.
+  claim every id: Id {
+    is_scheduled(result, id)
+      == (stock.is_live(book, population, id)
+        and not ancestry.is_flagged(book, id)
+        and is_due(book, id, book.populations[population].transfer_days, date))
+  }
+
   flags = ancestry.flags(book)
   live = stock.live_bottles(book, population)
   flagged = live.filter(id => flags[id])
@@ -26,13 +44,40 @@ pub fn tasks(book: Book, population: Str, date: Date) -> List<Task> {
   var tasks = List<Task>()
   if not flagged.is_empty() { tasks.push(:set_aside(flagged)) }
   if clean.is_empty() and (has_backup or not flagged.is_empty()) { tasks.push(:restart) }
-  for made, bottles in clean.group_by(id => book.items[id].made) {
-    age = time.days_between(made, date)
-    interval = book.care(population).transfer_days
-    if age >= interval { tasks.push(:transfer(bottles, age - interval)) }
-  }
-
+  due = transfers(book, clean, book.care(population).transfer_days, date)
+  tasks.extend(due)
   if not clean.is_empty() and not has_backup { tasks.push(:back_up) }
   if not expired.is_empty() { tasks.push(:discard(expired)) }
+  prove every id: Id { is_scheduled(tasks, id) == is_scheduled(due, id) }
+  tasks
+}
+
+// A task for each day's batch of these bottles that's due.
+fn transfers(book: Book, bottles: [Id], interval: Days, date: Date) -> List<Task> {
+  proved require every id in bottles { id < book.items.size }
+  claim every id: Id {
+    is_scheduled(result, id) == (bottles.has(id) and is_due(book, id, interval, date))
+  }
+
+  var tasks = List<Task>()
+  days = Set.of(bottles.map(id => book.items[id].made))
+  prove every id in bottles { days.has(book.items[id].made) }
+  for made in days {
+    invariant every id: Id {
+      is_scheduled(tasks, id)
+        == (bottles.has(id)
+          and is_due(book, id, interval, date)
+          and not _rest.has(book.items[id].made))
+    }
+
+    batch = bottles.filter(id => book.items[id].made == made)
+    prove every id: Id {
+      batch.has(id) == (bottles.has(id) and book.items[id].made == made)
+    }
+
+    age = time.days_between(made, date)
+    if age >= interval { tasks.push(:transfer(batch, age - interval)) }
+  }
+
   tasks
 }

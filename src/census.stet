@@ -239,7 +239,8 @@ pub fn is_severe_drop(generation: Generation, care: Care) -> Bool {
 }
 
 // The rule for a severe drop, in terms of the book's records alone.
-spec fn has_dropped(book: Book, population: Str, care: Care, first: Id) -> Bool {
+spec fn has_dropped(book: Book, population: Str, first: Id) -> Bool {
+  care = book.populations.get(population) else return false
   if not is_first(book, population, first) { return false }
   flies = total_with(book, population, book.items[first])
   before = total_before(book, population, first)
@@ -249,11 +250,12 @@ spec fn has_dropped(book: Book, population: Str, care: Care, first: Id) -> Bool 
     and (flies < care.min_flies or 100 * (before - flies) >= care.drop_percent * before)
 }
 
+// A population that's still to be founded has had none.
 pub fn severe_drops(book: Book, population: Str) -> List<Generation> {
   claim every id: Id {
-    has_dropped(book, population, book.care(population), id)
-      == any drop in result { drop.first_bottle == id }
+    has_dropped(book, population, id) == any drop in result { drop.first_bottle == id }
   }
 
-  generations(book, population).filter(each => is_severe_drop(each, book.care(population)))
+  care = book.populations.get(population) else return []
+  generations(book, population).filter(each => is_severe_drop(each, care))
 }
