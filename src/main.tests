@@ -112,6 +112,23 @@ test "a transfer that can't have happened is refused" with scenarios {
   })
 }
 
+test "no kind of work can be dated in the future" with scenarios {
+  with_book(["found A -n 100", "backup A-1 -n 100"], () => {
+    command = each("transfer A-1", "backup A-1", "sample A-1", "restart A --from A-2")
+    expect refusal("{command} -n 9 --date 2027-03-02").contains("is in the future")
+  })
+}
+
+test "a command that's refused for one of its labels marks none of them" with scenarios {
+  with_book(["found A -n 100 -n 100", "transfer A-1 -n 100", "discard A-2"], () => {
+    expect refusal("void A-1 A-2") == "A-1 can't be voided, because A-3 came from it"
+    expect refusal("undo-discard A-1 A-2") == "A-1 hasn't been discarded"
+    _ = output("void A-2")
+    expect refusal("{each("discard", "mixup")} A-2 A-3") == "A-2 is void"
+    expect refusal("undo-discard A-2") == "A-2 hasn't been discarded"
+  })
+}
+
 test "a bottle can be drawn from again only on the day of its transfer" with scenarios {
   with_book(["found A -n 100 --date 2027-02-01", "transfer A-1 -n 90 --date 2027-02-28"], () => {
     expect refusal("transfer A-1 -n 80").starts_with("A-1 was transferred on 2027-02-28")
