@@ -73,6 +73,10 @@ pub fn report_mixup(edit book: Book, labels: Labels, given: Report, today: Date)
   }
 
   compromised = find_all(book, labels)
+  prove every id: Id {
+    compromised.has(id) == any typed in labels { book.is_labeled(id, typed) }
+  }
+
   is_affected = ancestry.descendants(book, compromised)
   known = KnownDrops(book, book.populations_of(book.ids_where(id => is_affected[id])))
   book.report_mixup(compromised, given.note else "", today)
@@ -146,6 +150,14 @@ pub fn find(book: Book, label: Str) -> Id {
 fn find_all(book: Book, labels: [Text]) -> List<Id> {
   claim if succeeds {
     result.size == labels.size and every at, id in result { book.is_labeled(id, labels[at]) }
+  }
+
+  claim if succeeds {
+    every id: Id {
+      every at, typed in labels {
+        if book.is_labeled(id, typed) { result[at] == id }
+      }
+    }
   }
 
   labels.map(label => find(book, label))
