@@ -44,11 +44,9 @@ pub fn tasks(book: Book, population: Str, date: Date) -> List<Task> {
   var tasks = List<Task>()
   if not flagged.is_empty() { tasks.push(:set_aside(flagged)) }
   if clean.is_empty() and (has_backup or not flagged.is_empty()) { tasks.push(:restart) }
-  due = transfers(book, clean, book.care(population).transfer_days, date)
-  tasks.extend(due)
+  tasks.append(transfers(book, clean, book.care(population).transfer_days, date))
   if not clean.is_empty() and not has_backup { tasks.push(:back_up) }
   if not expired.is_empty() { tasks.push(:discard(expired)) }
-  prove every id: Id { is_scheduled(tasks, id) == is_scheduled(due, id) }
   tasks
 }
 

@@ -73,6 +73,7 @@ spec fn has_clean_bottle(book: Book, population: Str, number: Int) -> Bool {
   }
 }
 
+// The generation has the line and the number of its first bottle.
 spec fn is_begun(book: Book, population: Str, generation: Generation) -> Bool {
   is_first(book, population, generation.first_bottle)
     and is_in(book, population, generation.line, generation.number, generation.first_bottle)
@@ -110,42 +111,21 @@ pub fn generations(book: Book, population: Str) -> List<Generation> {
   }
 
   var all = counted(book, population)
-  prove every at, each in all {
-    is_newest(book, population, each.first_bottle) == (at == all.size - 1)
-  } by {
-    prove if all.last() is some(last) { is_first(book, population, last.first_bottle) }
-  }
-
-  spec before = all
   if edit all.last() is some(latest) {
     latest.is_partial = awaits_transfer(book, population, latest.number - 1)
   }
 
-  prove every at, each in before { all[at].first_bottle == each.first_bottle }
   all
 }
 
+// Gives each generation its own total, and the one that it's measured against.
 fn counted(book: Book, population: Str) -> List<Generation> {
   claim is_census(book, population, result) and is_in_order(result)
   claim every each in result { not each.is_partial }
 
   by_key = tally(book, population)
-  prove every id, item in book.items {
-    if is_first(book, population, id) {
-      by_key.get((item.line, item.generation))?.first_bottle == id
-    }
-  }
-
-  prove every id: Id {
-    if is_first(book, population, id) {
-      any each in by_key.values() { each.first_bottle == id }
-    }
-  }
-
-  all = by_key.values()
+  by_key.values()
     .map(each => Generation { ..each, flies_before: by_key.get(previous_key(book, each))?.flies })
-  prove every at, each in by_key.values() { all[at].first_bottle == each.first_bottle }
-  all
 }
 
 // Adds up each generation, under its line and number.

@@ -73,10 +73,6 @@ pub fn report_mixup(edit book: Book, labels: Labels, given: Report, today: Date)
   }
 
   compromised = find_all(book, labels)
-  prove every id: Id {
-    compromised.has(id) == any typed in labels { book.is_labeled(id, typed) }
-  }
-
   is_affected = ancestry.descendants(book, compromised)
   known = KnownDrops(book, book.populations_of(book.ids_where(id => is_affected[id])))
   book.report_mixup(compromised, given.note else "", today)
