@@ -361,6 +361,13 @@ test "a drop that was waiting for a bottle is reported by whatever ends the wait
   })
 }
 
+test "a mix-up can bring a drop to light in a derived population" with scenarios {
+  with_book(["found A -n 100", "found B --from A-1 -n 100 -n 100", "transfer B-2 -n 3"], () => {
+    expect output("mixup A-1")
+      .ends_with("\nB: severe drop at generation 1 on 2027-03-01, from 200 to 3 flies")
+  })
+}
+
 test "a late bottle, a void or a tighter limit can bring a drop to light" with scenarios {
   setup = [
     "found A -n 100 -n 100",
