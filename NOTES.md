@@ -9,6 +9,13 @@
   Each population can have its own numbers.
 - **Does a mix-up spare what left the bottle before it happened?** No. The book can't know when it
   happened, so all that ever came from the bottle is flagged.
+- **How long may a drop wait for a bottle that's never transferred?** There's no limit. `today` lists
+  that bottle as late, and the drop is reported once it's dealt with or the population moves on.
+- **Is discarding bottles a drop?** No. A generation keeps the count that it was recorded with, so
+  the loss shows at the next transfer. Discarding them all gives no warning of that loss.
+- **Should work dated earlier be refused if later work contradicts it?** It isn't. A restart retires
+  even the bottles that were made after its date, and a transfer leaves a later backup of its parent
+  standing.
 
 ## Rules that must always hold
 1. Everything that came from a compromised bottle is flagged, even through pooling, and nothing

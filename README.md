@@ -61,25 +61,45 @@ trouble with the file, and 3 if the command was carried out but its output was l
 ## What's proved and what's tested
 
 Proved, for every book:
-- An item is flagged exactly when a mix-up that hasn't been withdrawn names it or one of its
-  ancestors, through any pool. Transfers, backups, samples and restarts record all of their parents.
-- A restart is accepted exactly when the backup is of that population, clean, on the shelf and
-  unexpired on the restart's date. Its bottles get the backup's generation. No other command can make
-  a bottle from a backup.
-- If there's such a backup, one is chosen, and no other has a higher generation, or the same
-  generation and more flies.
-- No two items in a book have the same label, and recording never changes or removes an item. A
-  discard or a void is a mark beside it.
-- Given its counts, a finished generation is a severe drop exactly when it crosses one of the
-  population's two limits.
+- **Mix-ups.** An item is flagged exactly when a mix-up that hasn't been withdrawn names it or one of
+  its ancestors, through any pool. `mixup` reports just the items whose labels were typed, and only
+  `withdraw` takes a report out of force.
+- **Recording.** The book accepts a founding, transfer, backup or sample exactly when its name,
+  sources and expiry meet the rules in NOTES.md. Each new item has the right kind, date, flies,
+  parents, population and expiry. A transfer is one generation above its highest parent, and a backup
+  or a sample is of that parent's own.
+- **Restarts.** The book accepts one exactly when the backup is of that population, clean, on the
+  shelf and unexpired on the restart's date. `restart` uses the population, backup and date that were
+  typed. Its bottles get the backup's generation, and become the population's only current ones.
+  Other populations keep theirs. No other command can make a bottle from a backup.
+- **The best backup.** If there's a usable one, one is chosen, and no other has a higher generation,
+  or the same generation and more flies.
+- **Labels.** No two items in a book have the same label. A label that's typed in any case finds its
+  own item, and nothing else finds that item.
+- **Discards and voids.** Recording never changes or removes an item. A discard or a void is a mark
+  beside it, which only `discard`, `discard-expired`, `undo-discard` and `void` can change. A void is
+  final, and is refused exactly when a mix-up in force names the item or it has a child that isn't
+  void.
+- **Drops.** The severe drops that are found are exactly the generations whose bottles add up to a
+  count that crosses one of the population's two limits. The only one that's held back is the newest,
+  while a clean bottle of the generation before awaits its transfer.
+- **Transfers that are due.** The day's tasks schedule exactly the current, clean bottles that are
+  old enough.
 
-Only tested:
-- Reading the command line and today's date, and printing those answers.
-- Which bottles are in use, adding up a generation, and the day's tasks. Random lab histories compare
-  the first two, and the printed traces, with a plain model.
+The proofs stop at those answers, and at the book in memory. These are only tested:
+- Reading the command line and today's date, refusing a date in the future, and passing the other
+  commands' labels and options to the book.
+- All that's printed. That includes each command's warnings of the drops that it brings to light.
+- The day's other tasks, a trace's advice, and a tie between backups.
 - Saving. A command is recorded whole or not at all through kills, power losses and disk faults, and
   commands that run at once take turns.
 - Size. With 60 populations of 500 generations (180,000 labels), each command takes about a second
   or less.
 
-Each time the book is read, it's checked that every item's parents exist and come before it.
+Random lab histories play every command that changes a book, with pools, several bottles and work
+dated earlier. They compare what's accepted, the drops, the warnings, the day's tasks and labels, and
+the traces with a plain model's (src/commands.tests).
+
+Each time the book is read, it's checked that every item's parents exist and come before it, that
+only a founding or a restart leaves its parents' line, and that each mix-up, discard and void is of an
+item in the book. Other edits to the file by hand may not be noticed.
