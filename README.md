@@ -89,6 +89,7 @@ Proved, for every book:
 The proofs stop at those answers, and at the book in memory. These are only tested:
 - Reading the command line and today's date, refusing a date in the future, and passing the other
   commands' labels and options to the book.
+- That no command swaps the whole book for another. The proofs cover each way of changing one.
 - All that's printed. That includes each command's warnings of the drops that it brings to light.
 - The day's other tasks, a trace's advice, and a tie between backups.
 - Saving. A command is recorded whole or not at all through kills, power losses and disk faults, and
