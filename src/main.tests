@@ -1,6 +1,7 @@
 // These tests run the real main on a simulated machine, where today is 2027-03-01.
 import server/scenarios {
-  CommandResult, check_all_or_nothing, check_concurrent, read_file, run_command, write_file,
+  CommandResult, check_all_or_nothing, check_concurrent, read_file, run_command, start_command,
+  write_file,
 }
 
 fn with_no_book(scene: fn()) { scenarios.run(main, autostart: false, scene) }
@@ -511,5 +512,21 @@ test "a label isn't printed unless it has been saved" with scenarios {
     scenarios.set_disk_fault(:full)
     result = run_command("transfer A-6 -n 150")
     expect result.exit_code == 2 and result.stdout == ""
+  })
+}
+
+// Runs a command whose reader has gone, as in a pipe to a label printer that failed to start.
+fn run_unread(command: Str) -> CommandResult {
+  process = start_command(command)
+  process.close_output()
+  exit_code = process.wait_for_exit(10s) else panic("the command ends")
+  CommandResult { exit_code, stderr: process.stderr() }
+}
+
+test "a transfer whose labels go to a closed pipe says that it was recorded" with scenarios {
+  with_book(["found A -n 100"], () => {
+    result = run_unread("transfer A-1 -n 40")
+    expect output("labels").contains("A-2")
+    expect result.exit_code == 3 and result.stderr.contains("was carried out")
   })
 }
