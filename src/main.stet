@@ -84,6 +84,9 @@ fn report_error(exit_code: u8, message: Str) -> u8 {
 }
 
 fn main() -> u8 {
+  // The exit code never hides that work was saved, or it would be entered twice.
+  claim if storage.update returned _ { succeeds and result is 0 | 3 }
+
   given = cli.read<Options>("flybook", reject_repeats: true) catch e { return cli.report(e) }
   path: Path = given.book?.path() else settings.path("FLYBOOK") else "flybook.json"
   today = local_date() catch e { return report_error(2, "{e}") }
