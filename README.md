@@ -56,7 +56,8 @@ it at once on one machine. An older copy of it doesn't know the labels that were
 going back to one would issue them again.
 
 The exit code is 0 for success, 1 if the book refuses the command, 2 for a bad command line or
-trouble with the file, and 3 if the command was carried out but its output was lost.
+trouble with the file, and 3 if the command was carried out but its output was lost. A command that
+only looks ends quietly with 141 if its reader stops early, as `head` does.
 
 ## What's proved and what's tested
 

@@ -22,6 +22,8 @@ fn run(command: Command, path: Path, today: Date) -> Text {
   claim before Book.void(_, _) { command is :void(_) }
   claim before Book.withdraw(_, _) { command is :withdraw(_) }
 
+  claim if options.only_looks(command) { storage.update never called }
+
   match command {
     :init => {
       storage.create(path)
@@ -99,7 +101,8 @@ fn main() -> u8 {
   }
 
   io.write_stdout(output) catch e {
-    if e.reason is :closed { return 141 }
+    // A report may be cut short on purpose, as by `| head`.
+    if e.reason is :closed and options.only_looks(given.command) { return 141 }
     return report_error(3, "the command was carried out, but its output was lost: {e}")
   }
 

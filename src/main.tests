@@ -530,3 +530,9 @@ test "a transfer whose labels go to a closed pipe says that it was recorded" wit
     expect result.exit_code == 3 and result.stderr.contains("was carried out")
   })
 }
+
+test "a report that goes to a closed pipe ends quietly" with scenarios {
+  with_book(["found A -n 100"], () => {
+    expect run_unread(each("today", "labels", "history A")) == CommandResult { exit_code: 141 }
+  })
+}

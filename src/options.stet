@@ -35,6 +35,17 @@ pub type Command =
   | today(Day)  // print today's tasks, warnings and labels
   | labels(Day)  // print the labels of all that was made today
 
+pub fn only_looks(command: Command) -> Bool {
+  command is :mixups
+    | :trace(_)
+    | :show(_)
+    | :history(_)
+    | :drops
+    | :status
+    | :today(_)
+    | :labels(_)
+}
+
 pub type Labels = List<Text> where it.size > 0
 
 pub data CareOptions {
