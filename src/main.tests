@@ -536,3 +536,13 @@ test "a report that goes to a closed pipe ends quietly" with scenarios {
     expect run_unread(each("today", "labels", "history A")) == CommandResult { exit_code: 141 }
   })
 }
+
+test "a transfer that's in the book though its last sync failed says so" with scenarios {
+  with_book(["found A -n 100"], () => {
+    scenarios.set_disk_fault(:error_after(1))
+    result = run_command("transfer A-1 -n 40")
+    scenarios.set_disk_fault(:ok)
+    expect output("labels").contains("A-2")
+    expect result.exit_code == 2 and result.stderr.contains("may have been recorded")
+  })
+}
