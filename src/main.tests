@@ -546,3 +546,16 @@ test "a transfer that's in the book though its last sync failed says so" with sc
     expect result.exit_code == 2 and result.stderr.contains("may have been recorded")
   })
 }
+
+test "whatever fails, a command that has changed the book doesn't hide it" with scenarios {
+  set_time_limit(120s)
+  command = each(Job.transfer, Job.mixup).arguments
+  with_pooled_book(() => {
+    before = read_file("flybook.json")
+    result = simulate(() => run_command(command))
+    was_killed = result.exit_code == 137
+    if read_file("flybook.json") != before and not was_killed {
+      expect result.exit_code is 0 | 3 or result.stderr.contains("may have been recorded")
+    }
+  })
+}
