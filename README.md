@@ -57,7 +57,8 @@ going back to one would issue them again.
 
 The exit code is 0 for success, 1 if the book refuses the command, 2 for a bad command line or
 trouble with the file, and 3 if the command was carried out but its output was lost. A command that
-only looks ends quietly with 141 if its reader stops early, as `head` does.
+only looks ends quietly with 141 if its reader stops early, as `head` does. If saving fails, the
+message says that the command may have been recorded, so check the book before you repeat it.
 
 ## What's proved and what's tested
 

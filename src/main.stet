@@ -78,6 +78,8 @@ fn storage_message(problem: StorageError, path: Path) -> Text {
     :no_book => "there's no book at {path}. Name yours with --book, or start one with init"
     :book_exists => "{path} already exists"
     :damaged(cause) => "{path} can't be read as a book: {cause}"
+    :unconfirmed(cause) =>
+      "{cause}. The command may have been recorded, so check the book before you repeat it"
   }
 }
 

@@ -3,7 +3,13 @@ import io
 import json
 import ./book { Book }
 
-pub type StorageError = no_book | book_exists | damaged(json.Error)
+pub type StorageError =
+  | no_book
+  | book_exists
+  | damaged(json.Error)
+
+  // A save can fail even after the new book has replaced the old.
+  | unconfirmed(io.Error)
 
 // Only `init` makes a book. If any command did, one that was run in the wrong folder would start a
 // second book, and give out the same labels again.
@@ -20,14 +26,17 @@ pub fn load(path: Path) -> Book {
 // Applies a change and saves it, while other runs wait. Returns the change's report only once the
 // book is saved, so that nobody sees a label that could be given out again.
 pub fn update<E>(path: Path, change: readonly fn(edit Book) -> Text fails E) -> Text {
-  var report = ""
+  var report: Text? = none
   io.update(path, contents => {
     var book = decode(contents else fail StorageError.no_book)
     report = change(edit book)
     json.encode(book).into_bytes()
-  })
+  }) catch io.Error(e) {
+    if report is none { fail e }
+    fail StorageError.unconfirmed(e)
+  }
 
-  report
+  report else panic("a book is saved only after its change")
 }
 
 fn decode(saved: [u8]) -> Book {
