@@ -404,6 +404,14 @@ test "a restart is counted apart from the line that it replaces" with scenarios 
   })
 }
 
+test "a generation began with its earliest bottle, even if that was recorded last" with scenarios {
+  with_book(["found A -n 100 -n 100 --date 2027-02-10", "transfer A-1 -n 20"], () => {
+    expect output("transfer A-2 -n 20 --date 2027-02-24")
+      .ends_with("A: severe drop at generation 1 on 2027-02-24, from 200 to 40 flies")
+    expect output("history A").contains("1  2027-02-24")
+  })
+}
+
 test "the largest counts add up" with scenarios {
   most = "-n {Int.max_value()}"
   with_book(["found A {most} {most}"], () => {
