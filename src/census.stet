@@ -79,8 +79,20 @@ spec fn is_begun(book: Book, population: Str, generation: Generation) -> Bool {
     and is_in(book, population, generation.line, generation.number, generation.first_bottle)
 }
 
+// Among the items before `end`, the generation's earliest bottle was made on the day that it began.
+spec fn is_dated(book: Book, population: Str, generation: Generation, end: Int) -> Bool {
+  Generation { line, number, began, .. } = generation
+  every id, item in book.items {
+    if id < end and is_in(book, population, line, number, id) { began <= item.made }
+  }
+    and any id, item in book.items {
+      is_in(book, population, line, number, id) and began == item.made
+    }
+}
+
 spec fn is_counted(book: Book, population: Str, generation: Generation) -> Bool {
   is_begun(book, population, generation)
+    and is_dated(book, population, generation, book.items.size)
     and generation.flies == total_with(book, population, book.items[generation.first_bottle])
     and generation.flies > 0
     and (generation.flies_before else 0) == total_before(book, population, generation.first_bottle)
@@ -170,6 +182,7 @@ spec fn is_tally(
       key.0 == each.line
         and key.1 == each.number
         and is_begun(book, population, each)
+        and is_dated(book, population, each, end)
         and each.first_bottle < end
         and each.flies > 0
         and not each.is_partial
