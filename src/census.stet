@@ -156,6 +156,7 @@ fn tally(book: Book, population: Str) -> Map<(Id, Int), Generation> {
       began: bottle.made,
     })
 
+    generation.began = min(generation.began, bottle.made)
     generation.bottles += 1
     generation.flies += bottle.flies
   }

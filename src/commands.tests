@@ -197,7 +197,7 @@ fn Model.tallies(self, population: Str) -> List<Tally> {
       population,
       start: entry.start,
       number: entry.generation,
-      began: entry.day,
+      began: bottles.map(bottle => @entries[bottle].day).min() else panic("it has this bottle"),
       flies: bottles.sum(bottle => @entries[bottle].flies),
       flies_before: if entry.role is :founder {
         none
