@@ -388,6 +388,19 @@ test "a late bottle, a void or a tighter limit can bring a drop to light" with s
   })
 }
 
+test "pooling a bottle that fell behind isn't a drop" with scenarios {
+  with_book(["found A -n 100 -n 100", "transfer A-1 -n 100"], () => {
+    expect output("transfer A-2 A-3 -n 200") == "A-4  bottle  gen 2  2027-03-01  200 flies"
+  })
+}
+
+test "pooling a bottle that fell behind doesn't hide a drop" with scenarios {
+  with_book(["found A -n 100 -n 100 -n 100", "transfer A-1 A-2 -n 200"], () => {
+    expect output("transfer A-3 A-4 -n 120")
+      .ends_with("A: severe drop at generation 2 on 2027-03-01, from 300 to 120 flies")
+  })
+}
+
 test "a restart is counted apart from the line that it replaces" with scenarios {
   with_pooled_book(() => {
     _ = output("restart A --from A-5 -n 70")
