@@ -1,0 +1,38 @@
+// Judges the census by the flies that a population really has, however they're added up.
+import ./book { Counts, Flies }
+
+const day = Date { year: 2027, month: 3, day: 1 }
+const population_size = 400
+
+// Pools some of the current bottles, and shares all of their flies among fresh ones.
+type Move { picks: Picks, fresh_bottles: Few }
+type Picks = List<u8> where 1 <= it.size <= 3
+type Few = Int where 1 <= it <= 3
+
+fn shares(flies: Int, bottles: Int) -> Counts {
+  List.filled_by(bottles, at => Flies((flies + at) / bottles))
+}
+
+fn book_after(moves: [Move]) -> Book {
+  var book = Book.new()
+  book.found("A", Care {}, [], shares(population_size, 4), day)
+  for move in moves {
+    live = stock.live_bottles(book, "A")
+    parents = Set.of(move.picks.map(pick => live[pick % live.size])).keys()
+    flies = parents.sum(id => book.items[id].flies)
+    book.transfer(parents, shares(flies, min(move.fresh_bottles, flies)), day)
+  }
+
+  book
+}
+
+test "however bottles are split and pooled, only a real loss is a drop" (moves: List<Move>) {
+  var book = book_after(moves)
+  half = population_size / 2
+  survivors = each(population_size, half + 1, half)
+  book.transfer(stock.live_bottles(book, "A"), [survivors], day)
+
+  counts = generations(book, "A").map(generation => Int(generation.flies))
+  expect counts == List.filled(counts.size - 1, population_size) + [survivors]
+  expect severe_drops(book, "A").size == if survivors == half { 1 } else { 0 }
+}
