@@ -50,6 +50,7 @@
   are still clean, a trace names them beside the backup, and `today` carries on with them.
 - A drop compares the totals of two generations. A restart is compared with its backup's generation.
   The newest generation isn't judged while clean bottles of the one before await their transfer.
+- A bottle that's pooled with newer ones also counts in each generation that it skipped.
 - A command warns of each drop that it brings to light or whose counts it changes, in any generation.
   That includes a discard, a void, a mix-up and a change of limits.
 - `today` warns of a drop while that generation has current bottles. `drops` lists them all, by the

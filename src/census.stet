@@ -36,12 +36,34 @@ spec fn is_first(book: Book, population: Str, id: Id) -> Bool {
   }
 }
 
+// The bottle is older than this generation, and its flies went straight into a newer one's pool.
+spec fn skips(book: Book, id: Id, number: Int) -> Bool {
+  id < book.items.size
+    and book.items[id].generation < number
+    and any child in 0..book.items.size { stock.is_transfer_from(book, id, child) }
+    and every child, item in book.items {
+      if stock.is_transfer_from(book, id, child) { number < item.generation }
+    }
+}
+
+spec fn counts_in(book: Book, population: Str, line: Id, number: Int, id: Int) -> Bool {
+  0 <= id < book.items.size
+    and stock.is_bottle_of(book, population, id)
+    and book.items[id].line == line
+    and (book.items[id].generation == number or skips(book, id, number))
+}
+
 // The flies in a generation's bottles, among the items before `end`.
 spec fn total(book: Book, population: Str, line: Id, number: Int, end: Int) -> Int {
   claim result >= 0
 
   if end <= 0 { return 0 }
-  last = if is_in(book, population, line, number, end - 1) { book.items[end - 1].flies } else { 0 }
+  last = if counts_in(book, population, line, number, end - 1) {
+    book.items[end - 1].flies
+  } else {
+    0
+  }
+
   total(book, population, line, number, end - 1) + last
 }
 
@@ -135,18 +157,111 @@ fn counted(book: Book, population: Str) -> List<Generation> {
   claim is_census(book, population, result) and is_in_order(result)
   claim every each in result { not each.is_partial }
 
-  by_key = tally(book, population)
-  by_key.values()
-    .map(each => Generation { ..each, flies_before: by_key.get(previous_key(book, each))?.flies })
+  counts = tally(book, population)
+  beginnings(book, population).values().map(each => {
+    Count { bottles, flies } = counts[(each.line, each.number)]
+    Generation { ..each, bottles, flies, flies_before: counts.get(previous_key(book, each))?.flies }
+  })
 }
 
-// Adds up each generation, under its line and number.
-fn tally(book: Book, population: Str) -> Map<(Id, Int), Generation> {
-  claim is_tally(book, population, result, book.items.size)
+type Count { bottles: Size = 0, flies: Total = 0 }
+
+// Adds up each generation, under its line and number. A bottle also counts in any that it skipped
+// on its way to a pool, or the population would seem to lose its flies and then regain them.
+fn tally(book: Book, population: Str) -> Map<(Id, Int), Count> {
+  claim every key: (Id, Int) {
+    (result.get(key)?.flies else 0) == total(book, population, key.0, key.1, book.items.size)
+  }
+
+  claim every _, count in result { count.flies > 0 }
+
+  next = next_generations(book, population)
+  var counts = Map<(Id, Int), Count>()
+  for id, bottle in book.items {
+    invariant every _, count in counts { count.flies > 0 }
+    invariant every key: (Id, Int) {
+      (counts.get(key)?.flies else 0) == total(book, population, key.0, key.1, id)
+    }
+
+    if not stock.counts_toward(book, population, id) { continue }
+    end = max(next.get(id) else 0, bottle.generation + 1)
+    prove every line: Id, number: Int {
+      counts_in(book, population, line, number, id)
+        == (line == bottle.line and bottle.generation <= number < end)
+    }
+
+    for number in bottle.generation..end {
+      invariant every _, count in counts { count.flies > 0 }
+      invariant every key: (Id, Int) {
+        (counts.get(key)?.flies else 0)
+          == total(book, population, key.0, key.1, id)
+            + if key.0 == bottle.line and bottle.generation <= key.1 < number {
+              bottle.flies
+            } else {
+              0
+            }
+      }
+
+      edit count = counts.get_or_insert((bottle.line, number), Count {})
+      count.bottles += 1
+      count.flies += bottle.flies
+    }
+  }
+
+  counts
+}
+
+// The lowest generation that each of the population's bottles was transferred to.
+fn next_generations(book: Book, population: Str) -> Map<Id, Size> {
+  claim are_next(book, population, result, book.items.size)
+
+  var next = Map<Id, Size>()
+  for child, item in book.items {
+    invariant are_next(book, population, next, child)
+
+    if item.kind is not :transferred or not stock.counts_toward(book, population, child) {
+      continue
+    }
+
+    for at, parent in item.parents {
+      invariant are_next(book, population, next, child)
+      invariant every done in item.parents[..at] {
+        next.get(done) is some(number) and number <= item.generation
+      }
+
+      next[parent] = min(next.get(parent) else item.generation, item.generation)
+    }
+  }
+
+  next
+}
+
+spec fn are_next(book: Book, population: Str, next: Map<Id, Size>, end: Int) -> Bool {
+  every id: Id {
+    if next.get(id) is some(number) {
+      any child, item in book.items {
+        stock.is_transfer_from(book, id, child) and item.generation == number
+      }
+    }
+  }
+    and every id: Id {
+      every child, item in book.items {
+        if child < end
+            and item.population == population
+            and stock.is_transfer_from(book, id, child) {
+          next.get(id) is some(number) and number <= item.generation
+        }
+      }
+    }
+}
+
+// Finds each generation's first bottle and its date, under its line and number.
+fn beginnings(book: Book, population: Str) -> Map<(Id, Int), Generation> {
+  claim are_beginnings(book, population, result, book.items.size)
 
   var by_key = Map<(Id, Int), Generation>()
   for id, bottle in book.items {
-    invariant is_tally(book, population, by_key, id)
+    invariant are_beginnings(book, population, by_key, id)
 
     if not stock.counts_toward(book, population, id) { continue }
     edit generation = by_key.get_or_insert((bottle.line, bottle.generation), Generation {
@@ -157,35 +272,29 @@ fn tally(book: Book, population: Str) -> Map<(Id, Int), Generation> {
     })
 
     generation.began = min(generation.began, bottle.made)
-    generation.bottles += 1
-    generation.flies += bottle.flies
   }
 
   by_key
 }
 
 // The map has the generations of the items before `end`, in the order they were begun.
-spec fn is_tally(
+spec fn are_beginnings(
   book: Book,
   population: Str,
   by_key: Map<(Id, Int), Generation>,
   end: Int,
 ) -> Bool {
-  every key: (Id, Int) {
-    (by_key.get(key)?.flies else 0) == total(book, population, key.0, key.1, end)
-  }
-    and every id, item in book.items {
-      if id < end and stock.is_bottle_of(book, population, id) {
-        by_key.has((item.line, item.generation))
-      }
+  every id, item in book.items {
+    if id < end and stock.is_bottle_of(book, population, id) {
+      by_key.has((item.line, item.generation))
     }
+  }
     and every key, each in by_key {
       key.0 == each.line
         and key.1 == each.number
         and is_begun(book, population, each)
         and is_dated(book, population, each, end)
         and each.first_bottle < end
-        and each.flies > 0
         and not each.is_partial
     }
     and is_in_order(by_key.values())

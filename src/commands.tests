@@ -178,6 +178,19 @@ fn Model.generation(self, start: Int, number: Int) -> List<Id> {
   )
 }
 
+// The flies in a generation's bottles, and in the older ones that a pool took past it.
+fn Model.flies_in(self, start: Int, number: Int) -> Int {
+  skipping = @ids((id, entry) => {
+    if entry.start != start or entry.generation >= number { return false }
+    transfers = @ids(
+      (_, child) => child.role is :transferred and not child.is_void() and child.parents.has(id)
+    )
+    not transfers.is_empty() and transfers.all(child => @entries[child].generation > number)
+  })
+
+  (@generation(start, number) + skipping).sum(id => @entries[id].flies)
+}
+
 fn Model.tallies(self, population: Str) -> List<Tally> {
   waiting = @live(population).filter(id => not @is_flagged(id))
   var tallies = List<Tally>()
@@ -186,23 +199,24 @@ fn Model.tallies(self, population: Str) -> List<Tally> {
     bottles = @generation(entry.start, entry.generation)
     if bottles.first() != id { continue }
 
-    previous = if entry.role is :restarted {
-      @generation(@entries[entry.parents[0]].start, @entries[entry.parents[0]].generation)
+    (start_before, number_before) = if entry.role is :restarted {
+      (@entries[entry.parents[0]].start, @entries[entry.parents[0]].generation)
     } else {
-      @generation(entry.start, entry.generation - 1)
+      (entry.start, entry.generation - 1)
     }
 
+    previous = @generation(start_before, number_before)
     is_newest = @generation(entry.start, entry.generation + 1).is_empty()
     tallies.push(Tally {
       population,
       start: entry.start,
       number: entry.generation,
       began: bottles.map(bottle => @entries[bottle].day).min() else panic("it has this bottle"),
-      flies: bottles.sum(bottle => @entries[bottle].flies),
+      flies: @flies_in(entry.start, entry.generation),
       flies_before: if entry.role is :founder {
         none
       } else {
-        previous.sum(bottle => @entries[bottle].flies)
+        @flies_in(start_before, number_before)
       },
       is_partial: is_newest and previous.any(bottle => waiting.has(bottle)),
     })

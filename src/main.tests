@@ -391,6 +391,7 @@ test "a late bottle, a void or a tighter limit can bring a drop to light" with s
 test "pooling a bottle that fell behind isn't a drop" with scenarios {
   with_book(["found A -n 100 -n 100", "transfer A-1 -n 100"], () => {
     expect output("transfer A-2 A-3 -n 200") == "A-4  bottle  gen 2  2027-03-01  200 flies"
+    expect output("history A").contains("1  2027-03-01        2    200\n")
   })
 }
 

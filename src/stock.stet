@@ -28,7 +28,7 @@ pub spec fn existed(book: Book, id: Id, date: Date) -> Bool {
   id < book.items.size and book.items[id].made <= date and book.removed.get(id) is not some(:void)
 }
 
-spec fn is_transfer_from(book: Book, id: Id, child: Id) -> Bool {
+pub spec fn is_transfer_from(book: Book, id: Id, child: Id) -> Bool {
   child < book.items.size
     and book.items[child].kind is :transferred
     and book.items[child].parents.has(id)
