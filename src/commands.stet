@@ -10,6 +10,15 @@ import ./population_reports { KnownDrops }
 import ./refusal { Refusal }
 import ./reports
 
+// Something was added, and each new item's parents are just the ones whose labels were typed. If
+// one were left out, its mix-ups would never reach the item.
+spec fn adds_children(before: Book, after: Book, labels: [Text]) -> Bool {
+  before.items.size < after.items.size and every id in before.items.size..after.items.size {
+    after.items[id].parents.size == labels.size
+      and every at, parent in after.items[id].parents { before.is_labeled(parent, labels[at]) }
+  }
+}
+
 pub fn found(
   edit book: Book,
   name: Name,
@@ -17,6 +26,8 @@ pub fn found(
   given_care: CareOptions,
   today: Date,
 ) -> Text {
+  claim if succeeds { adds_children(old book, book, given.from) }
+
   first_new = book.items.size
   care = changed_care(Care {}, given_care)
   known = KnownDrops(book, [name])
@@ -41,6 +52,8 @@ fn changed_care(care: Care, given: CareOptions) -> Care {
 }
 
 pub fn transfer(edit book: Book, labels: Labels, given: Transfer, today: Date) -> Text {
+  claim if succeeds { adds_children(old book, book, labels) }
+
   first_new = book.items.size
   parents = find_all(book, labels)
   date = work_date(given.date, today)
@@ -51,12 +64,16 @@ pub fn transfer(edit book: Book, labels: Labels, given: Transfer, today: Date) -
 }
 
 pub fn back_up(edit book: Book, labels: Labels, given: Backup, today: Date) -> Text {
+  claim if succeeds { adds_children(old book, book, labels) }
+
   first_new = book.items.size
   book.back_up(find_all(book, labels), given.flies, work_date(given.date, today), given.expires)
   reports.new_items(book, first_new)
 }
 
-pub fn sample(edit book: Book, label: Str, given: Sample, today: Date) -> Text {
+pub fn sample(edit book: Book, label: Text, given: Sample, today: Date) -> Text {
+  claim if succeeds { adds_children(old book, book, [label]) }
+
   first_new = book.items.size
   book.sample(find(book, label), given.flies, given.note else "", work_date(given.date, today))
   reports.new_items(book, first_new)
@@ -80,6 +97,14 @@ pub fn report_mixup(edit book: Book, labels: Labels, given: Report, today: Date)
 }
 
 pub fn withdraw(edit book: Book, number: Int, today: Date) -> Text {
+  // No report is taken back but the one whose number was typed.
+  claim if succeeds {
+    every at, mixup in old book.mixups {
+      at < book.mixups.size
+        and book.mixups[at].is_withdrawn == (mixup.is_withdrawn or at + 1 == number)
+    }
+  }
+
   at = find_mixup(book, number)
   book.withdraw(at)
   mixup_reports.traced(book, at, today)
