@@ -69,6 +69,11 @@ pub fn expired(book: Book, date: Date) -> List<Id> {
       and not is_usable(book, book.items[id].population, id, date)
   }
 
+  claim every id, item in book.items {
+    result.has(id)
+      == (item.kind is :backup(expires) and expires < date and not book.removed.has(id))
+  }
+
   book.ids_where(
     id => book.items[id].kind is :backup(expires) and expires < date and not book.removed.has(id)
   )

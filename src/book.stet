@@ -252,12 +252,20 @@ spec fn is_free(book: Book, name: Str) -> Bool {
   taken == name and every id, item in book.items { item.population != name or book.is_void(id) }
 }
 
+// Says that this population has this care in `after`, and that the others' is as it was.
+spec fn sets_care(before: Book, after: Book, population: Name, care: Care) -> Bool {
+  every name: Name {
+    after.populations.get(name)
+      == if name == population { care } else { before.populations.get(name) }
+  }
+}
+
 // Starts a population, with its bottles at generation 0. Its founders may come from the bottles of
 // other populations, whose mix-ups then reach it too.
 pub fn Book.found(edit self, name: Name, care: Care, parents: [Id], counts: Counts, date: Date) {
   proved require @has_all(parents)
   claim succeeds == (is_free(old self, name) and stock.can_draw_all(old self, parents, date))
-  claim if fails { identical(self, old self) }
+  claim if fails { identical(self, old self) } else { sets_care(old self, self, name, care) }
   claim if succeeds {
     adds(
       old self,
@@ -291,6 +299,7 @@ pub fn Book.found(edit self, name: Name, care: Care, parents: [Id], counts: Coun
 
 pub fn Book.set_care(edit self, population: Name, care: Care) {
   require @populations.has(population)
+  claim sets_care(old self, self, population, care)
 
   @populations[population] = care
 }

@@ -22,6 +22,10 @@ fn run(command: Command, path: Path, today: Date) -> Text {
   claim before Book.void(_, _) { command is :void(_) }
   claim before Book.withdraw(_, _) { command is :withdraw(_) }
 
+  // Nor is a population restarted, or given other limits.
+  claim before Book.restart(_, _, _, _, _) { command is :restart(_, _) }
+  claim before Book.set_care(_, _, _) { command is :care(_, _) }
+
   claim if options.only_looks(command) { storage.update never called }
 
   match command {
