@@ -123,7 +123,7 @@ fn is_in_right_line(parent: Item, child: Item) -> Bool {
   child.line == parent.line and child.population == parent.population
 }
 
-spec fn keeps_items(before: Book, after: Book) -> Bool {
+pub spec fn keeps_items(before: Book, after: Book) -> Bool {
   before.items.size <= after.items.size
     and every id, item in before.items { after.items[id] == item }
 }

@@ -1,7 +1,7 @@
 // The book's file. This is the only module that touches it.
 import io
 import json
-import ./book { Book }
+import ./book { Book, keeps_items }
 
 pub type StorageError =
   | no_book
@@ -29,7 +29,7 @@ pub fn update<E>(path: Path, change: readonly fn(edit Book) -> Text fails E) -> 
   var report: Text? = none
   io.update(path, contents => {
     var book = decode(contents else fail StorageError.no_book)
-    report = change(edit book)
+    report = apply(edit book, change)
     json.encode(book).into_bytes()
   }) catch io.Error(e) {
     if report is none { fail e }
@@ -37,6 +37,13 @@ pub fn update<E>(path: Path, change: readonly fn(edit Book) -> Text fails E) -> 
   }
 
   report else panic("a book is saved only after its change")
+}
+
+fn apply<E>(edit book: Book, change: readonly fn(edit Book) -> Text fails E) -> Text {
+  // No command swaps the book for one that has lost a label, which would be given out again.
+  claim if succeeds { keeps_items(old book, book) }
+
+  change(edit book)
 }
 
 fn decode(saved: [u8]) -> Book {
