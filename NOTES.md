@@ -10,12 +10,25 @@
 - **Does a mix-up spare what left the bottle before it happened?** No. The book can't know when it
   happened, so all that ever came from the bottle is flagged.
 - **How long may a drop wait for a bottle that's never transferred?** There's no limit. `today` lists
-  that bottle as late, and the drop is reported once it's dealt with or the population moves on.
-- **Is discarding bottles a drop?** No. A generation keeps the count that it was recorded with, so
-  the loss shows at the next transfer. Discarding them all gives no warning of that loss.
+  that bottle as late, and the drop is reported once it's dealt with or the population moves on. In
+  the second case it's a false alarm if the bottle catches up. The wait could end after some days.
+- **Is losing bottles a drop?** No. A generation keeps the count that it was recorded with, even if
+  its bottles are discarded or flagged later. So if that leaves 3 flies of 203, and the next transfer
+  has 150, nothing is reported. The book could also judge the clean flies that are left.
+- **Is a population that dies out a drop?** No. A count of 0 is refused, and discarding every bottle
+  looks the same as ending the experiment. `discard` could ask which it was.
+- **Is restarting from a tiny backup a drop?** Only the restarted bottles are counted. A backup of 2
+  flies is preferred to an older one of 200, and restarting it as 200 gives no warning. Backups below
+  the population's minimum could be ranked last.
 - **Should work dated earlier be refused if later work contradicts it?** It isn't. A restart retires
-  even the bottles that were made after its date, and a transfer leaves a later backup of its parent
-  standing.
+  even the bottles that were made after its date, including a later restart's. So `--date` also lets
+  an expired backup replace them. A transfer leaves a later backup of its parent standing. Refusing
+  would mean voiding the later records first, and relabeling their bottles.
+- **Can work from before a restart be recorded after it?** Only a sample. So a population that was
+  derived from a retired bottle can't then be linked to it, and misses its mix-ups. The book could
+  accept work that's dated before the restart.
+- **Can a restart draw on two backups?** No. A second restart retires the first one's bottles, even
+  on the same day. `restart` could take several backups of one generation.
 
 ## Rules that must always hold
 1. Everything that came from a compromised bottle is flagged, even through pooling, and nothing
@@ -26,7 +39,8 @@
 5. No label is ever given out twice.
 6. What has been recorded is never lost or rewritten, by a crash, a refused command or two
    technicians working at once.
-7. A severe drop in a population never goes unreported.
+7. A severe drop in a generation's count never goes unreported, once its transfers are done. The
+   open questions name the losses that such a count doesn't show.
 
 ## Other rules
 - A label is the population's name and a serial number that runs through the whole book. Bottles,

@@ -53,7 +53,8 @@ if a generation has lost half of the flies, or has fewer than 50. NOTES.md has t
 
 The book is the file that `--book` or `FLYBOOK` names, or else flybook.json. Several people can use
 it at once on one machine. An older copy of it doesn't know the labels that were issued since, so
-going back to one would issue them again.
+going back to one would issue them again. Share it by its path or a symbolic link, since a hard link
+becomes such a copy at the next save.
 
 The exit code is 0 for success, 1 if the book refuses the command, 2 for a bad command line or
 trouble with the file, and 3 if the command was carried out but its output was lost. A command that
@@ -65,11 +66,11 @@ message says that the command may have been recorded, so check the book before y
 Proved, for every book:
 - **Mix-ups.** An item is flagged exactly when a mix-up that hasn't been withdrawn names it or one of
   its ancestors, through any pool. `mixup` reports just the items whose labels were typed, and only
-  `withdraw` takes a report out of force.
+  `withdraw` takes a report out of force, and just the one whose number was typed.
 - **Recording.** The book accepts a founding, transfer, backup or sample exactly when its name,
   sources and expiry meet the rules in NOTES.md. Each new item has the right kind, date, flies,
   parents, population and expiry. A transfer is one generation above its highest parent, and a backup
-  or a sample is of that parent's own.
+  or a sample is of that parent's own. The parents are just those whose labels were typed.
 - **Restarts.** The book accepts one exactly when the backup is of that population, clean, on the
   shelf and unexpired on the restart's date. `restart` uses the population, backup and date that were
   typed. Its bottles get the backup's generation, and become the population's only current ones.
@@ -77,27 +78,30 @@ Proved, for every book:
 - **The best backup.** If there's a usable one, one is chosen, and no other has a higher generation,
   or the same generation and more flies.
 - **Labels.** No two items in a book have the same label. A label that's typed in any case finds its
-  own item, and nothing else finds that item.
+  own item, and nothing else finds that item. No command's change to the book loses an item.
 - **Discards and voids.** Recording never changes or removes an item. A discard or a void is a mark
   beside it, which only `discard`, `discard-expired`, `undo-discard` and `void` can change. A void is
   final, and is refused exactly when a mix-up in force names the item or it has a child that isn't
   void.
 - **Drops.** The severe drops that are found are exactly the generations whose bottles add up to a
   count that crosses one of the population's two limits. The only one that's held back is the newest,
-  while a clean bottle of the generation before awaits its transfer.
+  while a clean bottle of the generation before awaits its transfer. Each is dated by its earliest
+  bottle. NOTES.md lists the losses that aren't counted as drops.
 - **Transfers that are due.** The day's tasks schedule exactly the current, clean bottles that are
   old enough.
+- **Exit codes.** Once a change has been saved without an error, the exit code is 0 or 3.
 
 The proofs stop at those answers, and at the book in memory. These are only tested:
 - Reading the command line and today's date, refusing a date in the future, and passing the other
-  commands' labels and options to the book.
-- That no command swaps the whole book for another. The proofs cover each way of changing one.
-- All that's printed. That includes each command's warnings of the drops that it brings to light.
+  labels and options to the book, such as counts, dates and what to discard.
+- All that's printed. That includes a trace's lists of what's affected, and each command's warnings
+  of the drops that it brings to light.
+- That splitting and pooling bottles doesn't change a population's counts, once all have caught up.
 - The day's other tasks, a trace's advice, and a tie between backups.
 - Saving. A command is recorded whole or not at all through kills, power losses and disk faults, and
-  commands that run at once take turns.
+  commands that run at once take turns. One whose save fails says that it may have been recorded.
 - Size. With 60 populations of 500 generations (180,000 labels), each command takes about a second
-  or less.
+  or less, though naming hundreds of labels in one takes longer. No test fails if they get slower.
 
 Random lab histories play every command that changes a book, with pools, several bottles and work
 dated earlier. They compare what's accepted, the drops, the warnings, the day's tasks and labels, and
