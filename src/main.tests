@@ -337,6 +337,76 @@ test "losing half of the flies, or falling below the minimum, is a severe drop" 
   })
 }
 
+test "losing a bottle is a drop, until its discard is undone" with scenarios {
+  with_book(["found A -n 200 -n 3 --date 2026-11-01"], () => {
+    sticker = "A-1  bottle  gen 0  2026-11-01  200 flies  discarded"
+    warning = "A: severe drop at generation 0 on 2026-11-01, to 3 flies"
+    expect output("discard A-1") == "{sticker}\n{warning}"
+    expect output("discard A-1") == sticker
+    expect output("drops") == warning
+    expect output("today").ends_with(warning)
+
+    _ = output("undo-discard A-1")
+    expect output("drops") == "There have been no severe drops."
+  })
+}
+
+test "a generation that loses every bottle keeps its row, with no flies" with scenarios {
+  setup = [
+    "found A -n 200 -n 200 --date 2026-11-01",
+    "transfer A-1 A-2 -n 200 -n 200 --date 2026-11-15",
+  ]
+  with_book(setup, () => {
+    expect output("discard A-1 A-3 A-4") == """
+      A-1  bottle  gen 0  2026-11-01  200 flies  discarded
+      A-3  bottle  gen 1  2026-11-15  200 flies  discarded
+      A-4  bottle  gen 1  2026-11-15  200 flies  discarded
+      A: severe drop at generation 1 on 2026-11-15, from 400 to 0 flies
+      """
+    expect output("history A") == """
+      A: transfer every 14 days, backups last 42 days, a severe drop is a loss of 50% or a count below 50
+      gen  began       bottles  flies
+        0  2026-11-01        2    400
+        1  2026-11-15        0      0  SEVERE DROP
+      """
+  })
+}
+
+test "a restart from a generation that was lost is judged by the minimum alone" with scenarios {
+  with_book(["found A -n 200 --date 2027-02-20", "backup A-1 -n 200", "discard A-1"], () => {
+    loss = "A: severe drop at generation 0 on 2027-02-20, to 0 flies"
+    _ = output("restart A --from A-2 -n 50")
+    expect output("drops") == loss
+    _ = output("restart A --from A-2 -n 49")
+    expect output("drops") == "{loss}\nA: severe drop at generation 0 on 2027-03-01, to 49 flies"
+  })
+}
+
+test "clearing up transferred and retired bottles changes no count" with scenarios {
+  with_pooled_book(() => {
+    _ = output("restart A --from A-5 -n 200")
+    history = output("history A")
+    expect not output("discard A-1 A-3 A-5 A-6 A-8").contains("severe drop")
+    expect output("history A") == history
+  })
+}
+
+test "a discard that an older version recorded changes no count" with scenarios {
+  with_no_book(() => {
+    bottle = `{"population":"A","kind":"founder","generation":0,"made":"2026-11-01",`
+      + `"flies":200,"parents":[],"line":0}`
+    write_file(
+      "flybook.json",
+      `{"populations":{"A":{}},"items":[` + bottle + `],"removed":[[0,"discarded"]]}`,
+    )
+    expect output("drops") == "There have been no severe drops."
+    expect output("discard A-1").ends_with("discarded")
+
+    _ = output("undo-discard A-1")
+    expect output("discard A-1").ends_with("to 0 flies")
+  })
+}
+
 test "a generation isn't judged until all of its bottles are in" with scenarios {
   with_book(["found A -n 100 -n 100 -n 100"], () => {
     expect not output("transfer A-1 -n 100").contains("severe drop")
