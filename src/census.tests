@@ -36,3 +36,31 @@ test "however bottles are split and pooled, only a real loss is a drop" (moves: 
   expect counts == List.filled(counts.size - 1, population_size) + [survivors]
   expect severe_drops(book, "A").size == if survivors == half { 1 } else { 0 }
 }
+
+// A bottle of the last transfer, and what then happens to it.
+type Fate { tens_of_flies: Tens, is_flagged: Bool, is_discarded: Bool }
+type Fates = List<Fate> where 1 <= it.size <= 4
+type Tens = Int where 1 <= it <= 30
+
+test "the flies that are left decide a drop, whether a transfer or a discard lost the rest" (
+  moves: List<Move>,
+  fates: Fates,
+) {
+  var book = book_after(moves)
+  first_fresh = book.items.size
+  book.transfer(
+    stock.live_bottles(book, "A"),
+    fates.map(fate => Flies(10 * fate.tens_of_flies)),
+    day,
+  )
+  for emptied in 0..first_fresh { book.discard(emptied) }
+  for at, fate in fates {
+    if fate.is_flagged { book.report_mixup([first_fresh + at], "", day) }
+    if fate.is_discarded { book.discard(first_fresh + at) }
+  }
+
+  survivors = stock.live_bottles(book, "A").sum(id => book.items[id].flies)
+  counts = generations(book, "A").map(generation => Int(generation.flies))
+  expect counts == List.filled(counts.size - 1, population_size) + [survivors]
+  expect severe_drops(book, "A").size == if survivors <= population_size / 2 { 1 } else { 0 }
+}
