@@ -12,11 +12,12 @@
 - **How long may a drop wait for a bottle that's never transferred?** There's no limit. `today` lists
   that bottle as late, and the drop is reported once it's dealt with or the population moves on. In
   the second case it's a false alarm if the bottle catches up. The wait could end after some days.
-- **Is losing bottles a drop?** No. A generation keeps the count that it was recorded with, even if
-  its bottles are discarded or flagged later. So if that leaves 3 flies of 203, and the next transfer
-  has 150, nothing is reported. The book could also judge the clean flies that are left.
-- **Is a population that dies out a drop?** No. A count of 0 is refused, and discarding every bottle
-  looks the same as ending the experiment. `discard` could ask which it was.
+- **Should losing half of the founding bottles be a drop?** It isn't while the minimum is left, since
+  a founding has no generation to be compared with. So founding 3 bottles of 100, transferring one
+  and discarding two gives no warning. A founding could be compared with its recorded count.
+- **Is a bottle lost if it's cleared up, and its transfer or the restart that retired it is then
+  voided?** No, since it wasn't current when it was discarded. Its flies count until it's put back by
+  `undo-discard` and discarded again. The void could mark it as lost.
 - **Is restarting from a tiny backup a drop?** Only the restarted bottles are counted. A backup of 2
   flies is preferred to an older one of 200, and restarting it as 200 gives no warning. Backups below
   the population's minimum could be ranked last.
@@ -39,8 +40,8 @@
 5. No label is ever given out twice.
 6. What has been recorded is never lost or rewritten, by a crash, a refused command or two
    technicians working at once.
-7. A severe drop in a generation's count never goes unreported, once its transfers are done. The
-   open questions name the losses that such a count doesn't show.
+7. A severe drop never goes unreported once its generation's transfers are done, whether the flies
+   were lost in a transfer or with a discarded bottle.
 
 ## Other rules
 - A label is the population's name and a serial number that runs through the whole book. Bottles,
@@ -65,6 +66,11 @@
 - A drop compares the totals of two generations. A restart is compared with its backup's generation.
   The newest generation isn't judged while clean bottles of the one before await their transfer.
 - A bottle that's pooled with newer ones also counts in each generation that it skipped.
+- A generation keeps its date and its row in `history`, whatever it loses. With every bottle lost it
+  has 0 flies, which is a severe drop, and stays in `drops` after a restart. A restart from that
+  generation's backup is judged by the minimum alone, as a founding is, and its warning has no "from".
+- Discarding a bottle again changes nothing. Discards that were recorded before the book marked lost
+  bottles change no count.
 - A command warns of each drop that it brings to light or whose counts it changes, in any generation.
   That includes a discard, a void, a mix-up and a change of limits.
 - `today` warns of a drop while that generation has current bottles. `drops` lists them all, by the

@@ -51,6 +51,13 @@ flybook history C1
 earlier day's work. At first, transfers are due every 14 days and backups last 42. A drop is severe
 if a generation has lost half of the flies, or has fewer than 50. NOTES.md has the finer rules.
 
+A bottle that's discarded while it's current is *lost*. It's still shown as `discarded`, but no longer
+counts in its generation, unless `undo-discard` puts it back. Discarding a bottle that was transferred
+or retired changes no count. The warnings have limits:
+- Ending an experiment by discarding its bottles also reads as a drop to 0.
+- A flagged bottle counts until it's discarded.
+- Losing founding bottles is a drop only if that leaves fewer flies than the minimum.
+
 The book is the file that `--book` or `FLYBOOK` names, or else flybook.json. Several people can use
 it at once on one machine. An older copy of it doesn't know the labels that were issued since, so
 going back to one would issue them again. Share it by its path or a symbolic link, since a hard link
@@ -82,11 +89,11 @@ Proved, for every book:
 - **Discards and voids.** Recording never changes or removes an item. A discard or a void is a mark
   beside it, which only `discard`, `discard-expired`, `undo-discard` and `void` can change. A void is
   final, and is refused exactly when a mix-up in force names the item or it has a child that isn't
-  void.
-- **Drops.** The severe drops that are found are exactly the generations whose bottles add up to a
-  count that crosses one of the population's two limits. The only one that's held back is the newest,
-  while a clean bottle of the generation before awaits its transfer. Each is dated by its earliest
-  bottle. NOTES.md lists the losses that aren't counted as drops.
+  void. A discard leaves a bottle marked as lost exactly when it was current or already lost.
+- **Drops.** The severe drops that are found are exactly the generations whose bottles, less the lost
+  ones, add up to a count that crosses one of the population's two limits. The only one that's held
+  back is the newest, while a clean bottle of the generation before awaits its transfer. Each is
+  dated by its earliest bottle.
 - **Transfers that are due.** The day's tasks schedule exactly the current, clean bottles that are
   old enough.
 - **Exit codes.** Once a change has been saved without an error, the exit code is 0 or 3.

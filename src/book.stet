@@ -49,8 +49,9 @@ pub table is_bottle(kind: Kind) -> Bool {
 // A report that these items were compromised. One that's withdrawn is kept, but flags nothing.
 pub data Mixup { compromised: Sources, reported: Date, note: Text, is_withdrawn: Bool = false }
 
-// A discarded item was thrown away or used up. A void one was recorded by mistake.
-pub type Removal = discarded | void
+// A discarded item was thrown away or used up. A bottle that was current then is marked as lost
+// instead, since its flies went with it. A void item was recorded by mistake.
+pub type Removal = discarded | void | lost
 
 // Its claims on the data are also tested as a book is read, so one that breaks them is rejected.
 pub type Book {
@@ -200,6 +201,8 @@ pub fn Book.find(self, typed: Str) -> Id? {
 }
 
 pub fn Book.is_void(self, id: Id) -> Bool { @removed.get(id) is some(:void) }
+
+pub fn Book.is_lost(self, id: Id) -> Bool { @removed.get(id) is some(:lost) }
 
 // False if the population's founding was voided.
 pub fn Book.has_records(self, population: Str) -> Bool {
@@ -487,17 +490,24 @@ spec fn marks(before: Book, after: Book, id: Id, mark: Removal?) -> Bool {
 pub fn Book.discard(edit self, id: Id) {
   require id < @items.size
   claim fails == (old self).is_void(id)
-  claim if fails { identical(self, old self) } else { marks(old self, self, id, :discarded) }
+  claim if fails {
+    identical(self, old self)
+  } else if stock.is_live(old self, (old @items)[id].population, id) or (old self).is_lost(id) {
+    marks(old self, self, id, :lost)
+  } else {
+    marks(old self, self, id, :discarded)
+  }
 
   if @is_void(id) { fail Refusal.void(@label(id)) }
-  @removed[id] = :discarded
+  if @removed.has(id) { return }
+  @removed[id] = if stock.is_current(self, id) { :lost } else { :discarded }
 }
 
 pub fn Book.undo_discard(edit self, id: Id) {
-  claim succeeds == ((old @removed).get(id) is some(:discarded))
+  claim succeeds == ((old @removed).get(id) is some(:discarded | :lost))
   claim if fails { identical(self, old self) } else { marks(old self, self, id, none) }
 
-  if @removed.get(id) is not some(:discarded) { fail Refusal.not_discarded(@label(id)) }
+  if @removed.get(id) is not some(:discarded | :lost) { fail Refusal.not_discarded(@label(id)) }
   _ = @removed.swap_remove(id)
 }
 

@@ -16,6 +16,8 @@ pub data Generation {
   began: Date,
   bottles: Size = 0,
   flies: Total = 0,
+
+  // This is none for a founding, and for a restart from a generation that has lost every bottle.
   flies_before: Total? = none,
 
   // Some of the previous generation's bottles are still to be transferred, so the count will rise.
@@ -49,6 +51,7 @@ spec fn skips(book: Book, id: Id, number: Int) -> Bool {
 spec fn counts_in(book: Book, population: Str, line: Id, number: Int, id: Int) -> Bool {
   0 <= id < book.items.size
     and stock.is_bottle_of(book, population, id)
+    and book.removed.get(id) is not some(:lost)
     and book.items[id].line == line
     and (book.items[id].generation == number or skips(book, id, number))
 }
@@ -116,7 +119,6 @@ spec fn is_counted(book: Book, population: Str, generation: Generation) -> Bool 
   is_begun(book, population, generation)
     and is_dated(book, population, generation, book.items.size)
     and generation.flies == total_with(book, population, book.items[generation.first_bottle])
-    and generation.flies > 0
     and (generation.flies_before else 0) == total_before(book, population, generation.first_bottle)
 }
 
@@ -159,7 +161,7 @@ fn counted(book: Book, population: Str) -> List<Generation> {
 
   counts = tally(book, population)
   beginnings(book, population).values().map(each => {
-    Count { bottles, flies } = counts[(each.line, each.number)]
+    Count { bottles, flies } = (counts.get((each.line, each.number)) else Count {})
     Generation { ..each, bottles, flies, flies_before: counts.get(previous_key(book, each))?.flies }
   })
 }
@@ -168,6 +170,7 @@ type Count { bottles: Size = 0, flies: Total = 0 }
 
 // Adds up each generation, under its line and number. A bottle also counts in any that it skipped
 // on its way to a pool, or the population would seem to lose its flies and then regain them.
+// A generation that has lost every bottle has no entry.
 fn tally(book: Book, population: Str) -> Map<(Id, Int), Count> {
   claim every key: (Id, Int) {
     (result.get(key)?.flies else 0) == total(book, population, key.0, key.1, book.items.size)
@@ -183,7 +186,7 @@ fn tally(book: Book, population: Str) -> Map<(Id, Int), Count> {
       (counts.get(key)?.flies else 0) == total(book, population, key.0, key.1, id)
     }
 
-    if not stock.counts_toward(book, population, id) { continue }
+    if not stock.counts_toward(book, population, id) or book.is_lost(id) { continue }
     end = max(next.get(id) else 0, bottle.generation + 1)
     prove every line: Id, number: Int {
       counts_in(book, population, line, number, id)

@@ -97,6 +97,10 @@ fn Model.ids(self, is_wanted: fn(Id, Entry) -> Bool) -> List<Id> {
 
 fn Entry.is_void(self) -> Bool { @mark is some(:void) }
 
+fn Entry.is_lost(self) -> Bool { @mark is some(:lost) }
+
+fn Entry.is_discarded(self) -> Bool { @mark is some(:discarded | :lost) }
+
 fn Entry.counts_as_bottle(self) -> Bool {
   @role is :founder | :transferred | :restarted and not @is_void()
 }
@@ -178,7 +182,8 @@ fn Model.generation(self, start: Int, number: Int) -> List<Id> {
   )
 }
 
-// The flies in a generation's bottles, and in the older ones that a pool took past it.
+// The flies in a generation's bottles that weren't lost, and in the older ones that a pool took
+// past it.
 fn Model.flies_in(self, start: Int, number: Int) -> Int {
   skipping = @ids((id, entry) => {
     if entry.start != start or entry.generation >= number { return false }
@@ -188,7 +193,9 @@ fn Model.flies_in(self, start: Int, number: Int) -> Int {
     not transfers.is_empty() and transfers.all(child => @entries[child].generation > number)
   })
 
-  (@generation(start, number) + skipping).sum(id => @entries[id].flies)
+  (@generation(start, number) + skipping)
+    .filter(id => not @entries[id].is_lost())
+    .sum(id => @entries[id].flies)
 }
 
 fn Model.tallies(self, population: Str) -> List<Tally> {
@@ -206,6 +213,7 @@ fn Model.tallies(self, population: Str) -> List<Tally> {
     }
 
     previous = @generation(start_before, number_before)
+    flies_before = @flies_in(start_before, number_before)
     is_newest = @generation(entry.start, entry.generation + 1).is_empty()
     tallies.push(Tally {
       population,
@@ -213,10 +221,10 @@ fn Model.tallies(self, population: Str) -> List<Tally> {
       number: entry.generation,
       began: bottles.map(bottle => @entries[bottle].day).min() else panic("it has this bottle"),
       flies: @flies_in(entry.start, entry.generation),
-      flies_before: if entry.role is :founder {
+      flies_before: if entry.role is :founder or (entry.role is :restarted and flies_before == 0) {
         none
       } else {
-        @flies_in(start_before, number_before)
+        flies_before
       },
       is_partial: is_newest and previous.any(bottle => waiting.has(bottle)),
     })
@@ -448,8 +456,8 @@ fn Lab.report_mixup(edit self, ids: [Id]) {
 fn Lab.mark(edit self, ids: [Id], mark: Removal?) {
   labels = @model.typed(ids)
   is_allowed = ids.all(id => match mark {
-    some(:discarded) => not @model.entries[id].is_void()
-    none => @model.entries[id].mark is some(:discarded)
+    some(:discarded | :lost) => not @model.entries[id].is_void()
+    none => @model.entries[id].is_discarded()
     some(:void) => not @model.mixups.any(roots => roots.has(id))
       and @model
         .ids((_, entry) => entry.parents.has(id) and not entry.is_void())
@@ -457,13 +465,16 @@ fn Lab.mark(edit self, ids: [Id], mark: Removal?) {
   })
 
   is_done = @agrees(is_allowed, (edit book, _) => match mark {
-    some(:discarded) => discard(edit book, labels)
+    some(:discarded | :lost) => discard(edit book, labels)
     none => undo_discard(edit book, labels)
     some(:void) => void(edit book, labels)
   })
 
   if is_done {
-    for id in ids { @model.entries[id].mark = mark }
+    for id in ids {
+      is_lost = mark is some(:discarded) and (@model.is_live(id) or @model.entries[id].is_lost())
+      @model.entries[id].mark = if is_lost { :lost } else { mark }
+    }
   }
 }
 
@@ -504,8 +515,7 @@ fn Lab.play(edit self, step: Step) {
       for id in model.expired(model.day) { @model.entries[id].mark = :discarded }
     }
     :undo_discard(picks) => @mark(model.pick_all(picks), none)
-    :undo_last_discard =>
-      @mark([from_last(model.ids((_, entry) => entry.mark is some(:discarded)), 0)], none)
+    :undo_last_discard => @mark([from_last(model.ids((_, entry) => entry.is_discarded()), 0)], none)
     :void(picks) => @mark(model.pick_all(picks), :void)
     :set_care(pick, days, min_flies, quarters) => @set_care(
       model.entries[model.pick(pick)].population,

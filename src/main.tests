@@ -409,10 +409,23 @@ test "a discard that an older version recorded changes no count" with scenarios 
 
 test "a generation isn't judged until all of its bottles are in" with scenarios {
   with_book(["found A -n 100 -n 100 -n 100"], () => {
-    expect not output("transfer A-1 -n 100").contains("severe drop")
+    expect not output("transfer A-1 -n 50").contains("severe drop")
     expect output("history A").ends_with("transfer under way")
     _ = output("discard A-2 A-3")
-    expect output("drops") == "A: severe drop at generation 1 on 2027-03-01, from 300 to 100 flies"
+    expect output("drops") == "A: severe drop at generation 1 on 2027-03-01, from 100 to 50 flies"
+  })
+}
+
+test "bottles that are lost during a transfer are a drop in their own generation" with scenarios {
+  with_book(["found A -n 300", "transfer A-1 -n 100 -n 100 -n 100", "transfer A-2 -n 100"], () => {
+    expect output("discard A-3 A-4")
+      .ends_with("\nA: severe drop at generation 1 on 2027-03-01, from 300 to 100 flies")
+  })
+}
+
+test "founders that are lost are judged by the minimum alone" with scenarios {
+  with_book(["found A -n 100 -n 100 -n 100", "transfer A-1 -n 100", "discard A-2 A-3"], () => {
+    expect output("drops") == "There have been no severe drops."
   })
 }
 
@@ -425,10 +438,15 @@ test "bottles that are set aside don't hold up a warning" with scenarios {
 
 test "a drop that was waiting for a bottle is reported by whatever ends the wait" with scenarios {
   with_book(["found A -n 100 -n 100", "transfer A-1 -n 3 --backup 100"], () => {
-    command =
-      each("transfer A-3 -n 100", "restart A --from A-4 -n 200", "discard A-2 A-3", "mixup A-2")
+    (command, counts) = each(
+      ("transfer A-3 -n 100", "from 200 to 3"),
+      ("restart A --from A-4 -n 200", "from 200 to 3"),
+      ("discard A-2", "from 100 to 3"),
+      ("discard A-2 A-3", "from 100 to 0"),
+      ("mixup A-2", "from 200 to 3"),
+    )
     expect output(command)
-      .ends_with("\nA: severe drop at generation 1 on 2027-03-01, from 200 to 3 flies")
+      .ends_with("\nA: severe drop at generation 1 on 2027-03-01, {counts} flies")
   })
 }
 
@@ -573,7 +591,8 @@ test "a book with a bottle in the wrong line, or a mark on no item, is rejected"
     (right, wrong) = each(
       (`[0],"line":0`, `[0],"line":1`),
       (`"line":0`, `"line":2`),
-      (`[1,"discarded"]`, `[2,"discarded"]`),
+      (`[1,"lost"]`, `[2,"lost"]`),
+      (`[1,"lost"]`, `[2,"discarded"]`),
     )
     write_file("flybook.json", saved.replace(right, wrong))
     expect run_command("status").stderr.contains("can't be read as a book")

@@ -49,7 +49,7 @@ fn item_row(book: Book, id: Id, is_flagged: Bool) -> List<Text> {
 fn remarks_on(item: Item, is_flagged: Bool, removal: Removal?) -> List<Text> {
   var remarks = List<Text>()
   if is_flagged { remarks.push("FLAGGED") }
-  if removal is some(reason) { remarks.push(reason.name) }
+  if removal is some(reason) { remarks.push(adjective(reason)) }
   match item.kind {
     :backup(expires) => remarks.push("expires {expires}")
     :sample(note) => if not note.is_empty() { remarks.push(note) }
@@ -63,6 +63,11 @@ table noun(kind: Kind) -> Str {
   :founder or :transferred or :restarted => "bottle"
   :backup(_)                             => "backup"
   :sample(_)                             => "sample"
+}
+
+table adjective(removal: Removal) -> Str {
+  :discarded or :lost => "discarded"
+  :void               => "void"
 }
 
 pub fn fly_count(flies: Int) -> Text { flies.with_noun("fly", "flies") }

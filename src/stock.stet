@@ -132,6 +132,22 @@ pub inline fn counts_toward(book: Book, population: Str, id: Id) -> Bool {
     and not book.is_void(id)
 }
 
+// Says whether this is one of its population's live bottles, without listing them all.
+pub fn is_current(book: Book, id: Id) -> Bool {
+  require id < book.items.size
+  claim result == is_live(book, book.items[id].population, id)
+
+  if not is_bottle(book.items[id].kind) or book.removed.has(id) { return false }
+  for child in id + 1..book.items.size {
+    item = book.items[child]
+    if item.kind is :transferred and item.parents.has(id) and not book.is_void(child) {
+      return false
+    }
+  }
+
+  not is_retired(book, id)
+}
+
 // The bottles that carry a population now: those of its current line that await their transfer.
 pub fn live_bottles(book: Book, population: Str) -> List<Id> {
   claim every id: Id { result.has(id) == is_live(book, population, id) }

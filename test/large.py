@@ -25,7 +25,7 @@ def run(*arguments):
     start = time.monotonic()
     output = subprocess.run([os.environ["PROGRAM"], *arguments], check=True, text=True,
                             stdout=subprocess.PIPE).stdout
-    print(f"{time.monotonic() - start:5.2f} s  {' '.join(arguments)}")
+    print(f"{time.monotonic() - start:5.2f} s  {' '.join(arguments):.80}")
     return output
 
 
@@ -62,3 +62,11 @@ assert "gen 499" in run("restart", "P2", "--from", backup, "-n", "800")
 assert len(run("labels").splitlines()) == 3
 assert len(run("discard-expired").splitlines()) == POPULATIONS * (GENERATIONS - 3)
 assert "(expired)" not in run("today")
+
+# Clearing up a population's 2,000 emptied bottles is no drop, but losing every current bottle is.
+emptied = [at for at, item in enumerate(items[:live["P3"][0]])
+           if item["population"] == "P3" and item["kind"] in ("founder", "transferred")]
+assert "severe drop" not in run("discard", *map(label, emptied))
+current = [label(at) for name in names[3:] for at in live[name]]
+assert run("discard", *current).count("from 800 to 0 flies") == POPULATIONS - 3
+assert "severe drop" not in run("undo-discard", *current)
