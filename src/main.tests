@@ -269,6 +269,33 @@ test "the best backup has the highest generation, then the most flies, and no fl
   })
 }
 
+test "a backup below the present minimum is proposed only if no other has enough" with scenarios {
+  setup = [
+    "found A -n 200",
+    "backup A-1 -n 200",
+    "transfer A-1 -n 200",
+    "backup A-3 -n 50",
+    "transfer A-3 -n 200",
+    "backup A-5 -n 49",
+  ]
+  with_book(setup, () => {
+    expect output("status") == """
+      population  gen  best backup  bottles
+      A             2  A-4 (gen 1)  A-5
+      """
+    _ = output("transfer A-5 -n 200")
+    expect output("mixup A-7").contains("A: restart from A-4")
+    _ = output("care A --min-flies 51")
+    expect output("today").contains("A: restart from A-2")
+    _ = output("care A --min-flies 201")
+    expect output("trace 1").contains("A: restart from A-6")
+
+    // A small backup can still be chosen, and only the fresh bottles are counted.
+    _ = output("care A --min-flies 50")
+    expect output("restart A --from A-6 -n 200") == "A-8  bottle  gen 2  2027-03-01  200 flies"
+  })
+}
+
 test "what's discarded can't be used, but is still traced" with scenarios {
   with_pooled_book(() => {
     _ = output("discard A-3 A-5 A-6")
