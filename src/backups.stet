@@ -50,6 +50,14 @@ pub fn best(book: Book, population: Str, date: Date) -> Id? {
     }
   }
 
+  // The advice never squeezes a population below its minimum, if that can be avoided.
+  claim every id, item in book.items {
+    if is_usable(book, population, id, date)
+        and item.flies >= book.populations[population].min_flies {
+      result is some(chosen) and book.items[chosen].flies >= book.populations[population].min_flies
+    }
+  }
+
   flags = ancestry.flags(book)
   usable = book.ids_where(id => objection(book, population, id, date, flags[id]) is none)
   usable.max_by(id => (book.items[id].generation, book.items[id].flies, id))
