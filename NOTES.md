@@ -4,7 +4,6 @@
 - **Are "today's labels" printed before or after the work is recorded?** After. A label is issued
   only by a saved record, so a printed label can't later go to another bottle.
 - **Which generation is a restarted bottle?** The backup's own. The next transfer adds one.
-- **Which backup is "best"?** The one of the highest generation, which loses the least evolution.
 - **What is a "severe" drop?** Losing half of the flies in one generation, or having fewer than 50.
   Each population can have its own numbers.
 - **Does a mix-up spare what left the bottle before it happened?** No. The book can't know when it
@@ -18,9 +17,6 @@
 - **Is a bottle lost if it's cleared up, and its transfer or the restart that retired it is then
   voided?** No, since it wasn't current when it was discarded. Its flies count until it's put back by
   `undo-discard` and discarded again. The void could mark it as lost.
-- **Is restarting from a tiny backup a drop?** Only the restarted bottles are counted. A backup of 2
-  flies is preferred to an older one of 200, and restarting it as 200 gives no warning. Backups below
-  the population's minimum could be ranked last.
 - **Should work dated earlier be refused if later work contradicts it?** It isn't. A restart retires
   even the bottles that were made after its date, including a later restart's. So `--date` also lets
   an expired backup replace them. A transfer leaves a later backup of its parent standing. Refusing
@@ -42,6 +38,7 @@
    technicians working at once.
 7. A severe drop never goes unreported once its generation's transfers are done, whether the flies
    were lost in a transfer or with a discarded bottle.
+8. A backup below the minimum is never proposed while a usable one has enough flies.
 
 ## Other rules
 - A label is the population's name and a serial number that runs through the whole book. Bottles,
@@ -59,7 +56,8 @@
 - A flagged bottle is never scheduled, but work on it can still be recorded, and is flagged too.
 - A backup can be used on its expiry date. A restart with `--date` is judged by that date's expiry
   and by today's flags. A backup stays usable after a restart, until it's discarded.
-- Backups of one generation are ranked by their flies, and then the last recorded wins. A clean
+- Usable backups with at least the population's present minimum of flies rank before the rest. In
+  each group the highest generation wins, then the most flies, and then the last recorded. A clean
   backup from a line that was abandoned still counts.
 - A restart retires all of the population's other bottles, even clean ones. If some current bottles
   are still clean, a trace names them beside the backup, and `today` carries on with them.

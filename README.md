@@ -58,6 +58,10 @@ or retired changes no count. The warnings have limits:
 - A flagged bottle counts until it's discarded.
 - Losing founding bottles is a drop only if that leaves fewer flies than the minimum.
 
+A backup with fewer flies than the population's minimum is proposed only if no usable one has enough,
+but `restart` still accepts it. A restart's count is that of its fresh bottles, so restarting a backup
+of 2 flies as 200 doesn't warn that it came through just 2.
+
 The book is the file that `--book` or `FLYBOOK` names, or else flybook.json. Several people can use
 it at once on one machine. An older copy of it doesn't know the labels that were issued since, so
 going back to one would issue them again. Share it by its path or a symbolic link, since a hard link
@@ -82,8 +86,9 @@ Proved, for every book:
   shelf and unexpired on the restart's date. `restart` uses the population, backup and date that were
   typed. Its bottles get the backup's generation, and become the population's only current ones.
   Other populations keep theirs. No other command can make a bottle from a backup.
-- **The best backup.** If there's a usable one, one is chosen, and no other has a higher generation,
-  or the same generation and more flies.
+- **The best backup.** If there's a usable one, one is chosen. It has the population's minimum of
+  flies if any usable one has. No other on its side of that minimum has a higher generation, or the
+  same generation and more flies.
 - **Labels.** No two items in a book have the same label. A label that's typed in any case finds its
   own item, and nothing else finds that item. No command's change to the book loses an item.
 - **Discards and voids.** Recording never changes or removes an item. A discard or a void is a mark

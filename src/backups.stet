@@ -40,13 +40,16 @@ pub fn objection(book: Book, population: Str, id: Id, date: Date, is_flagged: Bo
   none
 }
 
-// Returns the usable backup that loses the fewest generations. Ties go to the one with the most
-// flies, which has the most genetic variety, and then to the last one recorded.
+// Returns the usable backup that loses the fewest generations, among those with the population's
+// minimum of flies if there are any. Ties go to the one with the most flies, which has the most
+// genetic variety, and then to the last one recorded.
 pub fn best(book: Book, population: Str, date: Date) -> Id? {
+  require book.populations.has(population)
   claim if result is some(chosen) { is_usable(book, population, chosen, date) }
   claim every id in 0..book.items.size {
     if is_usable(book, population, id, date) {
-      result is some(chosen) and is_as_good(book.items[chosen], book.items[id])
+      result is some(chosen)
+        and is_as_good(book.items[chosen], book.items[id], book.populations[population].min_flies)
     }
   }
 
@@ -60,10 +63,16 @@ pub fn best(book: Book, population: Str, date: Date) -> Id? {
 
   flags = ancestry.flags(book)
   usable = book.ids_where(id => objection(book, population, id, date, flags[id]) is none)
-  usable.max_by(id => (book.items[id].generation, book.items[id].flies, id))
+  min_flies = book.care(population).min_flies
+  usable.max_by(id => {
+    backup = book.items[id]
+    (backup.flies >= min_flies, backup.generation, backup.flies, id)
+  })
 }
 
-spec fn is_as_good(backup: Item, other: Item) -> Bool {
+spec fn is_as_good(backup: Item, other: Item, min_flies: Int) -> Bool {
+  if other.flies < min_flies <= backup.flies { return true }
+  if backup.flies < min_flies <= other.flies { return false }
   backup.generation > other.generation
     or (backup.generation == other.generation and backup.flies >= other.flies)
 }

@@ -157,9 +157,9 @@ fn Model.can_restart(self, population: Str, id: Id, day: Int) -> Bool {
 }
 
 fn Model.best_backup(self, population: Str, day: Int) -> Id? {
-  @ids((id, _) => @can_restart(population, id, day))
+  ranked = @ids((id, _) => @can_restart(population, id, day))
     .sorted_by(id => (@entries[id].generation, @entries[id].flies))
-    .last()
+  ranked.filter(id => @entries[id].flies >= @care[population].min_flies).last() else ranked.last()
 }
 
 fn Model.expired(self, day: Int) -> List<Id> {
