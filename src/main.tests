@@ -240,6 +240,40 @@ test "a restart needs a clean backup of the same population" with scenarios {
   })
 }
 
+test "a restart can't be dated before any of its population's bottles" with scenarios {
+  setup = [
+    "found A -n 200 --date 2026-01-01",
+    "transfer A-1 -n 200 --backup 150 --date 2026-01-15",
+    "transfer A-2 -n 200 --date 2026-07-01",
+  ]
+  with_book(setup, () => {
+    restart = "restart A --from A-3 -n 150 --date 2026-02-01"
+    expect refusal(restart) == "can't restart on 2026-02-01: A-4 was made later, on 2026-07-01"
+
+    // The last one recorded is named, even if it's discarded or another has a later date.
+    _ = output("transfer A-2 -n 200 --date 2026-02-02")
+    _ = output("discard A-5")
+    expect refusal(restart) == "can't restart on 2026-02-01: A-5 was made later, on 2026-02-02"
+
+    _ = output("void A-4 A-5")
+    expect output(restart) == "A-6  bottle  gen 0  2026-02-01  150 flies"
+  })
+}
+
+test "a restart isn't stopped by that day's bottles, or by other later work" with scenarios {
+  setup = [
+    "found A -n 200 --date 2027-02-01",
+    "transfer A-1 -n 200 --backup 150 --date 2027-02-15",
+    "backup A-2 -n 100",
+    "sample A-2 -n 10",
+    "found B --from A-2 -n 100",
+  ]
+  with_book(setup, () => {
+    expect output("restart A --from A-3 -n 150 --date 2027-02-15")
+      == "A-7  bottle  gen 0  2027-02-15  150 flies"
+  })
+}
+
 test "a backup lasts through its expiry date and no longer" with scenarios {
   with_book(
     ["found A -n 100", "backup A-1 -n 60 --expires 2027-03-01", "transfer A-1 -n 100"],
