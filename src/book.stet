@@ -428,6 +428,13 @@ pub fn Book.restart(edit self, population: Str, backup: Id, counts: Counts, date
     }
   }
 
+  // A restart never takes away a bottle that was made after it.
+  claim every id, item in old @items {
+    if item.made > date and stock.is_live(old self, item.population, id) {
+      stock.is_live(self, item.population, id)
+    }
+  }
+
   // No other population loses a bottle.
   claim every id, item in old @items {
     if item.population != population {
