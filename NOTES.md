@@ -17,10 +17,6 @@
 - **Is a bottle lost if it's cleared up, and its transfer or the restart that retired it is then
   voided?** No, since it wasn't current when it was discarded. Its flies count until it's put back by
   `undo-discard` and discarded again. The void could mark it as lost.
-- **Should work dated earlier be refused if later work contradicts it?** It isn't. A restart retires
-  even the bottles that were made after its date, including a later restart's. So `--date` also lets
-  an expired backup replace them. A transfer leaves a later backup of its parent standing. Refusing
-  would mean voiding the later records first, and relabeling their bottles.
 - **Can work from before a restart be recorded after it?** Only a sample. So a population that was
   derived from a retired bottle can't then be linked to it, and misses its mix-ups. The book could
   accept work that's dated before the restart.
@@ -39,6 +35,7 @@
 7. A severe drop never goes unreported once its generation's transfers are done, whether the flies
    were lost in a transfer or with a discarded bottle.
 8. A backup below the minimum is never proposed while a usable one has enough flies.
+9. A restart never retires a bottle that was made after it.
 
 ## Other rules
 - A label is the population's name and a serial number that runs through the whole book. Bottles,
@@ -61,6 +58,11 @@
   backup from a line that was abandoned still counts.
 - A restart retires all of the population's other bottles, even clean ones. If some current bottles
   are still clean, a trace names them beside the backup, and `today` carries on with them.
+- A restart is refused if a bottle of its population that isn't void is dated after it. The message
+  names the last such bottle recorded, unless the backup is itself unusable. Bottles of the same day
+  don't stop it, nor do backups or samples.
+- Other work that's dated earlier isn't refused because of later work. So a transfer leaves a later
+  backup of its parent standing.
 - A drop compares the totals of two generations. A restart is compared with its backup's generation.
   The newest generation isn't judged while clean bottles of the one before await their transfer.
 - A bottle that's pooled with newer ones also counts in each generation that it skipped.

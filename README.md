@@ -83,9 +83,10 @@ Proved, for every book:
   parents, population and expiry. A transfer is one generation above its highest parent, and a backup
   or a sample is of that parent's own. The parents are just those whose labels were typed.
 - **Restarts.** The book accepts one exactly when the backup is of that population, clean, on the
-  shelf and unexpired on the restart's date. `restart` uses the population, backup and date that were
-  typed. Its bottles get the backup's generation, and become the population's only current ones.
-  Other populations keep theirs. No other command can make a bottle from a backup.
+  shelf and unexpired on the restart's date, and all of the population's bottles from after that date
+  are void. `restart` uses the population, backup and date that were typed. Its bottles get the
+  backup's generation, and become the population's only current ones. Other populations keep theirs.
+  No other command can make a bottle from a backup.
 - **The best backup.** If there's a usable one, one is chosen. It has the population's minimum of
   flies if any usable one has. No other on its side of that minimum has a higher generation, or the
   same generation and more flies.

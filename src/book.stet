@@ -397,7 +397,9 @@ pub fn Book.sample(edit self, source: Id, flies: Flies, note: Str, date: Date) {
 // Begins a new line from a backup. That retires the population's other bottles.
 pub fn Book.restart(edit self, population: Str, backup: Id, counts: Counts, date: Date) {
   require backup < @items.size
-  claim succeeds == backups.is_usable(old self, population, backup, date)
+  claim succeeds
+    == (backups.is_usable(old self, population, backup, date)
+      and not stock.has_bottle_after(old self, population, date))
   claim if fails { identical(self, old self) }
   claim if succeeds {
     adds(
@@ -445,6 +447,10 @@ pub fn Book.restart(edit self, population: Str, backup: Id, counts: Counts, date
   is_flagged = ancestry.flags(self)[backup]
   if backups.objection(self, population, backup, date, is_flagged) is some(objection) {
     fail Refusal.unusable_backup(@label(backup), objection)
+  }
+
+  if stock.bottles(self, population).last_where(id => @items[id].made > date) is some(later) {
+    fail Refusal.later_bottle(date, @label(later), @items[later].made)
   }
 
   parent = copy @items[backup]

@@ -431,7 +431,10 @@ fn Lab.restart(edit self, population_of: Id, id: Id, fresh: Fresh, when: When) {
   day = @model.day_of(when)
   population = copy @model.entries[population_of].population
   given = Restart { from: @model.label(id), flies: as_flies(fresh), date: @model.typed_date(when) }
-  is_allowed = @model.can_restart(population, id, day)
+  has_later_bottle = @model.entries.any(
+    entry => entry.population == population and entry.counts_as_bottle() and entry.day > day
+  )
+  is_allowed = @model.can_restart(population, id, day) and not has_later_bottle
   if @agrees(is_allowed, (edit book, today) => restart(edit book, population, given, today)) {
     @model.starts += 1
     @model.add([id], fresh, Entry {

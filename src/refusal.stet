@@ -16,6 +16,7 @@ pub type Refusal =
   | unknown_mixup(number: Int)
   | unknown_population(name: Text)
   | unusable_backup(label: Text, objection: Objection)
+  | later_bottle(restart: Date, label: Text, made: Date)
   | retired(label: Text)
   | discarded(label: Text)
   | not_discarded(label: Text)
@@ -39,6 +40,8 @@ pub fn Refusal.message(self) -> Text {
     :unknown_mixup(number) => "there's no mix-up {number}"
     :unknown_population(name) => "there's no population called {name}"
     :unusable_backup(label, objection) => "can't restart from {label}: {objection.message}"
+    :later_bottle(restart, label, made) =>
+      "can't restart on {restart}: {label} was made later, on {made}"
     :retired(label) => "{label} was retired when its population restarted"
     :discarded(label) => "{label} has been discarded"
     :not_discarded(label) => "{label} hasn't been discarded"

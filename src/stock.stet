@@ -24,6 +24,10 @@ pub spec fn is_current_line(book: Book, population: Str, line: Id) -> Bool {
   }
 }
 
+pub spec fn has_bottle_after(book: Book, population: Str, date: Date) -> Bool {
+  any id, item in book.items { is_bottle_of(book, population, id) and date < item.made }
+}
+
 pub spec fn existed(book: Book, id: Id, date: Date) -> Bool {
   id < book.items.size and book.items[id].made <= date and book.removed.get(id) is not some(:void)
 }
