@@ -274,6 +274,48 @@ test "a restart isn't stopped by that day's bottles, or by other later work" wit
   })
 }
 
+// A-2 is flagged, and was retired by the first of two restarts, which made A-4 and A-5.
+fn with_restarted_book(scene: fn()) {
+  setup = [
+    "found A -n 200 --date 2026-12-01",
+    "transfer A-1 -n 200 --backup 200 --date 2026-12-15",
+    "restart A --from A-3 -n 200 --date 2026-12-30",
+    "restart A --from A-3 -n 200 --date 2027-01-05",
+    "mixup A-2",
+  ]
+  with_book(setup, scene)
+}
+
+test "a retired bottle can be founded from, up to the day that it was retired" with scenarios {
+  with_restarted_book(() => {
+    retired = "A-2 was retired when its population restarted"
+    expect refusal("found B --from A-2 -n 100 --date 2026-12-31") == retired
+    expect refusal("transfer A-2 -n 100 --date 2026-12-20") == retired
+    expect refusal("backup A-2 -n 100 --date 2026-12-20") == retired
+
+    date = each("2026-12-20", "2026-12-30")
+    expect output("found B --from A-2 -n 100 --date {date}")
+      == "B-6  bottle  gen 0  {date}  100 flies  FLAGGED"
+  })
+}
+
+test "a founding from a retired bottle keeps the other rules for a source" with scenarios {
+  with_restarted_book(() => {
+    expect refusal("found B --from A-1 -n 9 --date 2026-12-16").starts_with("A-1 was transferred")
+    expect refusal("found B --from A-2 -n 9 --date 2026-12-14").starts_with("A-2 wasn't made")
+    expect output("discard A-2") == "A-2  bottle  gen 1  2026-12-15  200 flies  FLAGGED; discarded"
+    expect refusal("found B --from A-2 -n 9 --date 2026-12-20") == "A-2 has been discarded"
+  })
+}
+
+test "a void restart retired nothing, so a founding is judged by the next" with scenarios {
+  with_restarted_book(() => {
+    _ = output("void A-4")
+    expect refusal("found B --from A-2 -n 100 --date 2027-01-06").contains("retired")
+    expect output("found B --from A-2 -n 100 --date 2027-01-05").ends_with("FLAGGED")
+  })
+}
+
 test "a backup lasts through its expiry date and no longer" with scenarios {
   with_book(
     ["found A -n 100", "backup A-1 -n 60 --expires 2027-03-01", "transfer A-1 -n 100"],
