@@ -644,3 +644,41 @@ test "the commands agree with a plain model through a long history" (steps: [Ste
   set_time_limit(120s)
   play_history(steps)
 }
+
+// What the lab gets on with while a founding waits to be entered.
+type Meanwhile = restart(backup: Few) | transfer(Picks) | mixup(Picks) | next_day
+
+fn Meanwhile.step(self) -> Step {
+  match self {
+    :restart(backup) => :restart(backup, [4], :unsaid)
+    :transfer(picks) => :transfer_and_back_up(picks, [4], [4], :unsaid)
+    :mixup(picks) => :mixup(picks)
+    :next_day => :wait(0)
+  }
+}
+
+// The book with a population derived from these bottles, unless that's refused.
+fn with_derived(take book: Book, sources: [Id], date: Date) -> Book? {
+  book.found("Derived", usual_care, sources, [4], date) catch _ { return none }
+  book
+}
+
+test "a founding that's entered late is judged as on its day, and inherits its mix-ups" (
+  steps: List<Step>,
+  from: Picks,
+  meanwhile: List<Meanwhile>,
+) {
+  var lab = Lab {}
+  lab.found("A", [], [4, 4], :earlier)
+  for step in steps { lab.play(step) }
+  sources = lab.model.pick_all(from)
+  date = date_of(lab.model.day)
+  on_time = with_derived(lab.book, sources, date)
+
+  for work in meanwhile { lab.play(work.step()) }
+  late = with_derived(lab.book, sources, date)
+  expect (late is none) == (on_time is none)
+  if late is some(book) {
+    expect ancestry.flags(book).last() == sources.any(id => lab.model.is_flagged(id))
+  }
+}
