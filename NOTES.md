@@ -17,9 +17,6 @@
 - **Is a bottle lost if it's cleared up, and its transfer or the restart that retired it is then
   voided?** No, since it wasn't current when it was discarded. Its flies count until it's put back by
   `undo-discard` and discarded again. The void could mark it as lost.
-- **Can work from before a restart be recorded after it?** Only a sample. So a population that was
-  derived from a retired bottle can't then be linked to it, and misses its mix-ups. The book could
-  accept work that's dated before the restart.
 - **Can a restart draw on two backups?** No. A second restart retires the first one's bottles, even
   on the same day. `restart` could take several backups of one generation.
 
@@ -49,6 +46,8 @@
   generation, and `backup` on a fresh bottle retains the new one.
 - A bottle can be transferred, backed up or founded from up to the day of its first transfer, unless
   it's discarded or retired. A sample can be taken from anything that isn't void.
+- A retired bottle can still be founded from, if the founding is dated on or before the restart that
+  retired it. That's the first one recorded after the bottle that isn't wholly void.
 - Work can't be dated in the future, or before its source was made. Dates are in the local time zone.
 - A flagged bottle is never scheduled, but work on it can still be recorded, and is flagged too.
 - A backup can be used on its expiry date. A restart with `--date` is judged by that date's expiry

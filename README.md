@@ -51,6 +51,9 @@ flybook history C1
 earlier day's work. At first, transfers are due every 14 days and backups last 42. A drop is severe
 if a generation has lost half of the flies, or has fewer than 50. NOTES.md has the finer rules.
 
+A restart can't be dated before any of its population's bottles that isn't void. A population that
+was derived before its source's restart can be entered after it, with `found --from` and `--date`.
+
 A bottle that's discarded while it's current is *lost*. It's still shown as `discarded`, but no longer
 counts in its generation, unless `undo-discard` puts it back. Discarding a bottle that was transferred
 or retired changes no count. The warnings have limits:
@@ -110,7 +113,9 @@ The proofs stop at those answers, and at the book in memory. These are only test
 - All that's printed. That includes a trace's lists of what's affected, and each command's warnings
   of the drops that it brings to light.
 - That splitting and pooling bottles doesn't change a population's counts, once all have caught up.
-- The day's other tasks, a trace's advice, and a tie between backups.
+- That a founding that's entered after later transfers and restarts is judged as on its own day.
+- The day's other tasks, a trace's advice, a tie between backups, and which bottle a refused restart
+  names.
 - Saving. A command is recorded whole or not at all through kills, power losses and disk faults, and
   commands that run at once take turns. One whose save fails says that it may have been recorded.
 - Size. With 60 populations of 500 generations (180,000 labels), each command takes about a second

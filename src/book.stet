@@ -246,7 +246,7 @@ spec fn are_one_population(book: Book, ids: Sources) -> Bool {
 }
 
 spec fn can_pool(book: Book, sources: Sources, date: Date) -> Bool {
-  stock.can_draw_all(book, sources, date) and are_one_population(book, sources)
+  stock.can_draw_all(book, sources, date, :upkeep) and are_one_population(book, sources)
 }
 
 // A name can be used again, with the same spelling, once all of its records are void.
@@ -267,7 +267,8 @@ spec fn sets_care(before: Book, after: Book, population: Name, care: Care) -> Bo
 // other populations, whose mix-ups then reach it too.
 pub fn Book.found(edit self, name: Name, care: Care, parents: [Id], counts: Counts, date: Date) {
   proved require @has_all(parents)
-  claim succeeds == (is_free(old self, name) and stock.can_draw_all(old self, parents, date))
+  claim succeeds
+    == (is_free(old self, name) and stock.can_draw_all(old self, parents, date, :founding))
   claim if fails { identical(self, old self) } else { sets_care(old self, self, name, care) }
   claim if succeeds {
     adds(
@@ -287,7 +288,7 @@ pub fn Book.found(edit self, name: Name, care: Care, parents: [Id], counts: Coun
     fail Refusal.name_taken(taken)
   }
 
-  stock.check_sources(self, parents, date)
+  stock.check_sources(self, parents, date, :founding)
   @populations[name] = care
   @add_each(counts, Item {
     population: name,
@@ -332,7 +333,7 @@ pub fn Book.transfer(edit self, parents: Sources, counts: Counts, date: Date) {
     }
   }
 
-  stock.check_sources(self, parents, date)
+  stock.check_sources(self, parents, date, :upkeep)
   parent = copy @items[@leading_source(parents)]
   @add_each(counts, Item {
     ..parent,
@@ -363,7 +364,7 @@ pub fn Book.back_up(edit self, parents: Sources, counts: Counts, date: Date, exp
     )
   }
 
-  stock.check_sources(self, parents, date)
+  stock.check_sources(self, parents, date, :upkeep)
   parent = copy @items[@leading_source(parents)]
   expires = expiry
     else date.plus_days(@care(parent.population).backup_days)
@@ -415,7 +416,8 @@ pub fn Book.restart(edit self, population: Str, backup: Id, counts: Counts, date
     )
   }
 
-  // The new bottles alone carry the population, and nothing can be drawn from its older ones.
+  // The new bottles alone carry the population, and its older ones can't be transferred or backed
+  // up.
   claim if succeeds {
     every id in 0..@items.size {
       stock.is_live(self, population, id) == (id >= old @items.size)
@@ -425,7 +427,7 @@ pub fn Book.restart(edit self, population: Str, backup: Id, counts: Counts, date
   claim if succeeds {
     every id, item in old @items {
       if item.population == population {
-        every day: Date { not stock.can_draw(self, id, day) }
+        every day: Date { not stock.can_draw(self, id, day, :upkeep) }
       }
     }
   }

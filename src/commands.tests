@@ -109,16 +109,18 @@ fn Model.is_flagged(self, id: Id) -> Bool {
   @mixups.any(roots => roots.any(root => @entries[id].ancestors.has(root)))
 }
 
-fn Model.is_retired(self, id: Id) -> Bool {
-  @entries.any(
+fn Model.day_retired(self, id: Id) -> Int? {
+  restart = try @entries.first_where(
     other => other.role is :restarted
       and not other.is_void()
       and other.population == @entries[id].population
       and other.start > @entries[id].start
   )
+  restart.day
 }
 
-fn Model.is_in_use(self, id: Id, day: Int) -> Bool {
+// The bottle had flies on that day, whether or not it has been retired.
+fn Model.had_flies(self, id: Id, day: Int) -> Bool {
   entry = @entries[id]
   was_transferred = @entries.any(
     child => child.role is :transferred
@@ -126,11 +128,11 @@ fn Model.is_in_use(self, id: Id, day: Int) -> Bool {
       and child.parents.has(id)
       and child.day < day
   )
-  entry.counts_as_bottle()
-    and entry.mark is none
-    and entry.day <= day
-    and not was_transferred
-    and not @is_retired(id)
+  entry.counts_as_bottle() and entry.mark is none and entry.day <= day and not was_transferred
+}
+
+fn Model.is_in_use(self, id: Id, day: Int) -> Bool {
+  @had_flies(id, day) and @day_retired(id) is none
 }
 
 fn Model.is_live(self, id: Id) -> Bool { @is_in_use(id, @day + 1) }
@@ -141,6 +143,12 @@ fn Model.live(self, population: Str) -> List<Id> {
 
 fn Model.can_draw(self, ids: [Id], day: Int) -> Bool {
   Set.of(ids).size == ids.size and ids.all(id => @is_in_use(id, day))
+}
+
+fn Model.can_found_from(self, ids: [Id], day: Int) -> Bool {
+  Set.of(ids).size == ids.size
+    and ids.all(id => @had_flies(id, day))
+    and not ids.any(id => @day_retired(id) is some(retired) and retired < day)
 }
 
 fn Model.can_pool(self, ids: [Id], day: Int) -> Bool {
@@ -375,7 +383,7 @@ fn Lab.found(edit self, name: Name, parents: [Id], fresh: Fresh, when: When) {
     entry => entry.population.lower_ascii() != name.lower_ascii()
       or (entry.population == name and entry.is_void())
   )
-  is_allowed = is_free and @model.can_draw(parents, day)
+  is_allowed = is_free and @model.can_found_from(parents, day)
   care = as_options(usual_care)
   if @agrees(is_allowed, (edit book, today) => found(edit book, name, given, care, today)) {
     @model.starts += 1

@@ -316,6 +316,15 @@ test "a void restart retired nothing, so a founding is judged by the next" with 
   })
 }
 
+test "a bottle was retired by the next restart recorded, even if an old book has one dated earlier"
+    with scenarios {
+  with_restarted_book(() => {
+    saved = read_file("flybook.json") else panic("the book was saved")
+    write_file("flybook.json", saved.replace("2027-01-05", "2026-12-16"))
+    expect output("found B --from A-2 -n 100 --date 2026-12-30").ends_with("FLAGGED")
+  })
+}
+
 test "a backup lasts through its expiry date and no longer" with scenarios {
   with_book(
     ["found A -n 100", "backup A-1 -n 60 --expires 2027-03-01", "transfer A-1 -n 100"],

@@ -4,6 +4,9 @@ import ./book { Book, is_bottle }
 import ./label { Id }
 import ./refusal { Refusal }
 
+// Why flies are drawn from a bottle. Upkeep is its own population's transfers and backups.
+pub type Purpose = founding | upkeep
+
 // The item is one of the population's working bottles, past or present.
 pub spec fn is_bottle_of(book: Book, population: Str, id: Id) -> Bool {
   id < book.items.size
@@ -51,22 +54,41 @@ pub spec fn is_live(book: Book, population: Str, id: Id) -> Bool {
     and not any child in 0..book.items.size { is_transfer_from(book, id, child) }
 }
 
+// The other item was made by a later restart of this bottle's population, and isn't void.
+spec fn is_later_restart(book: Book, id: Id, other: Id) -> Bool {
+  id < other < book.items.size
+    and is_bottle_of(book, book.items[id].population, other)
+    and book.items[other].kind is :restarted
+    and book.items[other].line != book.items[id].line
+}
+
+spec fn was_retired_on_or_after(book: Book, id: Id, date: Date) -> Bool {
+  any first, item in book.items {
+    is_later_restart(book, id, first)
+      and date <= item.made
+      and every earlier in 0..first { not is_later_restart(book, id, earlier) }
+  }
+}
+
 // The rule for the source of a transfer, a backup or a founding.
-pub spec fn can_draw(book: Book, id: Id, date: Date) -> Bool {
+pub spec fn can_draw(book: Book, id: Id, date: Date, purpose: Purpose) -> Bool {
   existed(book, id, date)
     and book.items[id].kind is :founder | :transferred | :restarted
     and not book.removed.has(id)
-    and is_current_line(book, book.items[id].population, book.items[id].line)
+    and (is_current_line(book, book.items[id].population, book.items[id].line)
+      or (purpose is :founding and was_retired_on_or_after(book, id, date)))
     and not was_transferred_before(book, id, date)
 }
 
-pub spec fn can_draw_all(book: Book, sources: [Id], date: Date) -> Bool {
-  every at, id in sources { can_draw(book, id, date) and not sources[..at].has(id) }
+pub spec fn can_draw_all(book: Book, sources: [Id], date: Date, purpose: Purpose) -> Bool {
+  every at, id in sources {
+    can_draw(book, id, date, purpose) and not sources[..at].has(id)
+  }
 }
 
 // Fails unless flies could have been drawn from each of these bottles on this date.
-pub fn check_sources(book: Book, sources: [Id], date: Date) {
-  claim succeeds == can_draw_all(book, sources, date)
+pub fn check_sources(book: Book, sources: [Id], date: Date, purpose: Purpose) {
+  claim succeeds == can_draw_all(book, sources, date, purpose)
 
   for at, id in sources {
     // The same label twice is probably a slip for another, whose ancestry would be lost.
@@ -75,7 +97,13 @@ pub fn check_sources(book: Book, sources: [Id], date: Date) {
     check_existed(book, id, date)
     if book.removed.has(id) { fail Refusal.discarded(book.label(id)) }
 
-    if is_retired(book, id) { fail Refusal.retired(book.label(id)) }
+    // A founding can be entered late, or its population would miss this bottle's mix-ups.
+    if is_retired(book, id)
+        and not (purpose is :founding
+          and retirement_date(book, id) is some(retired)
+          and date <= retired) {
+      fail Refusal.retired(book.label(id))
+    }
 
     // Going back to an old bottle would be a restart that skipped a restart's checks.
     if transfer_date(book, id) is some(transferred) and transferred < date {
@@ -111,6 +139,26 @@ fn transfer_date(book: Book, id: Id) -> Date? {
 // A bottle is retired once its population has restarted without it.
 fn is_retired(book: Book, id: Id) -> Bool {
   book.items[id].line != current_line(book, book.items[id].population)
+}
+
+// Returns the date of the restart that retired a bottle. That's the first one recorded after it,
+// which in an older version's book needn't have the earliest date.
+fn retirement_date(book: Book, id: Id) -> Date? {
+  claim every date: Date {
+    was_retired_on_or_after(book, id, date) == (result is some(retired) and date <= retired)
+  }
+
+  bottle = book.items[id]
+  for other in id + 1..book.items.size {
+    item = book.items[other]
+    if item.kind is :restarted
+        and item.line != bottle.line
+        and counts_toward(book, bottle.population, other) {
+      return item.made
+    }
+  }
+
+  none
 }
 
 // The line that a population's latest restart began, or else its founding.

@@ -62,6 +62,7 @@ assert "gen 499" in run("restart", "P2", "--from", backup, "-n", "800")
 assert len(run("labels").splitlines()) == 3
 assert len(run("discard-expired").splitlines()) == POPULATIONS * (GENERATIONS - 3)
 assert "(expired)" not in run("today")
+assert "FLAGGED" in run("found", "Late", "--from", label(live["P2"][0]), "-n", "200")
 
 # Clearing up a population's 2,000 emptied bottles is no drop, but losing every current bottle is.
 emptied = [at for at, item in enumerate(items[:live["P3"][0]])
