@@ -1,24 +1,12 @@
 # Notes
 
 ## Open questions about the spec
-- **Are "today's labels" printed before or after the work is recorded?** After. A label is issued
-  only by a saved record, so a printed label can't later go to another bottle.
-- **Which generation is a restarted bottle?** The backup's own. The next transfer adds one.
-- **What is a "severe" drop?** Losing half of the flies in one generation, or having fewer than 50.
-  Each population can have its own numbers.
-- **Does a mix-up spare what left the bottle before it happened?** No. The book can't know when it
-  happened, so all that ever came from the bottle is flagged.
-- **How long may a drop wait for a bottle that's never transferred?** There's no limit. `today` lists
-  that bottle as late, and the drop is reported once it's dealt with or the population moves on. In
-  the second case it's a false alarm if the bottle catches up. The wait could end after some days.
 - **Should losing half of the founding bottles be a drop?** It isn't while the minimum is left, since
   a founding has no generation to be compared with. So founding 3 bottles of 100, transferring one
   and discarding two gives no warning. A founding could be compared with its recorded count.
 - **Is a bottle lost if it's cleared up, and its transfer or the restart that retired it is then
   voided?** No, since it wasn't current when it was discarded. Its flies count until it's put back by
   `undo-discard` and discarded again. The void could mark it as lost.
-- **Can a restart draw on two backups?** No. A second restart retires the first one's bottles, even
-  on the same day. `restart` could take several backups of one generation.
 
 ## Rules that must always hold
 1. Everything that came from a compromised bottle is flagged, even through pooling, and nothing
@@ -37,6 +25,7 @@
 ## Other rules
 - A label is the population's name and a serial number that runs through the whole book. Bottles,
   backups and samples share the numbers. Names and labels can be typed in any case.
+- Labels are printed after the work is recorded, so a printed label can't later go to another bottle.
 - A name is ASCII letters and digits, with `-`, `.` or `_` after the first.
 - Each fresh bottle of a transfer descends from all of its parents. To keep bottles apart, record
   one transfer for each. A pool's generation is one more than its highest parent's.
@@ -48,7 +37,9 @@
   it's discarded or retired. A sample can be taken from anything that isn't void.
 - A retired bottle can still be founded from, if the founding is dated on or before the restart that
   retired it. That's the first one recorded after the bottle that isn't wholly void.
+- A count of 0 flies is refused. To record that a population died out, discard its bottles.
 - Work can't be dated in the future, or before its source was made. Dates are in the local time zone.
+- A mix-up flags all that ever came from the bottle, even what left it before the mix-up happened.
 - A flagged bottle is never scheduled, but work on it can still be recorded, and is flagged too.
 - A backup can be used on its expiry date. A restart with `--date` is judged by that date's expiry
   and by today's flags. A backup stays usable after a restart, until it's discarded.
@@ -57,13 +48,20 @@
   backup from a line that was abandoned still counts.
 - A restart retires all of the population's other bottles, even clean ones. If some current bottles
   are still clean, a trace names them beside the backup, and `today` carries on with them.
+- A restarted bottle has its backup's own generation. The next transfer adds one.
+- A restart draws on one backup. A second restart retires the first one's bottles, even on the same
+  day.
 - A restart is refused if a bottle of its population that isn't void is dated after it. The message
   names the last such bottle recorded, unless the backup is itself unusable. Bottles of the same day
   don't stop it, nor do backups or samples.
 - Other work that's dated earlier isn't refused because of later work. So a transfer leaves a later
   backup of its parent standing.
+- A drop is severe if a generation has lost half of the flies, or has fewer than 50. Each population
+  can have its own numbers.
 - A drop compares the totals of two generations. A restart is compared with its backup's generation.
   The newest generation isn't judged while clean bottles of the one before await their transfer.
+- That wait has no limit. `today` lists such a bottle as late, and the drop is reported once it's dealt
+  with or the population moves on. In the second case it's a false alarm if the bottle catches up.
 - A bottle that's pooled with newer ones also counts in each generation that it skipped.
 - A generation keeps its date and its row in `history`, whatever it loses. With every bottle lost it
   has 0 flies, which is a severe drop, and stays in `drops` after a restart. A restart from that
