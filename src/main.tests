@@ -494,6 +494,13 @@ test "a restart from a generation that was lost is judged by the minimum alone" 
   })
 }
 
+test "voiding a lost bottle doesn't repeat its warning" with scenarios {
+  with_book(["found A -n 200 -n 200", "discard A-1 A-2"], () => {
+    expect output("void A-1") == "A-1  bottle  gen 0  2027-03-01  200 flies  void"
+    expect output("drops") == "A: severe drop at generation 0 on 2027-03-01, to 0 flies"
+  })
+}
+
 test "clearing up transferred and retired bottles changes no count" with scenarios {
   with_pooled_book(() => {
     _ = output("restart A --from A-5 -n 200")
