@@ -68,8 +68,8 @@
   generation's backup is judged by the minimum alone, as a founding is, and its warning has no "from".
 - Discarding a bottle again changes nothing. Discards that were recorded before the book marked lost
   bottles change no count.
-- A command warns of each drop that it brings to light or whose counts it changes, in any generation.
-  That includes a discard, a void, a mix-up and a change of limits.
+- A command warns of each drop that it brings to light or whose counts or date it changes, in any
+  generation. That includes a discard, a void, a mix-up and a change of limits.
 - `today` warns of a drop while that generation has current bottles. `drops` lists them all, by the
   population's present limits.
 - `today --date` and `labels --date` apply that date to the book as it is now.

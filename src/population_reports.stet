@@ -62,14 +62,21 @@ pub fn KnownDrops.new(book: Book, populations: [Name]) -> KnownDrops {
   KnownDrops { by_population: Map.of(populations, name => (name, census.severe_drops(book, name))) }
 }
 
-// A warning for each drop that's new since then, or whose counts have changed.
+// A warning for each drop that's new since then, or whose counts or date have changed.
 pub fn KnownDrops.new_warnings(self, book: Book) -> Text {
   var lines = ""
   for name, known in @by_population {
-    lines.add(warnings(name, census.severe_drops(book, name).filter(drop => not known.has(drop))))
+    news = census.severe_drops(book, name)
+      .filter(drop => not known.any(other => is_same_drop(drop, other)))
+    lines.add(warnings(name, news))
   }
 
   lines
+}
+
+// Voiding a lost bottle can change which bottle is its generation's first, and nothing else.
+fn is_same_drop(drop: Generation, other: Generation) -> Bool {
+  drop == Generation { ..other, first_bottle: drop.first_bottle }
 }
 
 fn warnings(population: Str, severe: [Generation]) -> Text {
