@@ -193,13 +193,17 @@ fn Model.generation(self, start: Int, number: Int) -> List<Id> {
 // The flies in a generation's bottles that weren't lost, and in the older ones that a pool took
 // past it.
 fn Model.flies_in(self, start: Int, number: Int) -> Int {
-  skipping = @ids((id, entry) => {
-    if entry.start != start or entry.generation >= number { return false }
-    transfers = @ids(
-      (_, child) => child.role is :transferred and not child.is_void() and child.parents.has(id)
-    )
-    not transfers.is_empty() and transfers.all(child => @entries[child].generation > number)
-  })
+  transfers = @ids((_, child) => child.role is :transferred and not child.is_void())
+  moved = Set.of(transfers.flat_map(id => @entries[id].parents))
+  moved_by_then = Set.of(
+    transfers.filter(id => @entries[id].generation <= number).flat_map(id => @entries[id].parents)
+  )
+  skipping = @ids(
+    (id, entry) => entry.start == start
+      and entry.generation < number
+      and moved.has(id)
+      and not moved_by_then.has(id)
+  )
 
   (@generation(start, number) + skipping)
     .filter(id => not @entries[id].is_lost())
