@@ -1,12 +1,10 @@
 # Notes
 
 ## Open questions about the spec
-- **Should losing half of the founding bottles be a drop?** It isn't while the minimum is left, since
-  a founding has no generation to be compared with. So founding 3 bottles of 100, transferring one
-  and discarding two gives no warning. A founding could be compared with its recorded count.
-- **Is a bottle lost if it's cleared up, and its transfer or the restart that retired it is then
-  voided?** No, since it wasn't current when it was discarded. Its flies count until it's put back by
-  `undo-discard` and discarded again. The void could mark it as lost.
+- **Is a row with a blank count skipped even if its label isn't open?** Yes, whatever its other cells
+  hold, so that two people can each fill in their own copy of a sheet. It could be refused instead.
+- **Should a row be skipped if it repeats a record that has since been voided?** It is, and the record
+  stays void, so that the rest of the sheet can still be entered. Nothing says that it was skipped.
 
 ## Rules that must always hold
 1. Everything that came from a compromised bottle is flagged, even through pooling, and nothing
@@ -21,11 +19,17 @@
    were lost in a transfer or with a discarded bottle.
 8. A backup below the minimum is never proposed while a usable one has enough flies.
 9. A restart never retires a bottle that was made after it.
+10. A reserved label never goes to anything but its own row, even after a cancellation or when two
+    people plan at once.
+11. A sheet is recorded whole or not at all, and recording it again changes nothing.
+12. A sheet gives the same ancestry, flags, generations and counts as the same work entered by
+    `transfer` and `backup`.
 
 ## Other rules
 - A label is the population's name and a serial number that runs through the whole book. Bottles,
-  backups and samples share the numbers. Names and labels can be typed in any case.
-- Labels are printed after the work is recorded, so a printed label can't later go to another bottle.
+  backups, samples and reservations share the numbers. Names and labels can be typed in any case.
+- A label is printed only once its record or its reservation is saved, so it can't later go to another
+  bottle. Items are listed in the order they were recorded, and reservations by their numbers.
 - A name is ASCII letters and digits, with `-`, `.` or `_` after the first.
 - Each fresh bottle of a transfer descends from all of its parents. To keep bottles apart, record
   one transfer for each. A pool's generation is one more than its highest parent's.
@@ -64,8 +68,12 @@
   with or the population moves on. In the second case it's a false alarm if the bottle catches up.
 - A bottle that's pooled with newer ones also counts in each generation that it skipped.
 - A generation keeps its date and its row in `history`, whatever it loses. With every bottle lost it
-  has 0 flies, which is a severe drop, and stays in `drops` after a restart. A restart from that
-  generation's backup is judged by the minimum alone, as a founding is, and its warning has no "from".
+  has 0 flies, which is a severe drop, and stays in `drops` after a restart.
+- A founding has no earlier flies to be compared with, and nor has a restart from a generation with 0.
+  If it has lost bottles, it's compared with its own count before all of those losses, void bottles
+  aside. Otherwise it's judged by the minimum alone, and its warning has no "from".
+- A bottle that was cleared up doesn't become lost when its transfer, or the restart that retired it,
+  is voided. Its flies count until it's put back by `undo-discard` and discarded again.
 - Discarding a bottle again changes nothing. Discards that were recorded before the book marked lost
   bottles change no count.
 - A command warns of each drop that it brings to light or whose counts or date it changes, in any
@@ -74,6 +82,21 @@
   population's present limits.
 - `today --date` and `labels --date` apply that date to the book as it is now.
 - A population with no current bottles and no usable backup has ended, and has no tasks but to
-  discard its expired backups.
+  discard its expired backups and to record or cancel its reservations.
 - A void is final. It's refused while a mix-up names the item, or something that isn't void came from
   it. If all of a population's records are void, it can be founded again, spelled the same way.
+- `plan` reserves a fresh bottle for each bottle that's due, unless that's a parent of an open bottle
+  reservation. An open backup reservation holds nothing back. Populations go in `status` order, however
+  they're named. With nothing open, the sheet is just its header.
+- A reservation is never counted, scheduled or proposed. Its parents can still be transferred,
+  discarded, retired or voided, and it stays open until a sheet records or cancels it.
+- `today` lists the open reservations planned for that date or earlier. A trace lists those with a
+  parent that the mix-up reaches, even a void one.
+- A sheet's columns are found by their names, and only `label`, `kind`, `date`, `from` and `flies` are
+  read. Every row needs as many cells as the header. Spaces around a cell don't matter.
+- A row's `from` can name a bottle that an earlier row recorded. Of a row that cancels, only the label
+  is read.
+- A row repeats a record even with its parents in another order. A label that's recorded or cancelled
+  by one row is refused in a later row of the same sheet.
+- The whole sheet is read before any row is judged, so an unreadable row is named before a refused
+  one. A count of 0 is unreadable, as on the command line. A row is named by the line that it starts on.
