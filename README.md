@@ -56,10 +56,10 @@ was derived before its source's restart can be entered after it, with `found --f
 
 A bottle that's discarded while it's current is *lost*. It's still shown as `discarded`, but no longer
 counts in its generation, unless `undo-discard` puts it back. Discarding a bottle that was transferred
-or retired changes no count. The warnings have limits:
+or retired changes no count. A generation with no earlier flies, such as a founding, is compared with
+its own count before its losses. The warnings have limits:
 - Ending an experiment by discarding its bottles also reads as a drop to 0.
 - A flagged bottle counts until it's discarded.
-- Losing founding bottles is a drop only if that leaves fewer flies than the minimum.
 
 A backup with fewer flies than the population's minimum is proposed only if no usable one has enough,
 but `restart` still accepts it. A restart's count is that of its fresh bottles, so restarting a backup

@@ -17,7 +17,8 @@ pub data Generation {
   bottles: Size = 0,
   flies: Total = 0,
 
-  // This is none for a founding, and for a restart from a generation that has lost every bottle.
+  // A founding has no earlier flies, and nor has a restart from a generation that has lost every
+  // bottle. For those, this is their own count before their losses, or none if they've had none.
   flies_before: Total? = none,
 
   // Some of the previous generation's bottles are still to be transferred, so the count will rise.
@@ -74,8 +75,27 @@ spec fn total_with(book: Book, population: Str, item: Item) -> Int {
   total(book, population, item.line, item.generation, book.items.size)
 }
 
-// The flies in the generation that this bottle's is measured against, or 0 if there's none.
+// The flies in a generation's lost bottles, among the items before `end`.
+spec fn total_lost(book: Book, population: Str, line: Id, number: Int, end: Int) -> Int {
+  claim result >= 0
+
+  if end <= 0 { return 0 }
+  is_loss =
+    is_in(book, population, line, number, end - 1) and book.removed.get(end - 1) is some(:lost)
+  last = if is_loss { book.items[end - 1].flies } else { 0 }
+  total_lost(book, population, line, number, end - 1) + last
+}
+
+// The count that this bottle's generation is measured against, or 0 if there's none.
 spec fn total_before(book: Book, population: Str, first: Id) -> Int {
+  bottle = book.items.get(first) else return 0
+  earlier = total_earlier(book, population, first)
+  lost = total_lost(book, population, bottle.line, bottle.generation, book.items.size)
+  if earlier == 0 and lost > 0 { total_with(book, population, bottle) + lost } else { earlier }
+}
+
+// The flies in the generation that this bottle's came from, or 0 if there's none.
+spec fn total_earlier(book: Book, population: Str, first: Id) -> Int {
   bottle = book.items.get(first) else return 0
   if bottle.kind is :restarted {
     return total_with(book, population, book.items[bottle.parents[0]])
@@ -161,32 +181,47 @@ fn counted(book: Book, population: Str) -> List<Generation> {
 
   counts = tally(book, population)
   beginnings(book, population).values().map(each => {
-    Count { bottles, flies } = (counts.get((each.line, each.number)) else Count {})
-    Generation { ..each, bottles, flies, flies_before: counts.get(previous_key(book, each))?.flies }
+    own = counts.get((each.line, each.number)) else Count {}
+    previous = counts.get(previous_key(book, each)) else Count {}
+    Generation {
+      ..each,
+      bottles: own.bottles,
+      flies: own.flies,
+      flies_before: baseline(own, previous),
+    }
   })
 }
 
-type Count { bottles: Size = 0, flies: Total = 0 }
+type Count { bottles: Size = 0, flies: Total = 0, lost_flies: Total = 0 }
+
+fn baseline(own: Count, previous: Count) -> Total? {
+  if previous.flies > 0 { return previous.flies }
+  if own.lost_flies > 0 { own.flies + own.lost_flies } else { none }
+}
 
 // Adds up each generation, under its line and number. A bottle also counts in any that it skipped
 // on its way to a pool, or the population would seem to lose its flies and then regain them.
-// A generation that has lost every bottle has no entry.
 fn tally(book: Book, population: Str) -> Map<(Id, Int), Count> {
   claim every key: (Id, Int) {
     (result.get(key)?.flies else 0) == total(book, population, key.0, key.1, book.items.size)
   }
 
-  claim every _, count in result { count.flies > 0 }
+  claim are_losses(book, population, result, book.items.size)
 
   next = next_generations(book, population)
   var counts = Map<(Id, Int), Count>()
   for id, bottle in book.items {
-    invariant every _, count in counts { count.flies > 0 }
+    invariant are_losses(book, population, counts, id)
     invariant every key: (Id, Int) {
       (counts.get(key)?.flies else 0) == total(book, population, key.0, key.1, id)
     }
 
-    if not stock.counts_toward(book, population, id) or book.is_lost(id) { continue }
+    if not stock.counts_toward(book, population, id) { continue }
+    if book.is_lost(id) {
+      counts.get_or_insert((bottle.line, bottle.generation), Count {}).lost_flies += bottle.flies
+      continue
+    }
+
     end = max(next.get(id) else 0, bottle.generation + 1)
     prove every line: Id, number: Int {
       counts_in(book, population, line, number, id)
@@ -194,7 +229,7 @@ fn tally(book: Book, population: Str) -> Map<(Id, Int), Count> {
     }
 
     for number in bottle.generation..end {
-      invariant every _, count in counts { count.flies > 0 }
+      invariant are_losses(book, population, counts, id)
       invariant every key: (Id, Int) {
         (counts.get(key)?.flies else 0)
           == total(book, population, key.0, key.1, id)
@@ -212,6 +247,12 @@ fn tally(book: Book, population: Str) -> Map<(Id, Int), Count> {
   }
 
   counts
+}
+
+spec fn are_losses(book: Book, population: Str, counts: Map<(Id, Int), Count>, end: Int) -> Bool {
+  every key: (Id, Int) {
+    (counts.get(key)?.lost_flies else 0) == total_lost(book, population, key.0, key.1, end)
+  }
 }
 
 // The lowest generation that each of the population's bottles was transferred to.

@@ -226,6 +226,7 @@ fn Model.tallies(self, population: Str) -> List<Tally> {
 
     previous = @generation(start_before, number_before)
     flies_before = @flies_in(start_before, number_before)
+    has_lost = bottles.any(bottle => @entries[bottle].is_lost())
     is_newest = @generation(entry.start, entry.generation + 1).is_empty()
     tallies.push(Tally {
       population,
@@ -234,7 +235,7 @@ fn Model.tallies(self, population: Str) -> List<Tally> {
       began: bottles.map(bottle => @entries[bottle].day).min() else panic("it has this bottle"),
       flies: @flies_in(entry.start, entry.generation),
       flies_before: if entry.role is :founder or (entry.role is :restarted and flies_before == 0) {
-        none
+        if has_lost { bottles.sum(bottle => @entries[bottle].flies) } else { none }
       } else {
         flies_before
       },

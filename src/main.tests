@@ -452,7 +452,7 @@ test "losing half of the flies, or falling below the minimum, is a severe drop" 
 test "losing a bottle is a drop, until its discard is undone" with scenarios {
   with_book(["found A -n 200 -n 3 --date 2026-11-01"], () => {
     sticker = "A-1  bottle  gen 0  2026-11-01  200 flies  discarded"
-    warning = "A: severe drop at generation 0 on 2026-11-01, to 3 flies"
+    warning = "A: severe drop at generation 0 on 2026-11-01, from 203 to 3 flies"
     expect output("discard A-1") == "{sticker}\n{warning}"
     expect output("discard A-1") == sticker
     expect output("drops") == warning
@@ -486,7 +486,7 @@ test "a generation that loses every bottle keeps its row, with no flies" with sc
 
 test "a restart from a generation that was lost is judged by the minimum alone" with scenarios {
   with_book(["found A -n 200 --date 2027-02-20", "backup A-1 -n 200", "discard A-1"], () => {
-    loss = "A: severe drop at generation 0 on 2027-02-20, to 0 flies"
+    loss = "A: severe drop at generation 0 on 2027-02-20, from 200 to 0 flies"
     _ = output("restart A --from A-2 -n 50")
     expect output("drops") == loss
     _ = output("restart A --from A-2 -n 49")
@@ -495,9 +495,18 @@ test "a restart from a generation that was lost is judged by the minimum alone" 
 }
 
 test "voiding a lost bottle doesn't repeat its warning" with scenarios {
+  with_book(["found A -n 400", "transfer A-1 -n 200 -n 200", "discard A-2 A-3"], () => {
+    expect output("void A-2") == "A-2  bottle  gen 1  2027-03-01  200 flies  void"
+    expect output("drops") == "A: severe drop at generation 1 on 2027-03-01, from 400 to 0 flies"
+  })
+}
+
+test "voiding a lost founder corrects the count that its generation fell from" with scenarios {
   with_book(["found A -n 200 -n 200", "discard A-1 A-2"], () => {
-    expect output("void A-1") == "A-1  bottle  gen 0  2027-03-01  200 flies  void"
-    expect output("drops") == "A: severe drop at generation 0 on 2027-03-01, to 0 flies"
+    expect output("void A-1") == """
+      A-1  bottle  gen 0  2027-03-01  200 flies  void
+      A: severe drop at generation 0 on 2027-03-01, from 200 to 0 flies
+      """
   })
 }
 
@@ -531,7 +540,10 @@ test "a generation isn't judged until all of its bottles are in" with scenarios 
     expect not output("transfer A-1 -n 50").contains("severe drop")
     expect output("history A").ends_with("transfer under way")
     _ = output("discard A-2 A-3")
-    expect output("drops") == "A: severe drop at generation 1 on 2027-03-01, from 100 to 50 flies"
+    expect output("drops") == """
+      A: severe drop at generation 0 on 2027-03-01, from 300 to 100 flies
+      A: severe drop at generation 1 on 2027-03-01, from 100 to 50 flies
+      """
   })
 }
 
@@ -542,9 +554,35 @@ test "bottles that are lost during a transfer are a drop in their own generation
   })
 }
 
-test "founders that are lost are judged by the minimum alone" with scenarios {
-  with_book(["found A -n 100 -n 100 -n 100", "transfer A-1 -n 100", "discard A-2 A-3"], () => {
+test "founders that are lost are compared with their own count before the losses" with scenarios {
+  setup = [
+    "found A -n 100 -n 100 -n 100 --date 2026-01-01",
+    "transfer A-1 -n 100 --date 2026-01-15",
+  ]
+  with_book(setup, () => {
+    expect output("discard A-2 A-3") == """
+      A-2  bottle  gen 0  2026-01-01  100 flies  discarded
+      A-3  bottle  gen 0  2026-01-01  100 flies  discarded
+      A: severe drop at generation 0 on 2026-01-01, from 300 to 100 flies
+      """
+    _ = output("undo-discard A-3")
     expect output("drops") == "There have been no severe drops."
+    expect output("discard A-3").ends_with("from 300 to 100 flies")
+  })
+}
+
+test "a restart's losses are compared with its own count only if it has no earlier flies"
+    with scenarios {
+  with_book(["found A -n 150", "backup A-1 -n 200"], () => {
+    is_founder_lost = each(false, true)
+    if is_founder_lost { _ = output("discard A-1") }
+    _ = output("restart A --from A-2 -n 100 -n 200")
+    expect output("discard A-4").lines().get(1)
+      == if is_founder_lost {
+        "A: severe drop at generation 0 on 2027-03-01, from 300 to 100 flies"
+      } else {
+        none
+      }
   })
 }
 
