@@ -3,7 +3,7 @@ import json { Json }
 import time { Date }
 import ./ancestry
 import ./backups
-import ./label { Id, Name }
+import ./label { Id, Name, Serial }
 import ./refusal { Refusal }
 import ./stock
 
@@ -39,6 +39,9 @@ pub data Item {
 
   // Founding or restarting a population begins a line, which is known by its first bottle.
   line: Id,
+
+  // An item that an older version recorded has none, and is numbered by its position.
+  serial: Serial? = none,
 }
 
 pub table is_bottle(kind: Kind) -> Bool {
@@ -59,7 +62,15 @@ pub type Book {
   pub readonly items: List<Item> = [],
   pub readonly mixups: List<Mixup> = [],
   pub readonly removed: Map<Id, Removal> = Map(),
+
+  // Finds the items that have a `serial`, without a search.
+  ids: Map<Serial, Id> = Map(),
 }
+  // Each item's number leads back to it, so no two have the same.
+  claim every id, item in @items {
+    id_of(@ids, serial_of(item, id)) == id and serial_of(item, id) <= @items.size
+  }
+
   claim every item in @items { @populations.has(item.population) }
 
   claim every mixup in @mixups {
@@ -83,7 +94,7 @@ pub type Book {
     }
   }
 
-  // A label comes from an item's position, so this is also why none is ever reused.
+  // An item holds its label, so this is also why none is ever reused.
   claim every method { keeps_items(old self, self) }
 
   // Only a withdrawal can take a mix-up out of force.
@@ -136,7 +147,16 @@ spec fn keeps_mixups(before: Book, after: Book) -> Bool {
 
 pub fn Book.new() -> Book { Book {} }
 
-pub fn Book.label(self, id: Id) -> Text { label.text(@items[id].population, id) }
+pub fn Book.labels_issued(self) -> Size { @items.size }
+
+pub fn Book.serial(self, id: Id) -> Serial { serial_of(@items[id], id) }
+
+fn serial_of(item: Item, id: Id) -> Serial { item.serial else (id + 1) }
+
+// The only position whose item could have this number.
+fn id_of(ids: Map<Serial, Id>, serial: Serial) -> Int { ids.get(serial) else (serial - 1) }
+
+pub fn Book.label(self, id: Id) -> Text { label.text(@items[id].population, @serial(id)) }
 
 pub fn Book.labels(self, ids: [Id]) -> Text { ids.map(id => @label(id)).join(", ") }
 
@@ -184,7 +204,7 @@ pub fn Book.find_population(self, typed: Str) -> Name? {
 
 // What was typed is this item's label, in any case.
 pub spec fn Book.is_labeled(self, id: Id, typed: Str) -> Bool {
-  id < @items.size and label.spells(typed, @items[id].population, id)
+  id < @items.size and label.spells(typed, @items[id].population, @serial(id))
 }
 
 // Returns the one item that has this label.
@@ -193,10 +213,10 @@ pub fn Book.find(self, typed: Str) -> Id? {
   claim every id, item in @items {
     if @is_labeled(id, typed) { result == id }
   } by {
-    label.reads_back_in_any_case(item.population, id, typed)
+    label.reads_back_in_any_case(item.population, @serial(id), typed)
   }
 
-  id = try label.id_in(typed)
+  id = id_of(@ids, try label.serial_in(typed))
   if id < @items.size and @label(id).equals_no_case_ascii(typed) { id } else { none }
 }
 
@@ -564,16 +584,24 @@ fn Book.leading_source(self, sources: Sources) -> Id {
   leader
 }
 
-// Adds an item like this one for each count of flies.
+// Adds an item like this one for each count of flies, under the next free numbers.
 fn Book.add_each(edit self, counts: [Flies], item: Item) {
   proved require @has_all(item.parents) and @populations.has(item.population)
   proved require (item.kind is :founder or item.parents.size > 0) and item.generation <= @items.size
   proved require item.parents.all(parent => is_fit_parent(@items[parent], item))
   proved require item.parents.all(parent => is_in_right_line(@items[parent], item))
   proved require item.line <= @items.size
-  claim @items == old @items + counts.map(flies => Item { ..item, flies })
+  claim @items.size == old @items.size + counts.size
+  claim every at, flies in counts {
+    @items[old @items.size + at]
+      == Item { ..item, flies, serial: (old self).labels_issued() + at + 1 }
+  }
 
-  @items.append(counts.map(flies => Item { ..item, flies }))
+  for flies in counts {
+    serial = @labels_issued() + 1
+    @ids[serial] = @items.size
+    @items.push(Item { ..item, flies, serial })
+  }
 }
 
 // No two items in a book have the same label.

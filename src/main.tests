@@ -756,6 +756,28 @@ test "a book with a bottle in the wrong line, or a mark on no item, is rejected"
   })
 }
 
+test "an older version's book keeps its labels, and new ones follow them" with scenarios {
+  with_no_book(() => {
+    bottle = `{"population":"A","kind":"founder","generation":0,"made":"2027-03-01",`
+      + `"flies":200,"parents":[],"line":0}`
+    write_file("flybook.json", `{"populations":{"A":{}},"items":[` + "{bottle},{bottle}" + `]}`)
+    _ = output("transfer A-2 -n 100")
+    expect output("show a-3") == """
+      A-3  bottle  gen 1  2027-03-01  100 flies
+      Parents:
+        A-2  bottle  gen 0  2027-03-01  200 flies
+      """
+  })
+}
+
+test "a book in which a number is used twice, or could be, is rejected" with scenarios {
+  with_book(["found A -n 100 -n 100"], () => {
+    saved = read_file("flybook.json") else panic("the book was saved")
+    write_file("flybook.json", saved.replace(`"serial":2`, each(`"serial":1`, `"serial":3`)))
+    expect run_command("status").stderr.contains("can't be read as a book")
+  })
+}
+
 table Job  | arguments: Str {
   transfer | "transfer A-6 -n 150 --backup 60"
   mixup    | "mixup A-2"
