@@ -50,6 +50,19 @@ pub fn tasks(book: Book, population: Str, date: Date) -> List<Task> {
   tasks
 }
 
+// The bottles that the day's tasks schedule, in the order they were recorded.
+pub fn due_bottles(book: Book, population: Str, date: Date) -> List<Id> {
+  require book.populations.has(population)
+  claim every id: Id {
+    result.has(id) == is_scheduled(tasks(book, population, date), id)
+  }
+
+  flags = ancestry.flags(book)
+  interval = book.care(population).transfer_days
+  stock.live_bottles(book, population)
+    .filter(id => not flags[id] and time.days_between(book.items[id].made, date) >= interval)
+}
+
 // A task for each day's batch of these bottles that's due.
 fn transfers(book: Book, bottles: [Id], interval: Days, date: Date) -> List<Task> {
   proved require every id in bottles { id < book.items.size }

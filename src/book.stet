@@ -5,6 +5,7 @@ import ./ancestry
 import ./backups
 import ./label { Id, Name, Serial }
 import ./refusal { Refusal }
+import ./reservations { Reservation, Use }
 import ./stock
 
 pub type Flies = Int where it >= 1
@@ -63,12 +64,25 @@ pub type Book {
   pub readonly mixups: List<Mixup> = [],
   pub readonly removed: Map<Id, Removal> = Map(),
 
+  // The labels that have been given out, and that no item has.
+  pub readonly reservations: Map<Serial, Reservation> = Map(),
+
   // Finds the items that have a `serial`, without a search.
   ids: Map<Serial, Id> = Map(),
 }
   // Each item's number leads back to it, so no two have the same.
   claim every id, item in @items {
-    id_of(@ids, serial_of(item, id)) == id and serial_of(item, id) <= @items.size
+    id_of(@ids, serial_of(item, id)) == id and not @reservations.has(serial_of(item, id))
+  }
+
+  // The next number to be given out is above all of these.
+  claim every id, item in @items { serial_of(item, id) <= @items.size + @reservations.size }
+  claim every serial, _ in @reservations { serial <= @items.size + @reservations.size }
+
+  claim every _, reserved in @reservations {
+    every parent in reserved.parents {
+      parent < @items.size and @items[parent].population == reserved.population
+    }
   }
 
   claim every item in @items { @populations.has(item.population) }
@@ -147,7 +161,7 @@ spec fn keeps_mixups(before: Book, after: Book) -> Bool {
 
 pub fn Book.new() -> Book { Book {} }
 
-pub fn Book.labels_issued(self) -> Size { @items.size }
+pub fn Book.labels_issued(self) -> Size { @items.size + @reservations.size }
 
 pub fn Book.serial(self, id: Id) -> Serial { serial_of(@items[id], id) }
 
@@ -157,6 +171,10 @@ fn serial_of(item: Item, id: Id) -> Serial { item.serial else (id + 1) }
 fn id_of(ids: Map<Serial, Id>, serial: Serial) -> Int { ids.get(serial) else (serial - 1) }
 
 pub fn Book.label(self, id: Id) -> Text { label.text(@items[id].population, @serial(id)) }
+
+pub fn Book.reserved_label(self, serial: Serial) -> Text {
+  label.text(@reservations[serial].population, serial)
+}
 
 pub fn Book.labels(self, ids: [Id]) -> Text { ids.map(id => @label(id)).join(", ") }
 
@@ -220,6 +238,13 @@ pub fn Book.find(self, typed: Str) -> Id? {
   if id < @items.size and @label(id).equals_no_case_ascii(typed) { id } else { none }
 }
 
+// Returns the number of the reservation that has this label, whether it's open or cancelled.
+pub fn Book.find_reservation(self, typed: Str) -> Serial? {
+  serial = try label.serial_in(typed)
+  if not @reservations.has(serial) { return none }
+  if @reserved_label(serial).equals_no_case_ascii(typed) { serial } else { none }
+}
+
 pub fn Book.is_void(self, id: Id) -> Bool { @removed.get(id) is some(:void) }
 
 pub fn Book.is_lost(self, id: Id) -> Bool { @removed.get(id) is some(:lost) }
@@ -260,7 +285,7 @@ spec fn expiry_of(book: Book, population: Str, made: Date, given: Date?) -> Date
   made.plus_days(care.backup_days)
 }
 
-spec fn are_one_population(book: Book, ids: Sources) -> Bool {
+pub spec fn are_one_population(book: Book, ids: Sources) -> Bool {
   book.has_all(ids)
     and every id in ids { book.items[id].population == book.items[ids[0]].population }
 }
@@ -391,6 +416,14 @@ pub fn Book.back_up(edit self, parents: Sources, counts: Counts, date: Date, exp
     else fail Refusal.expiry_out_of_range
   if expires < date { fail Refusal.expires_before_made(expires) }
   @add_each(counts, Item { ..parent, kind: :backup(expires), made: date, parents })
+}
+
+// Sets the next label aside for a transfer or a backup from these bottles.
+pub fn Book.reserve(edit self, kind: Use, parents: Sources, planned: Date) {
+  proved require are_one_population(self, parents)
+
+  population = copy @items[parents[0]].population
+  @reservations[@labels_issued() + 1] = Reservation { population, kind, planned, parents }
 }
 
 // Records flies that were taken for study. They may come from a bottle that's no longer in use.

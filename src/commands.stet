@@ -1,14 +1,17 @@
 // The commands that change the book. Each returns what to print once the book is saved.
 import time { Date }
+import ./agenda
 import ./ancestry
 import ./backups
-import ./book { Book, Care, is_bottle }
+import ./book { Book, Care, Sources, is_bottle }
 import ./label { Id, Name }
 import ./mixup_reports
-import ./options { Backup, CareOptions, Found, Labels, Report, Restart, Sample, Transfer }
+import ./options { Backup, CareOptions, Found, Labels, Plan, Report, Restart, Sample, Transfer }
 import ./population_reports { KnownDrops }
 import ./refusal { Refusal }
 import ./reports
+import ./reservations
+import ./sheet
 
 // Something was added, and each new item's parents are just the ones whose labels were typed. If
 // one were left out, its mix-ups would never reach the item.
@@ -69,6 +72,29 @@ pub fn back_up(edit book: Book, labels: Labels, given: Backup, today: Date) -> T
   first_new = book.items.size
   book.back_up(find_all(book, labels), given.flies, work_date(given.date, today), given.expires)
   reports.new_items(book, first_new)
+}
+
+// Reserves labels for the transfers that are due, and returns the sheet of all that are open.
+pub fn plan(edit book: Book, names: [Text], given: Plan, today: Date) -> Text {
+  date = given.date else today
+  named = names.map(name => find_population(book, name))
+  populations = book.populations.keys().filter(name => named.is_empty() or named.has(name))
+  planned = reservations.planned_parents(book)
+  for population in populations {
+    due = agenda.due_bottles(book, population, date).filter(id => not planned.has(id))
+    if due.is_empty() { continue }
+    if given.pool {
+      for _ in due { book.reserve(:bottle, copy due, date) }
+      if given.backup { book.reserve(:backup, due, date) }
+    } else {
+      for id in due { book.reserve(:bottle, [id], date) }
+      if given.backup {
+        for id in due { book.reserve(:backup, [id], date) }
+      }
+    }
+  }
+
+  sheet.write(book, reservations.open_where(book, each => populations.has(each.population)))
 }
 
 pub fn sample(edit book: Book, label: Text, given: Sample, today: Date) -> Text {
@@ -165,7 +191,10 @@ pub fn find_mixup(book: Book, number: Int) -> Size {
 }
 
 pub fn find(book: Book, label: Str) -> Id {
-  book.find(label) else fail Refusal.unknown_label(label)
+  if book.find(label) is some(id) { return id }
+  serial = book.find_reservation(label) else fail Refusal.unknown_label(label)
+  if book.reservations[serial].is_cancelled { fail Refusal.cancelled(book.reserved_label(serial)) }
+  fail Refusal.reserved(book.reserved_label(serial))
 }
 
 fn find_all(book: Book, labels: [Text]) -> List<Id> {

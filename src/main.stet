@@ -39,6 +39,8 @@ fn run(command: Command, path: Path, today: Date) -> Text {
       storage.update(path, (edit book) => commands.transfer(edit book, labels, given, today))
     :backup(labels, given) =>
       storage.update(path, (edit book) => commands.back_up(edit book, labels, given, today))
+    :plan(names, given) =>
+      storage.update(path, (edit book) => commands.plan(edit book, names, given, today))
     :sample(label, given) =>
       storage.update(path, (edit book) => commands.sample(edit book, label, given, today))
     :mixup(labels, given) =>

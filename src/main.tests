@@ -731,6 +731,113 @@ test "flagged bottles are never scheduled, and a restart is asked for until it's
   })
 }
 
+const header = "label,kind,gen,date,from,flies,note"
+
+// A and B are due on 2026-01-15, apart from B-4, which is flagged. C is due on 2026-01-24.
+fn with_due_book(scene: fn()) {
+  setup = [
+    "found A -n 200 -n 200 --date 2026-01-01",
+    "found B -n 100 -n 100 -n 100 --date 2026-01-01",
+    "found C -n 100 --date 2026-01-10",
+    "mixup B-4",
+  ]
+  with_book(setup, scene)
+}
+
+// The same book with the labels A-7 to B-13 reserved, as in the next test.
+fn with_planned_book(scene: fn()) {
+  with_due_book(() => {
+    _ = output("plan a --pool --backup --date 2026-01-15")
+    _ = output("plan --backup --date 2026-01-16")
+    scene()
+  })
+}
+
+test "a plan reserves labels for the clean bottles that are due, once each" with scenarios {
+  with_due_book(() => {
+    expect output("plan --date 2026-01-14") == header
+    pooled = """
+      {header}
+      A-7,bottle,1,2026-01-15,A-1 A-2,,
+      A-8,bottle,1,2026-01-15,A-1 A-2,,
+      A-9,backup,0,2026-01-15,A-1 A-2,,
+      """
+    expect output("plan a --pool --backup --date 2026-01-15") == pooled
+    expect output("plan --backup --date 2026-01-16") == """
+      {pooled}
+      B-10,bottle,1,2026-01-16,B-3,,
+      B-11,bottle,1,2026-01-16,B-5,,
+      B-12,backup,0,2026-01-16,B-3,,
+      B-13,backup,0,2026-01-16,B-5,,
+      """
+    expect output("plan A --backup") == pooled
+  })
+}
+
+test "a plan goes by status order and recorded order, and can be for the future" with scenarios {
+  setup = [
+    "found B -n 100 -n 100 -n 100 --date 2027-02-01",
+    "found A -n 100",
+    "transfer B-1 -n 100",
+    "transfer B-2 -n 100 --date 2027-02-28",
+    "transfer B-3 -n 100",
+  ]
+  with_book(setup, () => {
+    expect output("plan") == header
+    expect refusal("plan A D --date 2027-03-15") == "there's no population called D"
+    expect output("plan a b A --date 2027-03-15") == """
+      {header}
+      B-8,bottle,2,2027-03-15,B-5,,
+      B-9,bottle,2,2027-03-15,B-6,,
+      B-10,bottle,2,2027-03-15,B-7,,
+      A-11,bottle,1,2027-03-15,A-4,,
+      """
+  })
+}
+
+test "a reservation is no bottle or backup, and other commands number theirs after it"
+    with scenarios {
+  with_due_book(() => {
+    looks: List<Text> = ["status", "history A", "drops", "labels", "show A-1"]
+    before = looks.map(command => output(command))
+    _ = output("plan A --backup")
+    expect looks.map(command => output(command)) == before
+
+    for command in [
+      "transfer -n 9",
+      "backup -n 9",
+      "sample -n 9",
+      "found D -n 9 --from",
+      "restart A -n 9 --from",
+      "mixup",
+      "discard",
+      "undo-discard",
+      "void",
+      "show",
+    ] {
+      expect refusal("{command} a-7") == "A-7 is reserved, and hasn't been recorded yet"
+    }
+
+    expect refusal("show B-7") == "nothing has the label B-7"
+    expect output("transfer A-1 -n 200") == "A-11  bottle  gen 1  2027-03-01  200 flies"
+    expect refusal("show A-7").contains("reserved")
+  })
+}
+
+test "a book with a reservation that clashes with its items is rejected" with scenarios {
+  with_planned_book(() => {
+    saved = read_file("flybook.json") else panic("the book was saved")
+    (right, wrong) = each(
+      (`[13,{`, `[6,{`),
+      (`[13,{`, `[14,{`),
+      (`"parents":[4]`, `"parents":[5]`),
+      (`"parents":[4]`, `"parents":[6]`),
+    )
+    write_file("flybook.json", saved.replace(right, wrong))
+    expect run_command("status").stderr.contains("can't be read as a book")
+  })
+}
+
 test "a book whose ancestry is broken is rejected" with scenarios {
   with_pooled_book(() => {
     saved = read_file("flybook.json") else panic("the book was saved")

@@ -13,10 +13,12 @@ pub data Options {
 pub Options is cli.Cli { book as "--book FILE", command as "COMMAND" }
 
 pub type Command =
-  | init  // start an empty book
+  | init                                   // start an empty book
   | found(name: Name, Found, CareOptions)  // start a population at generation 0
-  | transfer(parents: Labels, Transfer)  // record a transfer from these bottles to fresh ones
-  | backup(bottles: Labels, Backup)  // retain flies from these bottles as a backup
+  | transfer(parents: Labels, Transfer)    // record a transfer from these bottles to fresh ones
+  | backup(bottles: Labels, Backup)        // retain flies from these bottles as a backup
+  // reserve labels for the transfers that are due, and print their sheet
+  | plan(populations: List<Text>, Plan)
   | sample(label: Text, Sample)  // record flies that were taken for study
   | mixup(compromised: Labels, Report)  // report a mix-up in these bottles, and trace it
   | mixups  // list the mix-ups
@@ -80,6 +82,14 @@ pub data Backup {
 }
 
 pub Backup is cli.Cli { flies as "-n --flies N" }
+
+pub data Plan {
+  date: Date?,   // the day of the work, if not today
+  pool: Bool,    // make each fresh bottle from all of its population's due bottles
+  backup: Bool,  // also reserve a backup for each parent, or one for the pool
+}
+
+pub Plan is cli.Cli
 
 pub data Sample {
   flies: Flies,  // the flies in the sample

@@ -23,6 +23,8 @@ pub type Refusal =
   | void(label: Text)
   | in_a_mixup(label: Text)
   | has_child(label: Text, child: Text)
+  | reserved(label: Text)
+  | cancelled(label: Text)
 
 pub fn Refusal.message(self) -> Text {
   match self {
@@ -48,5 +50,7 @@ pub fn Refusal.message(self) -> Text {
     :void(label) => "{label} is void"
     :in_a_mixup(label) => "{label} can't be voided while a mix-up names it"
     :has_child(label, child) => "{label} can't be voided, because {child} came from it"
+    :reserved(label) => "{label} is reserved, and hasn't been recorded yet"
+    :cancelled(label) => "{label} was cancelled"
   }
 }

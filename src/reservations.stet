@@ -1,0 +1,37 @@
+// Labels that are given out before the work is done. A reservation is no item of the book, so it's
+// never counted, scheduled or proposed.
+import time { Date }
+import ./book { Book, Sources }
+import ./label { Id, Name, Serial }
+
+// What a label is reserved for.
+pub type Use = bottle | backup
+
+// One that's cancelled is kept, so that its label stays taken.
+pub data Reservation {
+  population: Name,
+  kind: Use,
+  planned: Date,
+  parents: Sources,
+  is_cancelled: Bool = false,
+}
+
+// The wanted reservations that are still open, by their numbers.
+pub fn open_where(book: Book, is_wanted: fn(Reservation) -> Bool) -> List<Serial> {
+  book.reservations.keys()
+    .filter(
+      serial => not book.reservations[serial].is_cancelled and is_wanted(book.reservations[serial])
+    )
+    .sorted()
+}
+
+pub fn labels(book: Book, serials: [Serial]) -> Text {
+  serials.map(serial => book.reserved_label(serial)).join(", ")
+}
+
+// The bottles whose transfer has an open reservation.
+pub fn planned_parents(book: Book) -> Set<Id> {
+  bottles =
+    book.reservations.values().filter(each => each.kind is :bottle and not each.is_cancelled)
+  Set.of(bottles.flat_map(each => each.parents))
+}
