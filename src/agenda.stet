@@ -3,7 +3,8 @@ import time { Date }
 import ./ancestry
 import ./backups
 import ./book { Book, Days }
-import ./label { Id }
+import ./label { Id, Serial }
+import ./reservations
 import ./stock
 
 pub type Task =
@@ -12,6 +13,7 @@ pub type Task =
   | transfer(bottles: List<Id>, days_late: Int)
   | back_up
   | discard(expired: List<Id>)
+  | record_or_cancel(open: List<Serial>)
 
 spec fn is_scheduled(tasks: [Task], id: Id) -> Bool {
   any task in tasks { task is :transfer(bottles, _) and bottles.has(id) }
@@ -22,7 +24,7 @@ spec fn is_due(book: Book, id: Id, interval: Days, date: Date) -> Bool {
 }
 
 // What one population needs, with the most urgent first. One that has neither bottles nor a usable
-// backup has ended, and needs only its expired backups cleared.
+// backup has ended, and needs only its expired backups and its reservations cleared.
 pub fn tasks(book: Book, population: Str, date: Date) -> List<Task> {
   require book.populations.has(population)
 
@@ -40,6 +42,8 @@ pub fn tasks(book: Book, population: Str, date: Date) -> List<Task> {
   clean = live.filter(id => not flags[id])
   has_backup = backups.best(book, population, date) is not none
   expired = backups.expired(book, date).filter(id => book.items[id].population == population)
+  open =
+    reservations.open_where(book, each => each.population == population and each.planned <= date)
 
   var tasks = List<Task>()
   if not flagged.is_empty() { tasks.push(:set_aside(flagged)) }
@@ -47,6 +51,7 @@ pub fn tasks(book: Book, population: Str, date: Date) -> List<Task> {
   tasks.append(transfers(book, clean, book.care(population).transfer_days, date))
   if not clean.is_empty() and not has_backup { tasks.push(:back_up) }
   if not expired.is_empty() { tasks.push(:discard(expired)) }
+  if not open.is_empty() { tasks.push(:record_or_cancel(open)) }
   tasks
 }
 

@@ -28,6 +28,7 @@ type Step =
   | transfer(Picks, Fresh, When)
   | transfer_and_back_up(Picks, Fresh, backups: Fresh, When)
   | back_up(Picks, Fresh, lasts: Few?, When)
+  | plan(of: Picks?, days_ahead: Few?, pool: Bool, backup: Bool)
   | sample(Pick, When)
   | mixup(Picks)
   | withdraw(Few)
@@ -44,6 +45,7 @@ type Step =
 type Role = founder | transferred | restarted | backup(last_day: Int) | sample
 
 type Entry {
+  number: Int = 0,
   population: Text,
   role: Role,
   day: Int,
@@ -57,11 +59,16 @@ type Entry {
   mark: Removal? = none,
 }
 
+// A reserved label that's still open.
+type Hold { label: Text, number: Int, population: Text, kind: Text, day: Int, parents: List<Id> }
+
 type Model {
   day: Int = 0,
   starts: Int = 0,
   care: Map<Text, Care> = Map(),
   entries: List<Entry> = [],
+  last_number: Int = 0,
+  holds: List<Hold> = [],
 
   // One that's withdrawn names nothing.
   mixups: List<List<Id>> = [],
@@ -82,7 +89,7 @@ fn Model.day_of(self, when: When) -> Int { @day - (when.days_ago else 0) }
 
 fn Model.typed_date(self, when: When) -> Date? { when.days_ago.map(days => date_of(@day - days)) }
 
-fn Model.label(self, id: Id) -> Text { "{@entries[id].population}-{id + 1}" }
+fn Model.label(self, id: Id) -> Text { "{@entries[id].population}-{@entries[id].number}" }
 
 fn Model.typed(self, ids: [Id]) -> List<Text> { ids.map(id => @label(id).lower_ascii()) }
 
@@ -263,6 +270,8 @@ fn Tally.warning(self) -> Text {
 
 fn Model.labels(self, ids: [Id]) -> Text { ids.map(id => @label(id)).join(", ") }
 
+fn labels_of(holds: [Hold]) -> Text { holds.map(hold => hold.label).join(", ") }
+
 fn Model.proposal(self, population: Str, day: Int) -> Text {
   id = @best_backup(population, day)
     else return "there's no clean, unexpired backup to restart from"
@@ -306,6 +315,8 @@ fn Model.tasks(self, population: Str, day: Int) -> List<Text> {
   }
 
   if not expired.is_empty() { tasks.push("discard {@labels(expired)} (expired)") }
+  open = @holds.filter(hold => hold.population == population and hold.day <= day)
+  if not open.is_empty() { tasks.push("record or cancel {labels_of(open)}") }
   tasks.map(task => "{population}: {task}")
 }
 
@@ -340,7 +351,15 @@ fn Model.add(edit self, parents: [Id], fresh: [Count], entry: Entry) {
     var ancestors = Set<Id>()
     ancestors.add(@entries.size)
     for parent in parents { ancestors.add_all(@entries[parent].ancestors) }
-    @entries.push(Entry { ..entry, flies, parents: copy parents, ancestors, mark: none })
+    @last_number += 1
+    @entries.push(Entry {
+      ..entry,
+      number: @last_number,
+      flies,
+      parents: copy parents,
+      ancestors,
+      mark: none,
+    })
   }
 }
 
@@ -352,6 +371,35 @@ fn Model.draw(edit self, parents: [Id], fresh: [Count], role: Role, day: Int) {
 }
 
 fn Model.backup_days(self, id: Id) -> Int { @care[@entries[id].population].backup_days }
+
+fn Model.hold(edit self, population: Str, kind: Str, parents: [Id], day: Int) {
+  @last_number += 1
+  label = "{population}-{@last_number}"
+  @holds.push(Hold { label, number: @last_number, population, kind, day, parents: copy parents })
+}
+
+fn Model.plan(edit self, population: Str, day: Int, pool: Bool, backup: Bool) {
+  due = @live(population).filter(
+    id => not @is_flagged(id)
+      and @entries[id].day + @care[population].transfer_days <= day
+      and not @holds.any(hold => hold.kind == "bottle" and hold.parents.has(id))
+  )
+  sources = due.map(id => due.filter(other => pool or other == id))
+  for parents in sources { @hold(population, "bottle", parents, day) }
+  if backup {
+    for parents in Set.of(sources) { @hold(population, "backup", parents, day) }
+  }
+}
+
+fn Model.blank_row(self, hold: Hold) -> Text {
+  highest = hold.parents.map(id => @entries[id].generation).max() else panic("there is a parent")
+  generation = if hold.kind == "backup" { highest } else { highest + 1 }
+  from = @labels(hold.parents).replace(",", "")
+  note = if hold.parents.any(id => @is_flagged(id)) { "FLAGGED" } else { "" }
+  "{hold.label},{hold.kind},{generation},{date_of(hold.day)},{from},,{note}\n"
+}
+
+const header = "label,kind,gen,date,from,flies,note\n"
 
 // The book and the model, which take each step together.
 type Lab { book: Book = Book.new(), model: Model = Model {}, printed: Text = "" }
@@ -428,6 +476,17 @@ fn Lab.back_up(edit self, parents: [Id], fresh: Fresh, lasts: Few?, when: When) 
   if @agrees(is_allowed, (edit book, today) => back_up(edit book, labels, given, today)) {
     @model.draw(parents, fresh, :backup(last_day), day)
   }
+}
+
+fn Lab.plan(edit self, named: [Text], days_ahead: Few?, pool: Bool, backup: Bool) {
+  day = @model.day + (days_ahead else 0)
+  given = Plan { date: days_ahead.map(_ => date_of(day)), pool, backup }
+  _ = @agrees(true, (edit book, today) => plan(edit book, named, given, today))
+
+  populations = @model.care.keys().filter(name => named.is_empty() or named.has(name))
+  for population in populations { @model.plan(population, day, pool, backup) }
+  open = @model.holds.filter(hold => populations.has(hold.population))
+  expect @printed == header + open.map(hold => @model.blank_row(hold)).join("")
 }
 
 fn Lab.sample(edit self, id: Id, when: When) {
@@ -513,6 +572,10 @@ fn Lab.play(edit self, step: Step) {
     :transfer_and_back_up(picks, fresh, retained, when) =>
       @transfer(model.pick_all(picks), fresh, retained, when)
     :back_up(picks, fresh, lasts, when) => @back_up(model.pick_all(picks), fresh, lasts, when)
+    :plan(of, days_ahead, pool, backup) => {
+      picked = of.map(picks => model.pick_all(picks)) else []
+      @plan(picked.map(id => model.entries[id].population), days_ahead, pool, backup)
+    }
     :sample(pick, when) => @sample(model.pick(pick), when)
     :mixup(picks) => @report_mixup(model.pick_all(picks))
     :withdraw(at) => if @agrees(
@@ -551,6 +614,7 @@ fn Lab.check_items(self) {
   expect flags.size == @model.entries.size
   for id, entry in @model.entries {
     item = @book.items[id]
+    expect @book.find(@model.label(id)) == id
     expect flags[id] == @model.is_flagged(id) and @book.removed.get(id) == entry.mark
     expect item.generation == entry.generation and item.parents == entry.parents
     expect item.made == date_of(entry.day) and item.flies == entry.flies
@@ -629,6 +693,12 @@ fn Lab.check_trace(self, at: Size) {
     if is_affected { populations.push_unique(entry.population) }
   }
 
+  reached = @model.holds.filter(
+    hold => hold.parents.any(
+      id => @model.mixups[at].any(root => @model.entries[id].ancestors.has(root))
+    )
+  )
+  expect section_of(printed, "Affected reservations").join("\n") == labels_of(reached)
   expect section_of(printed, "What to do")
     == populations.map(name => "{name}: {@model.advice(name)}")
 }

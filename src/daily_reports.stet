@@ -8,6 +8,7 @@ import ./book { Book }
 import ./mixup_reports
 import ./population_reports
 import ./reports
+import ./reservations
 import ./stock
 
 pub fn today(book: Book, date: Date) -> Text {
@@ -34,6 +35,7 @@ fn describe(book: Book, population: Str, task: Task, date: Date) -> Text {
       "transfer {book.labels(bottles)} ({days_late.with_noun("day", "days")} late)"
     :back_up => "retain a backup, as there's no clean, unexpired one"
     :discard(expired) => "discard {book.labels(expired)} (expired)"
+    :record_or_cancel(open) => "record or cancel {reservations.labels(book, open)}"
   }
 }
 

@@ -824,6 +824,45 @@ test "a reservation is no bottle or backup, and other commands number theirs aft
   })
 }
 
+test "today ends a population's tasks with the reservations planned by then" with scenarios {
+  with_planned_book(() => {
+    expect output("today --date 2026-01-15") == """
+      Tasks for 2026-01-15:
+        A: transfer A-1, A-2
+        A: retain a backup, as there's no clean, unexpired one
+        A: record or cancel A-7, A-8, A-9
+        B: set aside B-4 (FLAGGED)
+        B: transfer B-3, B-5
+        B: retain a backup, as there's no clean, unexpired one
+        C: retain a backup, as there's no clean, unexpired one
+      """
+  })
+}
+
+test "a mix-up reaches reservations, in its trace and on their sheet" with scenarios {
+  with_planned_book(() => {
+    expect output("mixup B-5") == """
+      Mix-up 2 in B-5, reported 2027-03-01
+      Affected bottles:
+        B-5  bottle  gen 0  2026-01-01  100 flies  FLAGGED
+      Affected reservations:
+        B-11, B-13
+      What to do:
+        B: there's no clean, unexpired backup to restart from. Still clean: B-3
+      """
+    expect not output("trace 1").contains("reservations")
+    expect output("plan B") == """
+      {header}
+      B-10,bottle,1,2026-01-16,B-3,,
+      B-11,bottle,1,2026-01-16,B-5,,FLAGGED
+      B-12,backup,0,2026-01-16,B-3,,
+      B-13,backup,0,2026-01-16,B-5,,FLAGGED
+      """
+    _ = output("withdraw 2")
+    expect not output("plan B").contains("FLAGGED")
+  })
+}
+
 test "a book with a reservation that clashes with its items is rejected" with scenarios {
   with_planned_book(() => {
     saved = read_file("flybook.json") else panic("the book was saved")

@@ -5,6 +5,7 @@ import ./ancestry
 import ./backups
 import ./book { Book, is_bottle }
 import ./reports
+import ./reservations
 import ./stock
 
 pub fn list(book: Book) -> Text {
@@ -24,12 +25,14 @@ pub fn traced(book: Book, at: Size, today: Date) -> Text {
   bottles = affected.filter(id => is_bottle(book.items[id].kind))
   retained = affected.filter(id => book.items[id].kind is :backup(_))
   samples = affected.filter(id => book.items[id].kind is :sample(_))
+  reserved = reservations.open_where(book, each => each.parents.any(id => is_affected[id]))
   populations = book.populations_of(affected)
   advice = populations.map(name => "{name}: {advice_for(book, name, today)}\n").join("")
   heading(book, at)
     + reports.section("Affected bottles", reports.item_table(book, bottles))
     + reports.section("Affected backups", reports.item_table(book, retained))
     + reports.section("Affected samples", reports.item_table(book, samples))
+    + reports.section("Affected reservations", reservations.labels(book, reserved))
     + reports.section("What to do", advice)
 }
 
