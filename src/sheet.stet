@@ -1,8 +1,16 @@
 // The day's sheet, as CSV.
 import csv
+import time { Date }
 import ./ancestry
-import ./book { Book }
+import ./book { Book, Flies }
 import ./label { Serial }
+
+// A row that has been filled in. Its labels and its kind are as typed, for the book to judge.
+pub data Row { line: Size, label: Text, outcome: Outcome }
+pub type Outcome = done(Work) | cancelled
+pub data Work { kind: Text, date: Date, from: List<Text>, flies: Flies }
+
+pub data Unreadable { line: Size, reason: Text }
 
 // A row for each of these reservations, with its count left blank.
 pub fn write(book: Book, serials: [Serial]) -> Text {
@@ -25,4 +33,51 @@ pub fn write(book: Book, serials: [Serial]) -> Text {
   }
 
   writer.take_text()
+}
+
+// Returns the rows whose count isn't blank.
+pub fn read(contents: [u8]) -> List<Row> {
+  // A spreadsheet may save a note in another encoding. The cells that matter are all ASCII.
+  read_rows(contents.utf8_lossy()) catch csv.ParseError(e) {
+    fail Unreadable { line: e.line, reason: "{e.kind.message()}" }
+  }
+}
+
+fn read_rows(text: Str) -> List<Row> {
+  var reader = csv.named_reader(text, ',')
+  reader.rename_columns(name => name.trim().lower_ascii())
+  for column in ["label", "kind", "date", "from", "flies"] {
+    if not reader.names.has(column) {
+      fail Unreadable { line: 1, reason: "the header has no column called {column}" }
+    }
+  }
+
+  var rows = List<Row>()
+  while reader.next() {
+    outcome: Outcome = match cell(reader, "flies") {
+      "" => continue
+      "-" => :cancelled
+      else => :done(read_work(reader))
+    }
+
+    rows.push(Row { line: reader.line, label: cell(reader, "label"), outcome })
+  }
+
+  rows
+}
+
+fn read_work(reader: csv.Reader) -> Work {
+  line = reader.line
+  date = Date.read(cell(reader, "date"))
+    else fail Unreadable { line, reason: "date has to be a day, written as YYYY-MM-DD" }
+  flies = read_count(cell(reader, "flies"))
+    else fail Unreadable { line, reason: "flies has to be a count of 1 or more, - or blank" }
+  from = cell(reader, "from").words().map(word => "{word}")
+  Work { kind: cell(reader, "kind").lower_ascii(), date, from, flies }
+}
+
+fn read_count(text: Str) -> Flies? { Flies.of(try text.to_int()) }
+
+fn cell(reader: csv.Reader, column: Str) -> Str {
+  (reader.get(column) else panic("the header has been checked")).trim()
 }

@@ -1,0 +1,50 @@
+const header = "label,kind,gen,date,from,flies,note\n"
+
+fn pooled_row(line: Size) -> Row {
+  date = Date { year: 2026, month: 1, day: 16 }
+  Row {
+    line,
+    label: "A-7",
+    outcome: :done(Work { kind: "bottle", date, from: ["A-1", "A-2"], flies: 200 }),
+  }
+}
+
+test "a sheet is read however a spreadsheet or a person wrote it" {
+  text = each(
+    "{header}A-7,bottle,1,2026-01-16,A-1 A-2,200,",
+    "\u{feff}{header.trim()}\r\n\"A-7\",bottle,?,2026-01-16,\"A-1 A-2\",\"200\",\"mold, \"\"few\"\"\"\r\n",
+    "Flies, from,date,kind,label,initials\n 200 , A-1  A-2,2026-01-16 ,Bottle, A-7,JB\n",
+  )
+  expect read(text) == [pooled_row(2)]
+}
+
+test "a note needn't be UTF-8" {
+  expect read(concat(["{header}A-7,bottle,1,2026-01-16,A-1 A-2,200,25", [0xb0]])) == [pooled_row(2)]
+}
+
+test "a blank row is skipped whatever it holds, and every line is counted" {
+  text = "{header}?,?,?,?,?, ,\"two\nlines\"\n\n,,,,,,\nA-7,bottle,1,2026-01-16,A-1 A-2,200,\nA-8,,,,,-,\n"
+  expect read(text) == [pooled_row(6), Row { line: 7, label: "A-8", outcome: :cancelled }]
+  expect read(header).is_empty()
+}
+
+test "an unreadable row is named by its line" {
+  rest = each(
+    "2026-01-16,A-1,{each("0", "-5", "1.5", "many", "--", "9223372036854775808")},",
+    "{each("", "2026-02-30", "1/16/2026")},A-1,200,",
+    "2026-01-16,A-1,1,200,",
+    "2026-01-16,A-1,20",
+    "2026-01-16,A-1,200,\"unclosed\n\n",
+  )
+  expect read("{header}A-8,,,,,-,\nA-7,bottle,1,{rest}") fails Unreadable { line: 3, .. }
+}
+
+test "a sheet needs its header" {
+  text = each(
+    "",
+    "label,kind,gen,date,from,note\n",
+    "label,{header}",
+    "A-7,bottle,1,2026-01-16,A-1,200,\n",
+  )
+  expect read(text) fails Unreadable { line: 1, .. }
+}
