@@ -245,6 +245,10 @@ pub fn Book.find_reservation(self, typed: Str) -> Serial? {
   if @reserved_label(serial).equals_no_case_ascii(typed) { serial } else { none }
 }
 
+pub fn Book.is_open(self, serial: Serial) -> Bool {
+  @reservations.get(serial) is some(reserved) and not reserved.is_cancelled
+}
+
 pub fn Book.is_void(self, id: Id) -> Bool { @removed.get(id) is some(:void) }
 
 pub fn Book.is_lost(self, id: Id) -> Bool { @removed.get(id) is some(:lost) }
@@ -424,6 +428,34 @@ pub fn Book.reserve(edit self, kind: Use, parents: Sources, planned: Date) {
 
   population = copy @items[parents[0]].population
   @reservations[@labels_issued() + 1] = Reservation { population, kind, planned, parents }
+}
+
+// Records a reservation's transfer or backup, and gives the new item the reserved label.
+pub fn Book.fulfill(edit self, serial: Serial, parents: Sources, flies: Flies, date: Date) {
+  proved require @is_open(serial) and @has_all(parents)
+
+  reserved = copy @reservations[serial]
+  if @items[parents[0]].population != reserved.population {
+    fail Refusal.different_populations(@reserved_label(serial), @label(parents[0]))
+  }
+
+  id = @items.size
+  match reserved.kind {
+    :bottle => @transfer(parents, [flies], date)
+    :backup => @back_up(parents, [flies], date, none)
+  }
+
+  // Nobody has seen the number that the item was just given, so it can be handed back.
+  _ = @ids.swap_remove(@serial(id))
+  _ = @reservations.swap_remove(serial)
+  @ids[serial] = id
+  @items[id].serial = serial
+}
+
+pub fn Book.cancel(edit self, serial: Serial) {
+  proved require @is_open(serial)
+
+  @reservations[serial].is_cancelled = true
 }
 
 // Records flies that were taken for study. They may come from a bottle that's no longer in use.

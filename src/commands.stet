@@ -4,14 +4,14 @@ import ./agenda
 import ./ancestry
 import ./backups
 import ./book { Book, Care, Sources, is_bottle }
-import ./label { Id, Name }
+import ./label { Id, Name, Serial }
 import ./mixup_reports
 import ./options { Backup, CareOptions, Found, Labels, Plan, Report, Restart, Sample, Transfer }
 import ./population_reports { KnownDrops }
 import ./refusal { Refusal }
 import ./reports
 import ./reservations
-import ./sheet
+import ./sheet { Row }
 
 // Something was added, and each new item's parents are just the ones whose labels were typed. If
 // one were left out, its mix-ups would never reach the item.
@@ -95,6 +95,54 @@ pub fn plan(edit book: Book, names: [Text], given: Plan, today: Date) -> Text {
   }
 
   sheet.write(book, reservations.open_where(book, each => populations.has(each.population)))
+}
+
+// Enters a sheet's rows in order, apart from those that the book had before it.
+pub fn record(edit book: Book, rows: [Row], today: Date) -> Text {
+  first_new = book.items.size
+  new_rows = rows.filter(row => not is_entered(book, row))
+  known = KnownDrops(book, populations_worked(book, new_rows))
+  for row in new_rows {
+    enter(edit book, row, today) catch refusal { fail Refusal.in_row(row.line, refusal) }
+  }
+
+  cancelled = new_rows
+    .filter(row => row.outcome is :cancelled)
+    .filter_map(row => book.find_reservation(row.label))
+  notice = if cancelled.is_empty() {
+    ""
+  } else {
+    "Cancelled {reservations.labels(book, cancelled)}\n"
+  }
+
+  reports.new_items(book, first_new) + notice + known.new_warnings(book)
+}
+
+// The book has just what the row says.
+fn is_entered(book: Book, row: Row) -> Bool {
+  :done(work) = row.outcome
+    else return book.find_reservation(row.label) is some(serial) and not book.is_open(serial)
+  item = book.items[book.find(row.label) else return false]
+  reports.noun(item.kind) == work.kind
+    and item.made == work.date
+    and item.flies == work.flies
+    and item.parents.size == work.from.size
+    and Set.of(work.from.map(typed => book.find(typed))) == Set.of(item.parents.map(id => some(id)))
+}
+
+fn populations_worked(book: Book, rows: [Row]) -> List<Name> {
+  serials =
+    rows.filter(row => row.outcome is :done(_)).filter_map(row => book.find_reservation(row.label))
+  Set.of(serials.map(serial => book.reservations[serial].population)).keys()
+}
+
+fn enter(edit book: Book, row: Row, today: Date) {
+  serial = find_open(book, row.label)
+  :done(work) = row.outcome else return book.cancel(serial)
+  kind = book.reservations[serial].kind
+  if work.kind != kind.name { fail Refusal.other_kind(book.reserved_label(serial), kind) }
+  if work.from.is_empty() { fail Refusal.no_parents(book.reserved_label(serial)) }
+  book.fulfill(serial, find_all(book, work.from), work.flies, work_date(work.date, today))
 }
 
 pub fn sample(edit book: Book, label: Text, given: Sample, today: Date) -> Text {
@@ -192,9 +240,15 @@ pub fn find_mixup(book: Book, number: Int) -> Size {
 
 pub fn find(book: Book, label: Str) -> Id {
   if book.find(label) is some(id) { return id }
-  serial = book.find_reservation(label) else fail Refusal.unknown_label(label)
-  if book.reservations[serial].is_cancelled { fail Refusal.cancelled(book.reserved_label(serial)) }
+  serial = find_open(book, label)
   fail Refusal.reserved(book.reserved_label(serial))
+}
+
+fn find_open(book: Book, label: Str) -> Serial {
+  if book.find(label) is some(id) { fail Refusal.already_recorded(book.label(id)) }
+  serial = book.find_reservation(label) else fail Refusal.unknown_label(label)
+  if not book.is_open(serial) { fail Refusal.cancelled(book.reserved_label(serial)) }
+  serial
 }
 
 fn find_all(book: Book, labels: [Text]) -> List<Id> {

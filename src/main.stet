@@ -13,6 +13,7 @@ import ./options { Command, Options }
 import ./population_reports
 import ./refusal { Refusal }
 import ./reports
+import ./sheet { Unreadable }
 import ./storage { StorageError }
 
 fn run(command: Command, path: Path, today: Date) -> Text {
@@ -41,6 +42,10 @@ fn run(command: Command, path: Path, today: Date) -> Text {
       storage.update(path, (edit book) => commands.back_up(edit book, labels, given, today))
     :plan(names, given) =>
       storage.update(path, (edit book) => commands.plan(edit book, names, given, today))
+    :record(file) => {
+      rows = sheet.read(io.read(file.path()))
+      storage.update(path, (edit book) => commands.record(edit book, rows, today))
+    }
     :sample(label, given) =>
       storage.update(path, (edit book) => commands.sample(edit book, label, given, today))
     :mixup(labels, given) =>
@@ -103,6 +108,7 @@ fn main() -> u8 {
   output = run(given.command, path, today) catch e {
     return match e {
       Refusal(refusal) => report_error(1, refusal.message())
+      Unreadable(problem) => report_error(2, "line {problem.line}: {problem.reason}")
       StorageError(problem) => report_error(2, storage_message(problem, path))
       io.Error(cause) => report_error(2, "{cause}")
     }

@@ -13,12 +13,12 @@ pub data Options {
 pub Options is cli.Cli { book as "--book FILE", command as "COMMAND" }
 
 pub type Command =
-  | init                                   // start an empty book
+  | init  // start an empty book
   | found(name: Name, Found, CareOptions)  // start a population at generation 0
-  | transfer(parents: Labels, Transfer)    // record a transfer from these bottles to fresh ones
-  | backup(bottles: Labels, Backup)        // retain flies from these bottles as a backup
-  // reserve labels for the transfers that are due, and print their sheet
-  | plan(populations: List<Text>, Plan)
+  | transfer(parents: Labels, Transfer)  // record a transfer from these bottles to fresh ones
+  | backup(bottles: Labels, Backup)  // retain flies from these bottles as a backup
+  | plan(populations: List<Text>, Plan)  // reserve labels for what's due, and print their sheet
+  | record(file: cli.File)  // record a sheet from plan, with a count in flies or - to cancel
   | sample(label: Text, Sample)  // record flies that were taken for study
   | mixup(compromised: Labels, Report)  // report a mix-up in these bottles, and trace it
   | mixups  // list the mix-ups

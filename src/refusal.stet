@@ -1,6 +1,7 @@
 // The reasons why the book turns a command down. Nothing is recorded when it does.
 import time { Date }
 import ./backups { Objection }
+import ./reservations { Use }
 
 pub type Refusal =
   | name_taken(name: Text)
@@ -25,6 +26,10 @@ pub type Refusal =
   | has_child(label: Text, child: Text)
   | reserved(label: Text)
   | cancelled(label: Text)
+  | already_recorded(label: Text)
+  | other_kind(label: Text, reserved: Use)
+  | no_parents(label: Text)
+  | in_row(line: Size, Refusal)
 
 pub fn Refusal.message(self) -> Text {
   match self {
@@ -52,5 +57,12 @@ pub fn Refusal.message(self) -> Text {
     :has_child(label, child) => "{label} can't be voided, because {child} came from it"
     :reserved(label) => "{label} is reserved, and hasn't been recorded yet"
     :cancelled(label) => "{label} was cancelled"
+    :already_recorded(label) => "{label} has already been recorded"
+    :other_kind(label, reserved) => "{label} is reserved for a {reserved.name}"
+    :no_parents(label) => "{label} needs the labels of the bottles that it came from"
+
+    // A sheet has no --date.
+    :in_row(line, :already_transferred(label, on)) => "line {line}: {label} was transferred on {on}. To record more of that day's work, give the row that date"
+    :in_row(line, refusal) => "line {line}: {refusal.message()}"
   }
 }

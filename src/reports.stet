@@ -59,7 +59,7 @@ fn remarks_on(item: Item, is_flagged: Bool, removal: Removal?) -> List<Text> {
   remarks
 }
 
-table noun(kind: Kind) -> Str {
+pub table noun(kind: Kind) -> Str {
   :founder or :transferred or :restarted => "bottle"
   :backup(_)                             => "backup"
   :sample(_)                             => "sample"

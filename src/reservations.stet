@@ -19,9 +19,7 @@ pub data Reservation {
 // The wanted reservations that are still open, by their numbers.
 pub fn open_where(book: Book, is_wanted: fn(Reservation) -> Bool) -> List<Serial> {
   book.reservations.keys()
-    .filter(
-      serial => not book.reservations[serial].is_cancelled and is_wanted(book.reservations[serial])
-    )
+    .filter(serial => book.is_open(serial) and is_wanted(book.reservations[serial]))
     .sorted()
 }
 
