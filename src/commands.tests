@@ -23,12 +23,20 @@ table When  | days_ago: Int? {
   earlier   | 3
 }
 
+// What a technician does with one row of a sheet.
+type Filling = count(Count) | count_on(Count, When) | count_from(Count, Picks) | cancel | blank
+
+// What else may happen to a sheet.
+type Extra = last_sheet | last_sheet_recounted | first_row_again | other_kind
+
 type Step =
   | found(name: Few, from: Picks?, Fresh, When)
   | transfer(Picks, Fresh, When)
   | transfer_and_back_up(Picks, Fresh, backups: Fresh, When)
   | back_up(Picks, Fresh, lasts: Few?, When)
   | plan(of: Picks?, days_ahead: Few?, pool: Bool, backup: Bool)
+  | record(List<Filling>, is_reversed: Bool, Extra?)
+  | whole_day(Count, is_reversed: Bool)
   | sample(Pick, When)
   | mixup(Picks)
   | withdraw(Few)
@@ -62,6 +70,9 @@ type Entry {
 // A reserved label that's still open.
 type Hold { label: Text, number: Int, population: Text, kind: Text, day: Int, parents: List<Id> }
 
+// A row of a sheet, with its hold as the technician corrected it. With no count, it cancels.
+type Line { hold: Hold, count: Count? }
+
 type Model {
   day: Int = 0,
   starts: Int = 0,
@@ -69,6 +80,9 @@ type Model {
   entries: List<Entry> = [],
   last_number: Int = 0,
   holds: List<Hold> = [],
+
+  // The rows of each sheet that was accepted.
+  sheets: List<List<Line>> = [],
 
   // One that's withdrawn names nothing.
   mixups: List<List<Id>> = [],
@@ -399,6 +413,73 @@ fn Model.blank_row(self, hold: Hold) -> Text {
   "{hold.label},{hold.kind},{generation},{date_of(hold.day)},{from},,{note}\n"
 }
 
+// Fills in a sheet of the first open reservations. Those left blank are left out.
+fn Model.fill(self, fillings: [Filling], is_reversed: Bool, extra: Extra?) -> List<Line> {
+  var lines = List<Line>()
+  for at, hold in @holds.first_items(fillings.size) {
+    lines.push(match fillings[at] {
+      :count(count) => Line { hold: Hold { ..hold, day: @day }, count }
+      :count_on(count, :unsaid) => Line { hold, count }
+      :count_on(count, when) => Line { hold: Hold { ..hold, day: @day_of(when) }, count }
+      :count_from(count, picks) => Line {
+        hold: Hold { ..hold, day: @day, parents: @pick_all(picks) },
+        count,
+      }
+      :cancel => Line { hold, count: none }
+      :blank => continue
+    })
+  }
+
+  last_sheet = @sheets.last_items(1).flat_map(rows => rows)
+  match extra {
+    none => {}
+    some(:last_sheet) => lines.append(last_sheet)
+    some(:last_sheet_recounted) => lines.append(last_sheet.map(line => Line { ..line, count: 4 }))
+    some(:first_row_again) => lines.append(copy lines.first_items(1))
+    some(:other_kind) => for edit line in lines { line.hold.kind = "bottle" }
+  }
+
+  if is_reversed { lines.reversed() } else { lines }
+}
+
+fn Model.csv(self, lines: [Line]) -> Text {
+  var text: Text = header
+  for Line { hold, count } in lines {
+    flies = count.map(flies => "{flies}") else "-"
+    text.add(
+      "{hold.label},{hold.kind},,{date_of(hold.day)},{@typed(hold.parents).join(" ")},{flies},\n"
+    )
+  }
+
+  text
+}
+
+// Takes each new row as a transfer or a backup. Returns false, with the sheet half done, at a bad
+// one.
+fn Model.record(edit self, lines: [Line]) -> Bool {
+  for line in lines {
+    if @sheets.any(rows => rows.has(line)) { continue }
+    Hold { number, kind, day, parents, .. } = line.hold
+    open = @holds.remove(@holds.find_where(hold => hold.number == number) else return false)
+    count = line.count else continue
+    if kind != open.kind or day > @day or not @can_pool(parents, day) { return false }
+    if @entries[parents[0]].population != open.population { return false }
+
+    role: Role = if kind == "bottle" {
+      :transferred
+    } else {
+      :backup(day + @backup_days(parents[0]))
+    }
+
+    last_number = replace(edit @last_number, number - 1)
+    @draw(parents, [count], role, day)
+    @last_number = last_number
+  }
+
+  @sheets.push(copy lines)
+  true
+}
+
 const header = "label,kind,gen,date,from,flies,note\n"
 
 // The book and the model, which take each step together.
@@ -489,6 +570,18 @@ fn Lab.plan(edit self, named: [Text], days_ahead: Few?, pool: Bool, backup: Bool
   expect @printed == header + open.map(hold => @model.blank_row(hold)).join("")
 }
 
+fn Lab.record(edit self, lines: [Line]) {
+  rows = sheet.read(@model.csv(lines))
+  var after = copy @model
+  is_allowed = after.record(lines)
+  if not @agrees(is_allowed, (edit book, today) => record(edit book, rows, today)) { return }
+  @model = after
+
+  var again = copy @book
+  expect record(edit again, rows, date_of(@model.day)) == ""
+  expect again == @book
+}
+
 fn Lab.sample(edit self, id: Id, when: When) {
   day = @model.day_of(when)
   source = @model.label(id)
@@ -576,6 +669,9 @@ fn Lab.play(edit self, step: Step) {
       picked = of.map(picks => model.pick_all(picks)) else []
       @plan(picked.map(id => model.entries[id].population), days_ahead, pool, backup)
     }
+    :record(fillings, is_reversed, extra) => @record(model.fill(fillings, is_reversed, extra))
+    :whole_day(count, is_reversed) =>
+      @record(model.fill(model.holds.map(_ => Filling.count(count)), is_reversed, none))
     :sample(pick, when) => @sample(model.pick(pick), when)
     :mixup(picks) => @report_mixup(model.pick_all(picks))
     :withdraw(at) => if @agrees(
@@ -725,6 +821,33 @@ test "the commands agree with a plain model" (steps: List<Step>) { play_history(
 // Generated lists are mostly short, and seldom get as far as a second restart.
 test "the commands agree with a plain model through a long history" (steps: [Step; 60]) {
   set_time_limit(120s)
+  play_history(steps)
+}
+
+// A day that's planned, and recorded from its sheet after something else has happened.
+type Round {
+  pool: Bool,
+  backup: Bool,
+  meanwhile: Step,
+  fillings: [Filling; 4],
+  is_reversed: Bool,
+  extra: Extra?,
+}
+
+// In the histories above, a sheet seldom finds reservations open.
+test "the commands agree with a plain model in a lab that works from sheets" (rounds: [Round; 6]) {
+  set_time_limit(120s)
+  var steps = List<Step>()
+  for round in rounds {
+    steps.extend([
+      :wait(1),
+      :plan(none, none, round.pool, round.backup),
+      round.meanwhile,
+      :record(copy round.fillings[..], round.is_reversed, round.extra),
+      :whole_day(4, round.is_reversed),
+    ])
+  }
+
   play_history(steps)
 }
 

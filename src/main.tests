@@ -1000,6 +1000,16 @@ test "a cancelled label is never used, and its parent can be planned again" with
   })
 }
 
+test "a sheet warns only of the drops that are there once all of it is in" with scenarios {
+  with_planned_book(() => {
+    expect record(["A-7,bottle,1,2026-01-15,A-1 A-2,10,", "A-8,bottle,1,2026-01-15,A-1 A-2,300,"])
+      == """
+        A-7  bottle  gen 1  2026-01-15  10 flies
+        A-8  bottle  gen 1  2026-01-15  300 flies
+        """
+  })
+}
+
 test "a row can draw on an earlier one, and a tie goes to the last recorded" with scenarios {
   with_planned_book(() => {
     _ = record([
@@ -1090,6 +1100,33 @@ test "after a kill, a power loss or a disk fault, a command is recorded whole or
   set_time_limit(120s)
   command = each(Job.transfer, Job.mixup).arguments
   with_pooled_book(() => check_all_or_nothing(command, reads: ["labels", "mixups"]))
+}
+
+// A's labels are reserved, and sheet.csv fills them in. B and C are still to be planned.
+fn with_sheet(scene: fn()) {
+  with_due_book(() => {
+    _ = output("plan A --pool --backup")
+    write_sheet([
+      "A-8,bottle,1,2027-03-01,A-1 A-2,300,",
+      "A-7,,,,,-,",
+      "A-9,backup,0,2027-03-01,A-1,90,",
+    ])
+    scene()
+  })
+}
+
+test "two people who plan or record at once act as if they took turns" with scenarios {
+  set_time_limit(120s)
+  one = each("plan", "record sheet.csv")
+  other = each("plan C --backup", "record sheet.csv", "transfer B-3 -n 100")
+  with_sheet(() => check_concurrent(one, other))
+}
+
+test "after a kill, a power loss or a disk fault, a plan or a sheet is saved whole or not at all"
+    with scenarios {
+  set_time_limit(120s)
+  command = each("plan", "record sheet.csv")
+  with_sheet(() => check_all_or_nothing(command, reads: ["today"]))
 }
 
 test "a label isn't printed unless it has been saved" with scenarios {
