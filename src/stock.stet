@@ -90,6 +90,9 @@ pub spec fn can_draw_all(book: Book, sources: [Id], date: Date, purpose: Purpose
 pub fn check_sources(book: Book, sources: [Id], date: Date, purpose: Purpose) {
   claim succeeds == can_draw_all(book, sources, date, purpose)
 
+  // A sheet has hundreds of pools, so the book is searched once for all of a pool's bottles.
+  lines = Map.of(book.populations_of(sources), name => (name, current_line(book, name)))
+  transfers = transfers_before(book, sources, date)
   for at, id in sources {
     // The same label twice is probably a slip for another, whose ancestry would be lost.
     if sources[..at].has(id) { fail Refusal.named_twice(book.label(id)) }
@@ -97,8 +100,11 @@ pub fn check_sources(book: Book, sources: [Id], date: Date, purpose: Purpose) {
     check_existed(book, id, date)
     if book.removed.has(id) { fail Refusal.discarded(book.label(id)) }
 
+    // A bottle is retired once its population has restarted without it.
+    is_retired = book.items[id].line != lines[book.items[id].population]
+
     // A founding can be entered late, or its population would miss this bottle's mix-ups.
-    if is_retired(book, id)
+    if is_retired
         and not (purpose is :founding
           and retirement_date(book, id) is some(retired)
           and date <= retired) {
@@ -106,7 +112,8 @@ pub fn check_sources(book: Book, sources: [Id], date: Date, purpose: Purpose) {
     }
 
     // Going back to an old bottle would be a restart that skipped a restart's checks.
-    if transfer_date(book, id) is some(transferred) and transferred < date {
+    children = transfers.filter(child => book.items[child].parents.has(id))
+    if children.map(child => book.items[child].made).min() is some(transferred) {
       fail Refusal.already_transferred(book.label(id), transferred)
     }
   }
@@ -120,25 +127,23 @@ pub fn check_existed(book: Book, id: Id, date: Date) {
   if date < made { fail Refusal.not_made_yet(book.label(id), made) }
 }
 
-// Returns the day on which a bottle was first transferred.
-fn transfer_date(book: Book, id: Id) -> Date? {
-  claim if result is some(first) {
-    any child, item in book.items { is_transfer_from(book, id, child) and item.made == first }
+// The bottles that any of these were transferred to before this date.
+fn transfers_before(book: Book, sources: [Id], date: Date) -> List<Id> {
+  claim every child: Id {
+    result.has(child) == any id in sources {
+      is_transfer_from(book, id, child) and book.items[child].made < date
+    }
   }
 
-  claim every child, item in book.items {
-    if is_transfer_from(book, id, child) { result is some(first) and first <= item.made }
-  }
-
-  transfers = book.children(id)
-    .filter(child => book.items[child].kind is :transferred and not book.is_void(child))
-  prove every child: Id { transfers.has(child) == is_transfer_from(book, id, child) }
-  transfers.map(child => book.items[child].made).min()
-}
-
-// A bottle is retired once its population has restarted without it.
-fn is_retired(book: Book, id: Id) -> Bool {
-  book.items[id].line != current_line(book, book.items[id].population)
+  (some(oldest), some(newest)) = (sources.min(), sources.max()) else return []
+  source_set = Set.of(sources)
+  book.ids_where(
+    child => child > oldest
+      and book.items[child].kind is :transferred
+      and book.items[child].made < date
+      and book.items[child].parents.any(id => oldest <= id <= newest and source_set.has(id))
+      and not book.is_void(child)
+  )
 }
 
 // Returns the date of the restart that retired a bottle. That's the first one recorded after it,
@@ -165,7 +170,11 @@ fn retirement_date(book: Book, id: Id) -> Date? {
 fn current_line(book: Book, population: Str) -> Id? {
   claim every line: Id { (result == line) == is_current_line(book, population, line) }
 
-  book.items[try bottles(book, population).last()].line
+  for id in reverse 0..book.items.size {
+    if counts_toward(book, population, id) { return book.items[id].line }
+  }
+
+  none
 }
 
 // Every working bottle that a population has had, in the order they were recorded.
@@ -197,7 +206,7 @@ pub fn is_current(book: Book, id: Id) -> Bool {
     }
   }
 
-  not is_retired(book, id)
+  book.items[id].line == current_line(book, book.items[id].population)
 }
 
 // The bottles that carry a population now: those of its current line that await their transfer.

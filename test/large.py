@@ -71,3 +71,26 @@ assert "severe drop" not in run("discard", *map(label, emptied))
 current = [label(at) for name in names[3:] for at in live[name]]
 assert run("discard", *current).count("from 800 to 0 flies") == POPULATIONS - 3
 assert "severe drop" not in run("undo-discard", *current)
+
+
+def record(sheet, flies):
+    with open("sheet.csv", "w") as file:
+        file.write(sheet.replace(",,\n", f",{flies},\n"))
+    return run("record", "sheet.csv")
+
+
+# A day's work is planned and cancelled. Then it's done, with pools in about half of the populations.
+due = POPULATIONS - 3
+assert record(run("plan", "--backup"), "-").count("P") == due * 2 * BOTTLES
+run("plan", *names[3:30], "--pool", "--backup")
+sheet = run("plan", "--backup")
+rows = sheet.splitlines()[1:]
+assert len(rows) == 27 * (BOTTLES + 1) + 30 * 2 * BOTTLES
+assert ([line.split()[0] for line in record(sheet, 200).splitlines()]
+        == [row.split(",")[0] for row in rows])
+assert record(sheet, 200) == ""
+assert ": transfer " not in run("today")
+
+# The widest sheet of 500 rows has 500 parents in each.
+run("found", "Wide", *["-n", "200"] * 500, "--date", str(today - datetime.timedelta(days=14)))
+assert record(run("plan", "Wide", "--pool"), 100).endswith("from 100000 to 50000 flies\n")
