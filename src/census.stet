@@ -179,8 +179,9 @@ fn counted(book: Book, population: Str) -> List<Generation> {
   claim is_census(book, population, result) and is_in_order(result)
   claim every each in result { not each.is_partial }
 
-  counts = tally(book, population)
-  beginnings(book, population).values().map(each => {
+  is_own = List.filled_by(book.items.size, id => stock.counts_toward(book, population, id))
+  counts = tally(book, population, is_own)
+  beginnings(book, population, is_own).values().map(each => {
     own = counts.get((each.line, each.number)) else Count {}
     previous = counts.get(previous_key(book, each)) else Count {}
     Generation {
@@ -192,6 +193,13 @@ fn counted(book: Book, population: Str) -> List<Generation> {
   })
 }
 
+// The list says which items are the population's bottles, so that each pass can skip the rest
+// without reading them. A sheet can need the census of hundreds of populations.
+spec fn marks_bottles(book: Book, population: Str, is_own: [Bool]) -> Bool {
+  is_own.size == book.items.size
+    and every id, is_marked in is_own { is_marked == stock.is_bottle_of(book, population, id) }
+}
+
 type Count { bottles: Size = 0, flies: Total = 0, lost_flies: Total = 0 }
 
 fn baseline(own: Count, previous: Count) -> Total? {
@@ -201,14 +209,15 @@ fn baseline(own: Count, previous: Count) -> Total? {
 
 // Adds up each generation, under its line and number. A bottle also counts in any that it skipped
 // on its way to a pool, or the population would seem to lose its flies and then regain them.
-fn tally(book: Book, population: Str) -> Map<(Id, Int), Count> {
+fn tally(book: Book, population: Str, is_own: [Bool]) -> Map<(Id, Int), Count> {
+  proved require marks_bottles(book, population, is_own)
   claim every key: (Id, Int) {
     (result.get(key)?.flies else 0) == total(book, population, key.0, key.1, book.items.size)
   }
 
   claim are_losses(book, population, result, book.items.size)
 
-  next = next_generations(book, population)
+  next = next_generations(book, population, is_own)
   var counts = Map<(Id, Int), Count>()
   for id, bottle in book.items {
     invariant are_losses(book, population, counts, id)
@@ -216,7 +225,7 @@ fn tally(book: Book, population: Str) -> Map<(Id, Int), Count> {
       (counts.get(key)?.flies else 0) == total(book, population, key.0, key.1, id)
     }
 
-    if not stock.counts_toward(book, population, id) { continue }
+    if not is_own[id] { continue }
     if book.is_lost(id) {
       counts.get_or_insert((bottle.line, bottle.generation), Count {}).lost_flies += bottle.flies
       continue
@@ -256,16 +265,15 @@ spec fn are_losses(book: Book, population: Str, counts: Map<(Id, Int), Count>, e
 }
 
 // The lowest generation that each of the population's bottles was transferred to.
-fn next_generations(book: Book, population: Str) -> Map<Id, Size> {
+fn next_generations(book: Book, population: Str, is_own: [Bool]) -> Map<Id, Size> {
+  proved require marks_bottles(book, population, is_own)
   claim are_next(book, population, result, book.items.size)
 
   var next = Map<Id, Size>()
   for child, item in book.items {
     invariant are_next(book, population, next, child)
 
-    if item.kind is not :transferred or not stock.counts_toward(book, population, child) {
-      continue
-    }
+    if not is_own[child] or item.kind is not :transferred { continue }
 
     for at, parent in item.parents {
       invariant are_next(book, population, next, child)
@@ -300,14 +308,15 @@ spec fn are_next(book: Book, population: Str, next: Map<Id, Size>, end: Int) -> 
 }
 
 // Finds each generation's first bottle and its date, under its line and number.
-fn beginnings(book: Book, population: Str) -> Map<(Id, Int), Generation> {
+fn beginnings(book: Book, population: Str, is_own: [Bool]) -> Map<(Id, Int), Generation> {
+  proved require marks_bottles(book, population, is_own)
   claim are_beginnings(book, population, result, book.items.size)
 
   var by_key = Map<(Id, Int), Generation>()
   for id, bottle in book.items {
     invariant are_beginnings(book, population, by_key, id)
 
-    if not stock.counts_toward(book, population, id) { continue }
+    if not is_own[id] { continue }
     edit generation = by_key.get_or_insert((bottle.line, bottle.generation), Generation {
       line: bottle.line,
       number: bottle.generation,
@@ -348,9 +357,10 @@ spec fn are_beginnings(
 fn awaits_transfer(book: Book, population: Str, number: Int) -> Bool {
   claim result == has_clean_bottle(book, population, number)
 
+  waiting = stock.live_bottles(book, population).filter(id => book.items[id].generation == number)
+  if waiting.is_empty() { return false }
   flags = ancestry.flags(book)
-  stock.live_bottles(book, population)
-    .any(id => not flags[id] and book.items[id].generation == number)
+  waiting.any(id => not flags[id])
 }
 
 // A restart is measured against the generation that its backup was taken from.
