@@ -391,6 +391,15 @@ pub fn Book.transfer(edit self, parents: Sources, counts: Counts, date: Date) {
     made: date,
     parents,
   })
+
+  // No population changes its line, and only the parents gain a transfer.
+  prove stock.is_bottle_of(self, @items[@items.size - 1].population, @items.size - 1)
+  prove every item in @items {
+    stock.is_current_line(self, item.population, item.line)
+      == stock.is_current_line(old self, item.population, item.line)
+  }
+
+  prove every id in parents { stock.is_transfer_from(self, id, @items.size - 1) }
 }
 
 // Retains flies from these bottles as backups, which are of the same generation.

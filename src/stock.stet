@@ -1,7 +1,7 @@
 // Which bottles are in use, and which of them flies may be drawn from.
 import time { Date }
 import ./book { Book, is_bottle }
-import ./label { Id }
+import ./label { Id, Name }
 import ./refusal { Refusal }
 
 // Why flies are drawn from a bottle. Upkeep is its own population's transfers and backups.
@@ -91,7 +91,7 @@ pub fn check_sources(book: Book, sources: [Id], date: Date, purpose: Purpose) {
   claim succeeds == can_draw_all(book, sources, date, purpose)
 
   // A sheet has hundreds of pools, so the book is searched once for all of a pool's bottles.
-  lines = Map.of(book.populations_of(sources), name => (name, current_line(book, name)))
+  lines = current_lines(book, sources)
   transfers = transfers_before(book, sources, date)
   for at, id in sources {
     // The same label twice is probably a slip for another, whose ancestry would be lost.
@@ -113,6 +113,10 @@ pub fn check_sources(book: Book, sources: [Id], date: Date, purpose: Purpose) {
 
     // Going back to an old bottle would be a restart that skipped a restart's checks.
     children = transfers.filter(child => book.items[child].parents.has(id))
+    prove every child, item in book.items {
+      children.has(child) == (is_transfer_from(book, id, child) and item.made < date)
+    }
+
     if children.map(child => book.items[child].made).min() is some(transferred) {
       fail Refusal.already_transferred(book.label(id), transferred)
     }
@@ -175,6 +179,28 @@ fn current_line(book: Book, population: Str) -> Id? {
   }
 
   none
+}
+
+// The current line of each of these items' populations.
+fn current_lines(book: Book, ids: [Id]) -> Map<Name, Id?> {
+  claim every id in ids { result.has(book.items[id].population) }
+  claim are_current_lines(book, result)
+
+  var lines = Map<Name, Id?>()
+  for id in ids {
+    invariant are_current_lines(book, lines)
+
+    population = book.items[id].population
+    if not lines.has(population) { lines[population] = current_line(book, population) }
+  }
+
+  lines
+}
+
+spec fn are_current_lines(book: Book, lines: Map<Name, Id?>) -> Bool {
+  every population, current in lines {
+    every line: Id { (current == line) == is_current_line(book, population, line) }
+  }
 }
 
 // Every working bottle that a population has had, in the order they were recorded.
