@@ -23,6 +23,12 @@ spec fn is_due(book: Book, id: Id, interval: Days, date: Date) -> Bool {
   id < book.items.size and time.days_between(book.items[id].made, date) >= interval
 }
 
+spec fn needs_transfer(book: Book, population: Str, id: Id, date: Date) -> Bool {
+  stock.is_live(book, population, id)
+    and not ancestry.is_flagged(book, id)
+    and is_due(book, id, book.populations[population].transfer_days, date)
+}
+
 // What one population needs, with the most urgent first. One that has neither bottles nor a usable
 // backup has ended, and needs only its expired backups and its reservations cleared.
 pub fn tasks(book: Book, population: Str, date: Date) -> List<Task> {
@@ -30,10 +36,7 @@ pub fn tasks(book: Book, population: Str, date: Date) -> List<Task> {
 
   // No flagged bottle is carried on, and no clean one is forgotten.
   claim every id: Id {
-    is_scheduled(result, id)
-      == (stock.is_live(book, population, id)
-        and not ancestry.is_flagged(book, id)
-        and is_due(book, id, book.populations[population].transfer_days, date))
+    is_scheduled(result, id) == needs_transfer(book, population, id, date)
   }
 
   flags = ancestry.flags(book)
@@ -58,9 +61,7 @@ pub fn tasks(book: Book, population: Str, date: Date) -> List<Task> {
 // The bottles that the day's tasks schedule, in the order they were recorded.
 pub fn due_bottles(book: Book, population: Str, date: Date) -> List<Id> {
   require book.populations.has(population)
-  claim every id: Id {
-    result.has(id) == is_scheduled(tasks(book, population, date), id)
-  }
+  claim every id: Id { result.has(id) == needs_transfer(book, population, id, date) }
 
   flags = ancestry.flags(book)
   interval = book.care(population).transfer_days

@@ -111,6 +111,16 @@ pub type Book {
   // An item holds its label, so this is also why none is ever reused.
   claim every method { keeps_items(old self, self) }
 
+  claim every method { keeps_reservations(old self, self) }
+  claim every method except [reserve, fulfill, cancel] {
+    identical(@reservations, old @reservations)
+  }
+
+  // Any other work is numbered after all the labels that were ever given out, reserved or not.
+  claim every method except [fulfill] {
+    every id in (old @items.size)..@items.size { @serial(id) > (old self).labels_issued() }
+  }
+
   // Only a withdrawal can take a mix-up out of force.
   claim every method except [withdraw] { keeps_mixups(old self, self) }
 
@@ -152,6 +162,26 @@ fn is_in_right_line(parent: Item, child: Item) -> Bool {
 pub spec fn keeps_items(before: Book, after: Book) -> Bool {
   before.items.size <= after.items.size
     and every id, item in before.items { after.items[id] == item }
+}
+
+// A reservation can only be cancelled, which is final, or become an item of its population and
+// kind.
+pub spec fn keeps_reservations(before: Book, after: Book) -> Bool {
+  every serial, reserved in before.reservations {
+    if after.reservations.get(serial) is some(kept) {
+      kept == reserved or kept == Reservation { ..reserved, is_cancelled: true }
+    } else {
+      not reserved.is_cancelled
+        and any item in after.items { is_as_reserved(item, serial, reserved) }
+    }
+  }
+}
+
+spec fn is_as_reserved(item: Item, serial: Serial, reserved: Reservation) -> Bool {
+  item.serial == serial and item.population == reserved.population and match reserved.kind {
+    :bottle => item.kind is :transferred
+    :backup => item.kind is :backup(_)
+  }
 }
 
 spec fn keeps_mixups(before: Book, after: Book) -> Bool {
@@ -238,8 +268,19 @@ pub fn Book.find(self, typed: Str) -> Id? {
   if id < @items.size and @label(id).equals_no_case_ascii(typed) { id } else { none }
 }
 
+pub spec fn Book.is_reserved_as(self, serial: Serial, typed: Str) -> Bool {
+  @reservations.get(serial) is some(reserved) and label.spells(typed, reserved.population, serial)
+}
+
 // Returns the number of the reservation that has this label, whether it's open or cancelled.
 pub fn Book.find_reservation(self, typed: Str) -> Serial? {
+  claim if result is some(serial) { @is_reserved_as(serial, typed) }
+  claim every serial, reserved in @reservations {
+    if @is_reserved_as(serial, typed) { result == serial }
+  } by {
+    label.reads_back_in_any_case(reserved.population, serial, typed)
+  }
+
   serial = try label.serial_in(typed)
   if not @reservations.has(serial) { return none }
   if @reserved_label(serial).equals_no_case_ascii(typed) { serial } else { none }
@@ -431,9 +472,24 @@ pub fn Book.back_up(edit self, parents: Sources, counts: Counts, date: Date, exp
   @add_each(counts, Item { ..parent, kind: :backup(expires), made: date, parents })
 }
 
+// Says that this number has this reservation in `after`, and that the others are as they were.
+spec fn reserves(before: Book, after: Book, serial: Int, reserved: Reservation?) -> Bool {
+  every other: Serial {
+    after.reservations.get(other)
+      == if other == serial { reserved } else { before.reservations.get(other) }
+  }
+}
+
 // Sets the next label aside for a transfer or a backup from these bottles.
 pub fn Book.reserve(edit self, kind: Use, parents: Sources, planned: Date) {
   proved require are_one_population(self, parents)
+  claim @labels_issued() == (old self).labels_issued() + 1
+  claim reserves(old self, self, @labels_issued(), Reservation {
+    population: @items[parents[0]].population,
+    kind,
+    planned,
+    parents,
+  })
 
   population = copy @items[parents[0]].population
   @reservations[@labels_issued() + 1] = Reservation { population, kind, planned, parents }
@@ -442,6 +498,28 @@ pub fn Book.reserve(edit self, kind: Use, parents: Sources, planned: Date) {
 // Records a reservation's transfer or backup, and gives the new item the reserved label.
 pub fn Book.fulfill(edit self, serial: Serial, parents: Sources, flies: Flies, date: Date) {
   proved require @is_open(serial) and @has_all(parents)
+  claim succeeds
+    == (can_pool(old self, parents, date)
+      and (old @items)[parents[0]].population == (old @reservations)[serial].population
+      and ((old @reservations)[serial].kind is :bottle
+        or (expiry_of(old self, (old @items)[parents[0]].population, date, none) is some(expires)
+          and date <= expires)))
+  claim if fails { identical(self, old self) } else { reserves(old self, self, serial, none) }
+  claim if succeeds {
+    adds(
+      old self,
+      self,
+      [flies],
+      item => is_as_reserved(item, serial, (old @reservations)[serial])
+        and item.made == date
+        and if item.kind is :backup(expires) {
+          expires == expiry_of(old self, item.population, date, none)
+            and continues(old self, parents, item, generations_on: 0)
+        } else {
+          continues(old self, parents, item, generations_on: 1)
+        },
+    )
+  }
 
   reserved = copy @reservations[serial]
   if @items[parents[0]].population != reserved.population {
@@ -463,6 +541,10 @@ pub fn Book.fulfill(edit self, serial: Serial, parents: Sources, flies: Flies, d
 
 pub fn Book.cancel(edit self, serial: Serial) {
   proved require @is_open(serial)
+  claim reserves(old self, self, serial, Reservation {
+    ..(old @reservations)[serial],
+    is_cancelled: true,
+  })
 
   @reservations[serial].is_cancelled = true
 }
@@ -682,4 +764,12 @@ fn Book.add_each(edit self, counts: [Flies], item: Item) {
 pub proof fn labels_are_unique(book: Book, id: Id, other: Id) {
   require id < book.items.size and other < book.items.size and id != other
   claim if book.label(id) returns first and book.label(other) returns second { first != second }
+}
+
+// Nor has any item a label that's reserved, or that was cancelled.
+pub proof fn reserved_labels_are_unused(book: Book, id: Id, serial: Serial) {
+  require id < book.items.size and book.reservations.has(serial)
+  claim if book.label(id) returns used and book.reserved_label(serial) returns reserved {
+    used != reserved
+  }
 }

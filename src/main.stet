@@ -27,6 +27,10 @@ fn run(command: Command, path: Path, today: Date) -> Text {
   claim before Book.restart(_, _, _, _, _) { command is :restart(_, _) }
   claim before Book.set_care(_, _, _) { command is :care(_, _) }
 
+  // Only a sheet can use a reserved label, or cancel one.
+  claim before Book.fulfill(_, _, _, _, _) { command is :record(_) }
+  claim before Book.cancel(_, _) { command is :record(_) }
+
   claim if options.only_looks(command) { storage.update never called }
 
   match command {

@@ -1,7 +1,7 @@
 // The book's file. This is the only module that touches it.
 import io
 import json
-import ./book { Book, keeps_items }
+import ./book { Book, keeps_items, keeps_reservations }
 
 pub type StorageError =
   | no_book
@@ -42,6 +42,7 @@ pub fn update<E>(path: Path, change: readonly fn(edit Book) -> Text fails E) -> 
 fn apply<E>(edit book: Book, change: readonly fn(edit Book) -> Text fails E) -> Text {
   // No command swaps the book for one that has lost a label, which would be given out again.
   claim if succeeds { keeps_items(old book, book) }
+  claim if succeeds { keeps_reservations(old book, book) }
 
   change(edit book)
 }
