@@ -37,11 +37,41 @@ flybook restart C1 --from C1-5 -n 120           # C1-8, at generation 0
 flybook history C1
 ```
 
+## A day from one sheet
+
+`plan` reserves labels for the transfers that are due, so the bottles can be labeled before flies go in.
+
+```sh
+flybook plan A --pool --backup --date 2026-01-15 > day.csv   # with no names, every population
+```
+
+```text
+label,kind,gen,date,from,flies,note
+A-7,bottle,1,2026-01-15,A-1 A-2,,
+A-8,bottle,1,2026-01-15,A-1 A-2,,
+A-9,backup,0,2026-01-15,A-1 A-2,,
+```
+
+Each due bottle gets one fresh bottle. With `--pool`, each of those comes from all of its population's
+due bottles. `--backup` adds a backup for each parent, or one for the pool. The sheet has all of those
+populations' open reservations, old and new, so `plan` also reprints one that's lost. `note` says
+`FLAGGED` if a parent is.
+
+In `flies`, put a count, or `-` to cancel the label for good, or leave it blank for later. Correct
+`date` and `from` if the work went differently. Then run `flybook record day.csv`. It enters the rows in
+order, by the rules of `transfer` and `backup`, and skips those that the book already has, so a sheet
+can be entered in stages. One bad row stops the whole sheet, and the message gives its line.
+
+Until it's recorded, a reservation isn't counted, its parents stay due, and other commands refuse its
+label. So a pool that's only partly entered can warn of a drop, until the rest is in. If you enter
+planned work with `transfer` instead, it gets new labels, and the reserved ones need cancelling.
+
 ## Commands
 
 | To | Run |
 |-|-|
 | Record work | `found`, `transfer`, `backup`, `sample`, `restart`, `discard`, `discard-expired` |
+| Reserve labels, and record their sheet | `plan`, `record` |
 | Deal with a mix-up | `mixup`, `mixups`, `trace` |
 | Mend a mistake | `void` a record, `undo-discard`, `withdraw` a mix-up |
 | Look | `today`, `labels`, `status`, `history`, `drops`, `show` |
@@ -70,10 +100,11 @@ it at once on one machine. An older copy of it doesn't know the labels that were
 going back to one would issue them again. Share it by its path or a symbolic link, since a hard link
 becomes such a copy at the next save.
 
-The exit code is 0 for success, 1 if the book refuses the command, 2 for a bad command line or
-trouble with the file, and 3 if the command was carried out but its output was lost. A command that
-only looks ends quietly with 141 if its reader stops early, as `head` does. If saving fails, the
-message says that the command may have been recorded, so check the book before you repeat it.
+The exit code is 0 for success, 1 if the book refuses the command, 2 for a bad command line, an
+unreadable sheet or trouble with the file, and 3 if the command was carried out but its output was
+lost. A command that only looks ends quietly with 141 if its reader stops early, as `head` does. If
+saving fails, the message says that the command may have been recorded, so check the book before you
+repeat it.
 
 ## What's proved and what's tested
 
@@ -95,6 +126,12 @@ Proved, for every book:
   same generation and more flies.
 - **Labels.** No two items in a book have the same label. A label that's typed in any case finds its
   own item, and nothing else finds that item. No command's change to the book loses an item.
+- **Reservations.** No item has a label that's still reserved or was cancelled. Only `record` can use
+  or cancel a reservation, and it becomes an item of its own population and kind. A cancellation is
+  final. Every other new label is numbered after all that have been given out.
+- **Sheets.** Once a sheet is accepted, the book has each filled-in row's kind, date, parents and count
+  under that row's label, or its cancellation. Recording it again then succeeds and changes nothing.
+  A row's item meets the same rules for sources, generation and expiry as a transfer's or a backup's.
 - **Discards and voids.** Recording never changes or removes an item. A discard or a void is a mark
   beside it, which only `discard`, `discard-expired`, `undo-discard` and `void` can change. A void is
   final, and is refused exactly when a mix-up in force names the item or it has a child that isn't
@@ -102,7 +139,8 @@ Proved, for every book:
 - **Drops.** The severe drops that are found are exactly the generations whose bottles, less the lost
   ones, add up to a count that crosses one of the population's two limits. The only one that's held
   back is the newest, while a clean bottle of the generation before awaits its transfer. Each is
-  dated by its earliest bottle.
+  dated by its earliest bottle. One that has lost bottles and has no earlier flies is measured against
+  its own count with them.
 - **Transfers that are due.** The day's tasks schedule exactly the current, clean bottles that are
   old enough.
 - **Exit codes.** Once a change has been saved without an error, the exit code is 0 or 3.
@@ -110,6 +148,9 @@ Proved, for every book:
 The proofs stop at those answers, and at the book in memory. These are only tested:
 - Reading the command line and today's date, refusing a date in the future, and passing the other
   labels and options to the book, such as counts, dates and what to discard.
+- Reading a sheet's CSV, which reservations `plan` makes, and which row stops a sheet. Also that a
+  refused sheet saves nothing, and that a whole sheet is accepted and counted just as the same work
+  would be by `transfer` and `backup`.
 - All that's printed. That includes a trace's lists of what's affected, and each command's warnings
   of the drops that it brings to light.
 - That splitting and pooling bottles doesn't change a population's counts, once all have caught up.
@@ -119,12 +160,14 @@ The proofs stop at those answers, and at the book in memory. These are only test
 - Saving. A command is recorded whole or not at all through kills, power losses and disk faults, and
   commands that run at once take turns. One whose save fails says that it may have been recorded.
 - Size. With 60 populations of 500 generations (180,000 labels), each command takes about a second
-  or less, though naming hundreds of labels in one takes longer. No test fails if they get slower.
+  or less, though naming hundreds of labels in one takes longer. Measured by hand, a sheet of 500 rows
+  takes up to 4 s if each is of another population. No test fails if they get slower.
 
 Random lab histories play every command that changes a book, with pools, several bottles and work
-dated earlier. They compare what's accepted, the drops, the warnings, the day's tasks and labels, and
-the traces with a plain model's (src/commands.tests).
+dated earlier. They compare what's accepted, the drops, the warnings, the day's tasks and labels, the
+sheets and the traces with a plain model's (src/commands.tests).
 
 Each time the book is read, it's checked that every item's parents exist and come before it, that
-only a founding or a restart leaves its parents' line, and that each mix-up, discard and void is of an
-item in the book. Other edits to the file by hand may not be noticed.
+only a founding or a restart leaves its parents' line, that no label's number is used twice or is still
+to be given out, and that each mix-up, discard, void and reservation is of items in the book.
+Other edits to the file by hand may not be noticed.
