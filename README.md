@@ -98,7 +98,8 @@ of 2 flies as 200 doesn't warn that it came through just 2.
 The book is the file that `--book` or `FLYBOOK` names, or else flybook.json. Several people can use
 it at once on one machine. An older copy of it doesn't know the labels that were issued since, so
 going back to one would issue them again. Share it by its path or a symbolic link, since a hard link
-becomes such a copy at the next save.
+becomes such a copy at the next save. Books from before `plan` open with their labels unchanged, but
+those older versions refuse a book that this one has saved.
 
 The exit code is 0 for success, 1 if the book refuses the command, 2 for a bad command line, an
 unreadable sheet or trouble with the file, and 3 if the command was carried out but its output was

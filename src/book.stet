@@ -640,6 +640,7 @@ pub fn Book.restart(edit self, population: Str, backup: Id, counts: Counts, date
     line: @items.size,
   })
 
+  // The newest bottle decides which line is current.
   prove stock.is_bottle_of(self, population, @items.size - 1)
   prove every line: Id {
     if stock.is_current_line(self, population, line) { line == old @items.size }

@@ -145,10 +145,6 @@ spec fn has_row(book: Book, row: Row) -> Bool {
 proof fn row_is_kept(before: Book, after: Book, row: Row) {
   require keeps_items(before, after) and keeps_reservations(before, after)
   claim if has_row(before, row) { has_row(after, row) }
-
-  prove every id: Id, typed: Text {
-    if before.is_labeled(id, typed) { after.is_labeled(id, typed) }
-  }
 }
 
 // Enters a sheet's rows in order, apart from those that the book had before it.

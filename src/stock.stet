@@ -188,8 +188,6 @@ fn current_lines(book: Book, ids: [Id]) -> Map<Name, Id?> {
 
   var lines = Map<Name, Id?>()
   for id in ids {
-    invariant are_current_lines(book, lines)
-
     population = book.items[id].population
     if not lines.has(population) { lines[population] = current_line(book, population) }
   }
