@@ -1,16 +1,18 @@
 # Notes
 
 ## Open questions about the spec
-- **Is a row with a blank count skipped even if its label isn't open?** Yes, whatever its other cells
-  hold, so that two people can each fill in their own copy of a sheet. It could be refused instead.
-- **Should a row be skipped if it repeats a record that has since been voided?** It is, and the record
-  stays void, so that the rest of the sheet can still be entered. Nothing says that it was skipped.
+- **May one restart pool backups of different generations?** It's refused, since it couldn't resume at
+  each backup's own generation, as SPEC.md and rule 3 ask. It could take the highest, as a transfer's
+  pool does, but that would change the rule.
+- **What's a restart compared with if its backups are of one generation number, but of different
+  lines?** An earlier restart can repeat a number. It's compared with the largest of those generations'
+  counts, so that adding a backup can't hide a drop. It could be the newest line's instead.
 
 ## Rules that must always hold
 1. Everything that came from a compromised bottle is flagged, even through pooling, and nothing
    else is.
-2. A population restarts only from its own backup, which is clean and hasn't expired.
-3. A restart resumes at the backup's generation number.
+2. A population restarts only from its own backups, each of which is clean and hasn't expired.
+3. A restart resumes at the generation number of each backup that it uses.
 4. If a population has such a backup, the best one is proposed.
 5. No label is ever given out twice.
 6. What has been recorded is never lost or rewritten, by a crash, a refused command or two
@@ -24,6 +26,9 @@
 11. A sheet is recorded whole or not at all, and recording it again changes nothing.
 12. A sheet gives the same ancestry, flags, generations and counts as the same work entered by
     `transfer` and `backup`.
+13. A later mix-up that reaches any one of a restart's backups flags every bottle of that restart.
+14. The order in which backups are typed never changes whether a restart is accepted, or what it
+    warns of.
 
 ## Other rules
 - A label is the population's name and a serial number that runs through the whole book. Bottles,
@@ -52,18 +57,21 @@
   backup from a line that was abandoned still counts.
 - A restart retires all of the population's other bottles, even clean ones. If some current bottles
   are still clean, a trace names them beside the backup, and `today` carries on with them.
-- A restarted bottle has its backup's own generation. The next transfer adds one.
-- A restart draws on one backup. A second restart retires the first one's bottles, even on the same
-  day.
+- A restarted bottle has its backups' own generation. The next transfer adds one.
+- Each fresh bottle of a restart has all of its backups as parents, in the order typed. Traces, `today`
+  and `status` propose just one. A second restart retires the first one's bottles, even on the same day.
+- A refused restart names the first backup typed that's unusable or named twice. If there's none, but
+  their generations differ, it names the first backup and the first that differs from it.
 - A restart is refused if a bottle of its population that isn't void is dated after it. The message
-  names the last such bottle recorded, unless the backup is itself unusable. Bottles of the same day
-  don't stop it, nor do backups or samples.
+  names the last such bottle recorded, unless its backups are themselves refused. Bottles of the same
+  day don't stop it, nor do backups or samples.
 - Other work that's dated earlier isn't refused because of later work. So a transfer leaves a later
   backup of its parent standing.
 - A drop is severe if a generation has lost half of the flies, or has fewer than 50. Each population
   can have its own numbers.
-- A drop compares the totals of two generations. A restart is compared with its backup's generation.
-  The newest generation isn't judged while clean bottles of the one before await their transfer.
+- A drop compares the totals of two generations. A restart is compared with its backups' generation,
+  counted once. The newest generation isn't judged while clean bottles of the one before await their
+  transfer.
 - That wait has no limit. `today` lists such a bottle as late, and the drop is reported once it's dealt
   with or the population moves on. In the second case it's a false alarm if the bottle catches up.
 - A bottle that's pooled with newer ones also counts in each generation that it skipped.
@@ -98,5 +106,7 @@
   is read.
 - A row repeats a record even with its parents in another order. A label that's recorded or cancelled
   by one row is refused in a later row of the same sheet.
+- A row with a blank count is skipped, whatever its label and its other cells hold.
+- A row that repeats a record that has since been voided is skipped silently, and the record stays void.
 - The whole sheet is read before any row is judged, so an unreadable row is named before a refused
   one. A count of 0 is unreadable, as on the command line. A row is named by the line that it starts on.
