@@ -1,8 +1,9 @@
 // Which backups a population may restart from, and which of them is best.
 import time { Date }
 import ./ancestry
-import ./book { Book, Item }
+import ./book { Book, Item, Sources }
 import ./label { Id }
+import ./refusal { Refusal }
 
 pub table Objection | message: Str {
   not_a_backup      | "it isn't a backup"
@@ -38,6 +39,36 @@ pub fn objection(book: Book, population: Str, id: Id, date: Date, is_flagged: Bo
   if date < item.made { return :not_made_yet }
   if date > expires { return :expired }
   none
+}
+
+// The rule for the backups of one restart, which resumes at the generation of each of them.
+pub spec fn can_pool(book: Book, population: Str, ids: [Id], date: Date) -> Bool {
+  every at, id in ids {
+    is_usable(book, population, id, date) and not ids[..at].has(id)
+  } and every id in ids { book.items[id].generation == book.items[ids[0]].generation }
+}
+
+// Fails unless the population can restart from all of these together on this date.
+pub fn check_pool(book: Book, population: Str, ids: Sources, date: Date) {
+  claim succeeds == can_pool(book, population, ids, date)
+
+  flags = ancestry.flags(book)
+  for at, id in ids {
+    if ids[..at].has(id) { fail Refusal.named_twice(book.label(id)) }
+    if objection(book, population, id, date, flags[id]) is some(reason) {
+      fail Refusal.unusable_backup(book.label(id), reason)
+    }
+  }
+
+  generation = book.items[ids[0]].generation
+  if ids.first_where(id => book.items[id].generation != generation) is some(other) {
+    fail Refusal.different_generations(
+      book.label(ids[0]),
+      generation,
+      book.label(other),
+      book.items[other].generation,
+    )
+  }
 }
 
 // Returns the usable backup that loses the fewest generations, among those with the population's

@@ -571,11 +571,11 @@ pub fn Book.sample(edit self, source: Id, flies: Flies, note: Str, date: Date) {
   @add_each([flies], Item { ..parent, kind: :sample(note), made: date, parents: [source] })
 }
 
-// Begins a new line from a backup. That retires the population's other bottles.
-pub fn Book.restart(edit self, population: Str, backup: Id, counts: Counts, date: Date) {
-  require backup < @items.size
+// Begins a new line from a pool of backups. That retires the population's other bottles.
+pub fn Book.restart(edit self, population: Str, parents: Sources, counts: Counts, date: Date) {
+  proved require @has_all(parents)
   claim succeeds
-    == (backups.is_usable(old self, population, backup, date)
+    == (backups.can_pool(old self, population, parents, date)
       and not stock.has_bottle_after(old self, population, date))
   claim if fails { identical(self, old self) }
   claim if succeeds {
@@ -585,9 +585,9 @@ pub fn Book.restart(edit self, population: Str, backup: Id, counts: Counts, date
       counts,
       item => item.kind is :restarted
         and item.made == date
-        and item.parents == [backup]
+        and item.parents == parents
         and item.population == population
-        and item.generation == @items[backup].generation
+        and parents.all(backup => item.generation == @items[backup].generation)
         and item.line == old @items.size,
     )
   }
@@ -622,23 +622,13 @@ pub fn Book.restart(edit self, population: Str, backup: Id, counts: Counts, date
     }
   }
 
-  is_flagged = ancestry.flags(self)[backup]
-  if backups.objection(self, population, backup, date, is_flagged) is some(objection) {
-    fail Refusal.unusable_backup(@label(backup), objection)
-  }
-
+  backups.check_pool(self, population, parents, date)
   if stock.bottles(self, population).last_where(id => @items[id].made > date) is some(later) {
     fail Refusal.later_bottle(date, @label(later), @items[later].made)
   }
 
-  parent = copy @items[backup]
-  @add_each(counts, Item {
-    ..parent,
-    kind: :restarted,
-    made: date,
-    parents: [backup],
-    line: @items.size,
-  })
+  parent = copy @items[parents[0]]
+  @add_each(counts, Item { ..parent, kind: :restarted, made: date, parents, line: @items.size })
 
   // The newest bottle decides which line is current.
   prove stock.is_bottle_of(self, population, @items.size - 1)

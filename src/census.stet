@@ -94,11 +94,11 @@ spec fn total_before(book: Book, population: Str, first: Id) -> Int {
   if earlier == 0 and lost > 0 { total_with(book, population, bottle) + lost } else { earlier }
 }
 
-// The flies in the generation that this bottle's came from, or 0 if there's none.
+// The flies in the largest generation that this bottle's came from, or 0 if there's none.
 spec fn total_earlier(book: Book, population: Str, first: Id) -> Int {
   bottle = book.items.get(first) else return 0
   if bottle.kind is :restarted {
-    return total_with(book, population, book.items[bottle.parents[0]])
+    return bottle.parents.map(id => total_with(book, population, book.items[id])).max() else 0
   }
 
   total(book, population, bottle.line, bottle.generation - 1, book.items.size)
@@ -183,12 +183,11 @@ fn counted(book: Book, population: Str) -> List<Generation> {
   counts = tally(book, population, is_own)
   beginnings(book, population, is_own).values().map(each => {
     own = counts.get((each.line, each.number)) else Count {}
-    previous = counts.get(previous_key(book, each)) else Count {}
     Generation {
       ..each,
       bottles: own.bottles,
       flies: own.flies,
-      flies_before: baseline(own, previous),
+      flies_before: baseline(own, earlier_flies(book, counts, each)),
     }
   })
 }
@@ -202,8 +201,8 @@ spec fn marks_bottles(book: Book, population: Str, is_own: [Bool]) -> Bool {
 
 type Count { bottles: Size = 0, flies: Total = 0, lost_flies: Total = 0 }
 
-fn baseline(own: Count, previous: Count) -> Total? {
-  if previous.flies > 0 { return previous.flies }
+fn baseline(own: Count, earlier: Total) -> Total? {
+  if earlier > 0 { return earlier }
   if own.lost_flies > 0 { own.flies + own.lost_flies } else { none }
 }
 
@@ -363,15 +362,18 @@ fn awaits_transfer(book: Book, population: Str, number: Int) -> Bool {
   waiting.any(id => not flags[id])
 }
 
-// A restart is measured against the generation that its backup was taken from.
-fn previous_key(book: Book, generation: Generation) -> (Id, Int) {
+// A restart is measured against the generation that its backups were taken from. If they're of
+// several lines, that's the largest, so neither their order nor an extra one can hide a drop.
+fn earlier_flies(book: Book, counts: Map<(Id, Int), Count>, generation: Generation) -> Total {
   first = book.items[generation.first_bottle]
   if first.kind is :restarted {
-    backup = book.items[first.parents[0]]
-    return (backup.line, backup.generation)
+    totals = first.parents.map(
+      id => counts.get((book.items[id].line, book.items[id].generation))?.flies else 0
+    )
+    return totals.max() else panic("a restart has a backup")
   }
 
-  (generation.line, generation.number - 1)
+  counts.get((generation.line, generation.number - 1))?.flies else 0
 }
 
 pub fn is_severe_drop(generation: Generation, care: Care) -> Bool {

@@ -258,21 +258,23 @@ pub fn withdraw(edit book: Book, number: Int, today: Date) -> Text {
 }
 
 pub fn restart(edit book: Book, name: Str, given: Restart, today: Date) -> Text {
-  // The restart is of the population that was typed, from the backup whose label was typed.
+  claim if succeeds { adds_children(old book, book, given.from) }
+
+  // The restart is of the population that was typed, which could have used each backup alone.
   claim if succeeds {
-    (old book).find(given.from) is some(backup)
-      and every item in book.items[old book.items.size..] {
-        item.parents == [backup]
-          and item.population.equals_no_case_ascii(name)
-          and item.made == (given.date else today)
-          and backups.is_usable(old book, item.population, backup, item.made)
-      }
+    every item in book.items[old book.items.size..] {
+      item.population.equals_no_case_ascii(name)
+        and item.made == (given.date else today)
+        and every backup in item.parents {
+          backups.is_usable(old book, item.population, backup, item.made)
+        }
+    }
   }
 
   first_new = book.items.size
   population = find_population(book, name)
   known = KnownDrops(book, [population])
-  book.restart(population, find(book, given.from), given.flies, work_date(given.date, today))
+  book.restart(population, find_all(book, given.from), given.flies, work_date(given.date, today))
   reports.new_items(book, first_new) + known.new_warnings(book)
 }
 

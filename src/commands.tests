@@ -595,7 +595,12 @@ fn Lab.sample(edit self, id: Id, when: When) {
 fn Lab.restart(edit self, population_of: Id, id: Id, fresh: Fresh, when: When) {
   day = @model.day_of(when)
   population = copy @model.entries[population_of].population
-  given = Restart { from: @model.label(id), flies: as_flies(fresh), date: @model.typed_date(when) }
+  given = Restart {
+    from: [@model.label(id)],
+    flies: as_flies(fresh),
+    date: @model.typed_date(when),
+  }
+
   has_later_bottle = @model.entries.any(
     entry => entry.population == population and entry.counts_as_bottle() and entry.day > day
   )

@@ -240,6 +240,117 @@ test "a restart needs a clean backup of the same population" with scenarios {
   })
 }
 
+// A-5 and A-6 are backups of A-3, and A-7 and A-8 are of A-4. A-8 expires on 2026-01-31.
+fn with_vials(scene: fn()) {
+  setup = [
+    "found A -n 100 -n 100 --date 2026-01-01",
+    "transfer A-1 A-2 -n 90 -n 90 --date 2026-01-15",
+    "backup A-3 -n 30 -n 35 --date 2026-01-16 --expires 2099-01-01",
+    "backup A-4 -n 40 --date 2026-01-16 --expires 2099-01-01",
+    "backup A-4 -n 45 --date 2026-01-16 --expires 2026-01-31",
+  ]
+  with_book(setup, scene)
+}
+
+test "a restart pools its backups, in the order typed" with scenarios {
+  with_vials(() => {
+    expect output("restart A --from A-7 --from a-5 --from A-6 -n 55 -n 50 --date 2026-02-01") == """
+      A-9   bottle  gen 1  2026-02-01  55 flies
+      A-10  bottle  gen 1  2026-02-01  50 flies
+      """
+    expect output("show A-10") == """
+      A-10  bottle  gen 1  2026-02-01  50 flies
+      Parents:
+        A-7  backup  gen 1  2026-01-16  40 flies  expires 2099-01-01
+        A-5  backup  gen 1  2026-01-16  30 flies  expires 2099-01-01
+        A-6  backup  gen 1  2026-01-16  35 flies  expires 2099-01-01
+      """
+    expect output("history A") == """
+      A: transfer every 14 days, backups last 42 days, a severe drop is a loss of 50% or a count below 50
+      gen  began       bottles  flies
+        0  2026-01-01        2    200
+        1  2026-01-15        2    180
+        1  2026-02-01        2    105  restarted from A-7, A-5, A-6
+      """
+    expect refusal("void A-6") == "A-6 can't be voided, because A-9 came from it"
+  })
+}
+
+test "any one of a restart's backups can stop it, and is named" with scenarios {
+  with_vials(() => {
+    for command in [
+      "found B -n 100", "backup B-9 -n 60", "backup A-3 -n 60", "discard A-11", "mixup A-7",
+    ] {
+      _ = output(command)
+    }
+
+    for (label, message) in [
+      ("A-3", "can't restart from A-3: it isn't a backup"),
+      ("A-7", "can't restart from A-7: it's flagged by a mix-up"),
+      ("A-8", "can't restart from A-8: it has expired"),
+      ("B-10", "can't restart from B-10: it's from another population"),
+      ("A-11", "can't restart from A-11: it's discarded or void"),
+      ("A-12", "nothing has the label A-12"),
+      ("a-5", "A-5 is named twice"),
+    ] {
+      expect refusal("restart A --from {label} --from A-5 --from A-6 -n 95") == message
+      expect refusal("restart A --from A-5 --from A-6 --from {label} -n 95") == message
+    }
+
+    expect run_command("restart A -n 95")
+      == CommandResult { exit_code: 2, stderr: "flybook: --from is needed (see --help)\n" }
+  })
+}
+
+test "a restart's backups have their generation counted once, and stay usable" with scenarios {
+  with_vials(() => {
+    expect refusal("restart A --from A-5 --from A-8 -n 75 --date 2026-02-01").contains("A-8")
+    expect refusal("restart A --from A-5 --from A-6 --from a-5 -n 95 --date 2026-02-01")
+      .contains("twice")
+    expect output("restart A --from A-7 --from A-8 -n 85 --date 2026-01-31") == """
+      A-9  bottle  gen 1  2026-01-31  85 flies
+      A: severe drop at generation 1 on 2026-01-31, from 180 to 85 flies
+      """
+    expect output("status") == """
+      population  gen  best backup  bottles
+      A             1  A-7 (gen 1)  A-9
+      """
+    expect output("restart A --from A-5 --from A-7 -n 91")
+      == "A-10  bottle  gen 1  2027-03-01  91 flies"
+  })
+}
+
+test "a later mix-up that reaches one backup flags every bottle of the restart" with scenarios {
+  with_vials(() => {
+    _ = output("restart A --from A-5 --from A-7 --from A-6 -n 55 -n 50")
+    _ = output("mixup {each("A-4", "A-5", "A-6", "A-7")}")
+    expect output("today").contains("A: set aside A-9, A-10 (FLAGGED)")
+  })
+}
+
+test "a restart can't pool backups of different generations" with scenarios {
+  with_pooled_book(() => {
+    problem = "can't restart from backups of different generations"
+    expect refusal("restart A --from A-5 --from A-7 -n 150")
+      == "{problem}: A-5 is gen 0, and A-7 is gen 1"
+    expect refusal("restart A --from A-7 --from A-5 -n 150")
+      == "{problem}: A-7 is gen 1, and A-5 is gen 0"
+  })
+}
+
+test "a restart from two lines is compared with the larger, in either order" with scenarios {
+  with_vials(() => {
+    (second_line, larger) = each((100, 180), (400, 400))
+    _ = output("restart A --from A-5 -n {second_line} --date 2027-02-28")
+    _ = output("backup A-9 -n 30")
+    from = each("--from A-5 --from A-10", "--from A-10 --from A-5")
+    expect output("restart A {from} -n 90") == """
+      A-11  bottle  gen 1  2027-03-01  90 flies
+      A: severe drop at generation 1 on 2027-03-01, from {larger} to 90 flies
+      """
+  })
+}
+
 test "a restart can't be dated before any of its population's bottles" with scenarios {
   setup = [
     "found A -n 200 --date 2026-01-01",

@@ -24,7 +24,7 @@ pub type Command =
   | mixups  // list the mix-ups
   | trace(mixup: Int)  // trace a mix-up again, by its number
   | withdraw(mixup: Int)  // take back a mix-up that was a false alarm
-  | restart(population: Text, Restart)  // restart a population from a clean backup
+  | restart(population: Text, Restart)  // restart a population from one or more clean backups
   | discard(labels: Labels)  // record that these were thrown away or used up
   | discard_expired  // record that every expired backup was thrown away
   | undo_discard(labels: Labels)  // take back a discard
@@ -106,7 +106,7 @@ pub data Report {
 pub Report is cli.Cli
 
 pub data Restart {
-  from: Text,     // the backup that the flies came from
+  from: Labels,   // a backup that the flies came from; repeat it to pool several of one generation
   flies: Counts,  // the flies in a fresh bottle; repeat it for each bottle
   date: Date?,    // when it was done, if not today
 }

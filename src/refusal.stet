@@ -17,6 +17,7 @@ pub type Refusal =
   | unknown_mixup(number: Int)
   | unknown_population(name: Text)
   | unusable_backup(label: Text, objection: Objection)
+  | different_generations(label: Text, generation: Size, other_label: Text, other_generation: Size)
   | later_bottle(restart: Date, label: Text, made: Date)
   | retired(label: Text)
   | discarded(label: Text)
@@ -47,6 +48,9 @@ pub fn Refusal.message(self) -> Text {
     :unknown_mixup(number) => "there's no mix-up {number}"
     :unknown_population(name) => "there's no population called {name}"
     :unusable_backup(label, objection) => "can't restart from {label}: {objection.message}"
+    :different_generations(label, generation, other, other_generation) =>
+      "can't restart from backups of different generations: "
+        + "{label} is gen {generation}, and {other} is gen {other_generation}"
     :later_bottle(restart, label, made) =>
       "can't restart on {restart}: {label} was made later, on {made}"
     :retired(label) => "{label} was retired when its population restarted"
