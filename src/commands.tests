@@ -12,6 +12,9 @@ type Few = Int where 0 <= it <= 3
 type Pick = newest_live | live(Few) | backup(Few) | recent(Few) | anywhere(u8)
 type Picks = one(Pick) | two(Pick, Pick) | all_live(Pick)
 
+// The backups of a restart, each counted back from the newest.
+type Vials = List<Few> where 1 <= it.size <= 3
+
 // These fall on and around the limits of `usual_care`.
 type Count = Int where 1 <= it <= 8
 type Fresh = List<Count> where 1 <= it.size <= 3
@@ -41,7 +44,8 @@ type Step =
   | mixup(Picks)
   | withdraw(Few)
   | restart(backup: Few, Fresh, When)
-  | restart_from_anything(population_of: Pick, Pick, When)
+  | restart_from_several(Vials, Fresh, When)
+  | restart_from_anything(population_of: Pick, Picks, When)
   | discard(Picks)
   | discard_expired
   | undo_discard(Picks)
@@ -240,7 +244,8 @@ fn Model.tallies(self, population: Str) -> List<Tally> {
     if bottles.first() != id { continue }
 
     (start_before, number_before) = if entry.role is :restarted {
-      (@entries[entry.parents[0]].start, @entries[entry.parents[0]].generation)
+      sources = entry.parents.map(backup => (@entries[backup].start, @entries[backup].generation))
+      sources.sorted_by(((start, number)) => -@flies_in(start, number))[0]
     } else {
       (entry.start, entry.generation - 1)
     }
@@ -592,23 +597,21 @@ fn Lab.sample(edit self, id: Id, when: When) {
   }
 }
 
-fn Lab.restart(edit self, population_of: Id, id: Id, fresh: Fresh, when: When) {
+fn Lab.restart(edit self, population_of: Id, ids: [Id], fresh: Fresh, when: When) {
   day = @model.day_of(when)
   population = copy @model.entries[population_of].population
-  given = Restart {
-    from: [@model.label(id)],
-    flies: as_flies(fresh),
-    date: @model.typed_date(when),
-  }
-
+  given = Restart { from: @model.typed(ids), flies: as_flies(fresh), date: @model.typed_date(when) }
   has_later_bottle = @model.entries.any(
     entry => entry.population == population and entry.counts_as_bottle() and entry.day > day
   )
-  is_allowed = @model.can_restart(population, id, day) and not has_later_bottle
+  is_allowed = ids.all(id => @model.can_restart(population, id, day))
+    and Set.of(ids).size == ids.size
+    and Set.of(ids.map(id => @model.entries[id].generation)).size == 1
+    and not has_later_bottle
   if @agrees(is_allowed, (edit book, today) => restart(edit book, population, given, today)) {
     @model.starts += 1
-    @model.add([id], fresh, Entry {
-      ..@model.entries[id],
+    @model.add(ids, fresh, Entry {
+      ..@model.entries[ids[0]],
       role: :restarted,
       day,
       start: @model.starts,
@@ -686,9 +689,13 @@ fn Lab.play(edit self, step: Step) {
       @model.mixups[at] = []
     }
     :restart(back, fresh, when) =>
-      @restart(model.pick(:backup(back)), model.pick(:backup(back)), fresh, when)
-    :restart_from_anything(owner, pick, when) =>
-      @restart(model.pick(owner), model.pick(pick), [4], when)
+      @restart(model.pick(:backup(back)), [model.pick(:backup(back))], fresh, when)
+    :restart_from_several(vials, fresh, when) => {
+      ids = vials.map(back => model.pick(:backup(back)))
+      @restart(ids[0], ids, fresh, when)
+    }
+    :restart_from_anything(owner, picks, when) =>
+      @restart(model.pick(owner), model.pick_all(picks), [4], when)
     :discard(picks) => @mark(model.pick_all(picks), :discarded)
     :discard_expired => {
       _ = @agrees(true, (edit book, today) => discard_expired(edit book, today))
@@ -854,6 +861,55 @@ test "the commands agree with a plain model in a lab that works from sheets" (ro
   }
 
   play_history(steps)
+}
+
+// Backups are retained, and after something else has happened, the population restarts.
+type Rescue { retained: Fresh, meanwhile: Step, vials: Vials, fresh: Fresh }
+
+fn Rescue.steps(self) -> List<Step> {
+  [
+    :back_up(:one(:newest_live), @retained, none, :unsaid),
+    @meanwhile,
+    :restart_from_several(@vials, @fresh, :unsaid),
+  ]
+}
+
+// In the histories above, a restart seldom finds several usable backups, let alone of two lines.
+test "the commands agree with a plain model in a lab that pools its backups" (
+  rescues: [Rescue; 6],
+) {
+  set_time_limit(120s)
+  play_history(rescues.flat_map(rescue => rescue.steps()))
+}
+
+// What a restart of A would print, unless it's refused.
+fn Lab.try_restart(self, ids: [Id], fresh: Fresh) -> Text? {
+  var book = copy @book
+  given = Restart { from: @model.typed(ids), flies: as_flies(fresh), date: none }
+  restart(edit book, "A", given, date_of(@model.day)) catch _ { return none }
+}
+
+test "a restart prints the same in any order, and warns just when one of its backups alone would" (
+  rescues: [Rescue; 6],
+) {
+  set_time_limit(120s)
+  var lab = Lab {}
+  lab.found("A", [], [4, 4], :earlier)
+  for rescue in rescues {
+    for step in rescue.steps() { lab.play(step) }
+    ids = rescue.vials.map(back => lab.model.pick(:backup(back)))
+    printed = lab.try_restart(ids, rescue.fresh)
+    for first in 0..ids.size {
+      rotated = ids[first..] + ids[..first]
+      expect lab.try_restart(rotated, rescue.fresh) == printed
+      expect lab.try_restart(rotated.reversed(), rescue.fresh) == printed
+    }
+
+    together = printed else continue
+    alone = ids.filter_map(id => lab.try_restart([id], rescue.fresh))
+    expect alone.size == ids.size and alone.has(together)
+    expect alone.all(each => warnings_in(each).size <= warnings_in(together).size)
+  }
 }
 
 // What the lab gets on with while a founding waits to be entered.

@@ -94,3 +94,10 @@ assert ": transfer " not in run("today")
 # The widest sheet of 500 rows has 500 parents in each.
 run("found", "Wide", *["-n", "200"] * 500, "--date", str(today - datetime.timedelta(days=14)))
 assert record(run("plan", "Wide", "--pool"), 100).endswith("from 100000 to 50000 flies\n")
+
+# A restart pools 500 backups, and is compared with their generation just once.
+bottle = run("found", "Vials", "-n", "1000").split()[0]
+vials = [line.split()[0] for line in run("backup", bottle, *["-n", "2"] * 500).splitlines()]
+restarted = run("restart", "Vials", *[f"--from={vial}" for vial in vials], "-n", "250", "-n", "250")
+assert restarted.endswith("from 1000 to 500 flies\n")
+assert run("mixup", vials[-1]).count("FLAGGED") == 3
