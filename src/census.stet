@@ -75,6 +75,23 @@ spec fn total_with(book: Book, population: Str, item: Item) -> Int {
   total(book, population, item.line, item.generation, book.items.size)
 }
 
+// The flies in the largest of these items' generations.
+spec fn largest_total(book: Book, population: Str, ids: [Id]) -> Int {
+  require every id in ids { id < book.items.size }
+  claim every id in ids { total_with(book, population, book.items[id]) <= result }
+  claim if ids.is_empty() {
+    result == 0
+  } else {
+    any id in ids { total_with(book, population, book.items[id]) == result }
+  }
+
+  last = ids.last() else return 0
+  max(
+    largest_total(book, population, ids[..ids.size - 1]),
+    total_with(book, population, book.items[last]),
+  )
+}
+
 // The flies in a generation's lost bottles, among the items before `end`.
 spec fn total_lost(book: Book, population: Str, line: Id, number: Int, end: Int) -> Int {
   claim result >= 0
@@ -97,10 +114,7 @@ spec fn total_before(book: Book, population: Str, first: Id) -> Int {
 // The flies in the largest generation that this bottle's came from, or 0 if there's none.
 spec fn total_earlier(book: Book, population: Str, first: Id) -> Int {
   bottle = book.items.get(first) else return 0
-  if bottle.kind is :restarted {
-    return bottle.parents.map(id => total_with(book, population, book.items[id])).max() else 0
-  }
-
+  if bottle.kind is :restarted { return largest_total(book, population, bottle.parents) }
   total(book, population, bottle.line, bottle.generation - 1, book.items.size)
 }
 
