@@ -48,6 +48,12 @@ pub spec fn can_pool(book: Book, population: Str, ids: [Id], date: Date) -> Bool
   } and every id in ids { book.items[id].generation == book.items[ids[0]].generation }
 }
 
+// The order in which backups are typed never decides whether they can be pooled.
+pub proof fn pools_in_any_order(book: Book, population: Str, ids: [Id], others: [Id], date: Date) {
+  require is_permutation(ids, others)
+  claim can_pool(book, population, ids, date) == can_pool(book, population, others, date)
+}
+
 // Fails unless the population can restart from all of these together on this date.
 pub fn check_pool(book: Book, population: Str, ids: Sources, date: Date) {
   claim succeeds == can_pool(book, population, ids, date)

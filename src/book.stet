@@ -592,6 +592,13 @@ pub fn Book.restart(edit self, population: Str, parents: Sources, counts: Counts
     )
   }
 
+  // Whatever is recorded later, a mix-up that reaches one of the backups flags every new bottle.
+  claim every later: Book {
+    if keeps_items(self, later) and parents.any(backup => ancestry.is_flagged(later, backup)) {
+      every id in (old @items.size)..@items.size { ancestry.is_flagged(later, id) }
+    }
+  }
+
   // The new bottles alone carry the population, and its older ones can't be transferred or backed
   // up.
   claim if succeeds {

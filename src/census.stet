@@ -92,6 +92,12 @@ spec fn largest_total(book: Book, population: Str, ids: [Id]) -> Int {
   )
 }
 
+// The order of a restart's backups never changes the count that it's measured against.
+pub proof fn compares_in_any_order(book: Book, population: Str, ids: [Id], others: [Id]) {
+  require is_permutation(ids, others) and every id in ids { id < book.items.size }
+  claim largest_total(book, population, ids) == largest_total(book, population, others)
+}
+
 // The flies in a generation's lost bottles, among the items before `end`.
 spec fn total_lost(book: Book, population: Str, line: Id, number: Int, end: Int) -> Int {
   claim result >= 0
