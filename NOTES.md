@@ -6,7 +6,8 @@
   pool does, but that would change the rule.
 - **What's a restart compared with if its backups are of one generation number, but of different
   lines?** An earlier restart can repeat a number. It's compared with the largest of those generations'
-  counts, so that adding a backup can't hide a drop. It could be the newest line's instead.
+  counts, so `restart` warns whenever it would from one of them alone. It could be the newest line's
+  instead.
 
 ## Rules that must always hold
 1. Everything that came from a compromised bottle is flagged, even through pooling, and nothing
@@ -77,9 +78,9 @@
 - A bottle that's pooled with newer ones also counts in each generation that it skipped.
 - A generation keeps its date and its row in `history`, whatever it loses. With every bottle lost it
   has 0 flies, which is a severe drop, and stays in `drops` after a restart.
-- A founding has no earlier flies to be compared with, and nor has a restart from a generation with 0.
-  If it has lost bottles, it's compared with its own count before all of those losses, void bottles
-  aside. Otherwise it's judged by the minimum alone, and its warning has no "from".
+- A founding has no earlier flies to be compared with, and nor has a restart whose backups' generations
+  all have 0. If it has lost bottles, it's compared with its own count before all of those losses, void
+  bottles aside. Otherwise it's judged by the minimum alone, and its warning has no "from".
 - A bottle that was cleared up doesn't become lost when its transfer, or the restart that retired it,
   is voided. Its flies count until it's put back by `undo-discard` and discarded again.
 - Discarding a bottle again changes nothing. Discards that were recorded before the book marked lost

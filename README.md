@@ -37,6 +37,13 @@ flybook restart C1 --from C1-5 -n 120           # C1-8, at generation 0
 flybook history C1
 ```
 
+To tip several backups together, repeat `--from`. Each must be one that the population could restart
+from alone, and all must be of the same generation. Every fresh bottle has them all as parents.
+
+```sh
+flybook restart A --from A-7 --from A-5 --from A-6 -n 55 -n 50
+```
+
 ## A day from one sheet
 
 `plan` reserves labels for the transfers that are due, so the bottles can be labeled before flies go in.
@@ -117,11 +124,14 @@ Proved, for every book:
   sources and expiry meet the rules in NOTES.md. Each new item has the right kind, date, flies,
   parents, population and expiry. A transfer is one generation above its highest parent, and a backup
   or a sample is of that parent's own. The parents are just those whose labels were typed.
-- **Restarts.** The book accepts one exactly when the backup is of that population, clean, on the
-  shelf and unexpired on the restart's date, and all of the population's bottles from after that date
-  are void. `restart` uses the population, backup and date that were typed. Its bottles get the
-  backup's generation, and become the population's only current ones. Other populations keep theirs.
-  No other command can make a bottle from a backup.
+- **Restarts.** The book accepts one exactly when each backup is of that population, clean, on the
+  shelf, unexpired on the restart's date and named once, they're all of one generation, and all of the
+  population's bottles from after that date are void. `restart` uses the population, backups and date
+  that were typed. Its bottles get the backups' generation, have them all as parents in the order typed,
+  and become the population's only current ones. Other populations keep theirs. A later mix-up that
+  reaches any of the backups flags all of those bottles. The backups' order changes neither whether the
+  book accepts them, nor the count that the restart is compared with. No other command can make a
+  bottle from a backup.
 - **The best backup.** If there's a usable one, one is chosen. It has the population's minimum of
   flies if any usable one has. No other on its side of that minimum has a higher generation, or the
   same generation and more flies.
@@ -140,8 +150,9 @@ Proved, for every book:
 - **Drops.** The severe drops that are found are exactly the generations whose bottles, less the lost
   ones, add up to a count that crosses one of the population's two limits. The only one that's held
   back is the newest, while a clean bottle of the generation before awaits its transfer. Each is
-  dated by its earliest bottle. One that has lost bottles and has no earlier flies is measured against
-  its own count with them.
+  dated by its earliest bottle. A restart is measured against the largest count among its backups'
+  generations. A generation that has lost bottles and has no earlier flies is measured against its
+  own count with them.
 - **Transfers that are due.** The day's tasks schedule exactly the current, clean bottles that are
   old enough.
 - **Exit codes.** Once a change has been saved without an error, the exit code is 0 or 3.
@@ -156,8 +167,8 @@ The proofs stop at those answers, and at the book in memory. These are only test
   of the drops that it brings to light.
 - That splitting and pooling bottles doesn't change a population's counts, once all have caught up.
 - That a founding that's entered after later transfers and restarts is judged as on its own day.
-- The day's other tasks, a trace's advice, a tie between backups, and which bottle a refused restart
-  names.
+- The day's other tasks, a trace's advice, a tie between backups, and which backup or bottle a refused
+  restart names.
 - Saving. A command is recorded whole or not at all through kills, power losses and disk faults, and
   commands that run at once take turns. One whose save fails says that it may have been recorded.
 - Size. With 60 populations of 500 generations (180,000 labels), each command takes about a second

@@ -383,7 +383,7 @@ fn awaits_transfer(book: Book, population: Str, number: Int) -> Bool {
 }
 
 // A restart is measured against the generation that its backups were taken from. If they're of
-// several lines, that's the largest, so neither their order nor an extra one can hide a drop.
+// several lines, that's the largest, so that a small line doesn't hide a drop from a large one.
 fn earlier_flies(book: Book, counts: Map<(Id, Int), Count>, generation: Generation) -> Total {
   first = book.items[generation.first_bottle]
   if first.kind is :restarted {
