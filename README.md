@@ -116,55 +116,69 @@ repeat it.
 
 ## What's proved and what's tested
 
+Here, an *item* is a bottle, a backup or a sample. It's *clean* if it isn't flagged. A bottle is
+*current* until it's transferred, discarded, voided or retired by a restart. A backup is *usable* by
+its own population from the day it's made through its expiry date, if it's clean and isn't discarded
+or void.
+
 Proved, for every book:
 - **Mix-ups.** An item is flagged exactly when a mix-up that hasn't been withdrawn names it or one of
-  its ancestors, through any pool. `mixup` reports just the items whose labels were typed, and only
-  `withdraw` takes a report out of force, and just the one whose number was typed.
+  its ancestors, through any pool. `mixup` reports just the items whose labels were typed. Only
+  `withdraw` takes a report back, and just the one whose number was typed.
 - **Recording.** The book accepts a founding, transfer, backup or sample exactly when its name,
   sources and expiry meet the rules in NOTES.md. Each new item has the right kind, date, flies,
-  parents, population and expiry. A transfer is one generation above its highest parent, and a backup
-  or a sample is of that parent's own. The parents are just those whose labels were typed.
-- **Restarts.** The book accepts one exactly when each backup is of that population, clean, on the
-  shelf, unexpired on the restart's date and named once, they're all of one generation, and all of the
-  population's bottles from after that date are void. `restart` uses the population, backups and date
-  that were typed. Its bottles get the backups' generation, have them all as parents in the order typed,
-  and become the population's only current ones. Other populations keep theirs. A later mix-up that
-  reaches any of the backups flags all of those bottles. The backups' order changes neither whether the
-  book accepts them, nor the count that the restart is compared with. No other command can make a
-  bottle from a backup.
-- **The best backup.** If there's a usable one, one is chosen. It has the population's minimum of
-  flies if any usable one has. No other on its side of that minimum has a higher generation, or the
-  same generation and more flies.
-- **Labels.** No two items in a book have the same label. A label that's typed in any case finds its
-  own item, and nothing else finds that item. No command's change to the book loses an item.
+  population and expiry, and its parents are just those whose labels were typed. A transfer is one
+  generation above its highest parent. A backup or a sample keeps that parent's generation.
+- **Restarts.**
+  - The book accepts one exactly when its backups are all usable on its date, named once and of one
+    generation, and the population has no bottle dated later, void ones aside.
+  - `restart` uses the population, backups and date that were typed. Its bottles get the backups'
+    generation, and have them all as parents in the order typed.
+  - Those bottles become the population's only current ones. Other populations keep theirs.
+  - A later mix-up that reaches any of the backups flags all of those bottles.
+  - The backups' order changes neither whether the book accepts them, nor the count that the restart
+    is compared with.
+  - No other command can make a bottle from a backup.
+- **The best backup.** If there's a usable backup, a usable one is chosen. Those with at least the
+  population's minimum of flies come first. Then the highest generation wins, and then the most flies.
+- **Labels.** No two items in a book have the same label. An item is found by its label, in upper or
+  lower case, and by no other. No command's change to the book loses or alters an item.
 - **Reservations.** No item has a label that's still reserved or was cancelled. Only `record` can use
-  or cancel a reservation, and it becomes an item of its own population and kind. A cancellation is
-  final. Every other new label is numbered after all that have been given out.
+  or cancel a reservation. One that's used becomes an item of the population and kind that it was
+  reserved for. A cancellation is final. Every other new label is numbered after all that have been
+  given out.
 - **Sheets.** Once a sheet is accepted, the book has each filled-in row's kind, date, parents and count
-  under that row's label, or its cancellation. Recording it again then succeeds and changes nothing.
-  A row's item meets the same rules for sources, generation and expiry as a transfer's or a backup's.
-- **Discards and voids.** Recording never changes or removes an item. A discard or a void is a mark
-  beside it, which only `discard`, `discard-expired`, `undo-discard` and `void` can change. A void is
-  final, and is refused exactly when a mix-up in force names the item or it has a child that isn't
-  void. A discard leaves a bottle marked as lost exactly when it was current or already lost.
-- **Drops.** The severe drops that are found are exactly the generations whose bottles, less the lost
-  ones, add up to a count that crosses one of the population's two limits. The only one that's held
-  back is the newest, while a clean bottle of the generation before awaits its transfer. Each is
-  dated by its earliest bottle. A restart is measured against the largest count among its backups'
-  generations. A generation that has lost bottles and has no earlier flies is measured against its
-  own count with them.
+  under that row's label, or its cancellation. If that record had been voided, it stays void. Recording
+  the sheet again succeeds and changes nothing. A row's item meets the same rules for sources,
+  generation and expiry as a transfer's or a backup's.
+- **Discards and voids.** Each is a mark beside an item, which only `discard`, `discard-expired`,
+  `undo-discard` and `void` can change. A void is final. It's refused exactly when a mix-up that hasn't
+  been withdrawn names the item, or the item has a child that isn't void. A discard leaves a bottle
+  marked as lost exactly when it was current or already lost.
+- **Drops.** A generation is found to be a severe drop exactly when its count is below the population's
+  minimum, or has fallen by at least its percentage. The one exception is the newest generation, which
+  isn't judged while a clean bottle of the one before awaits its transfer.
+  - A generation's count leaves out its lost bottles. It includes any older bottle that skipped it on
+    the way to a pool. Its date is that of its earliest bottle.
+  - The fall is measured from the generation before, or for a restart, from the largest of its backups'
+    generations.
+  - Only if there are no such earlier flies is it measured from the generation's own count before its
+    losses. So growing from 100 flies to 400, and then discarding 300, isn't a drop.
 - **Transfers that are due.** The day's tasks schedule exactly the current, clean bottles that are
   old enough.
-- **Exit codes.** Once a change has been saved without an error, the exit code is 0 or 3.
+- **Exit codes.** Once a change to an existing book has been saved without an error, the exit code
+  is 0 or 3.
 
-The proofs stop at those answers, and at the book in memory. These are only tested:
-- Reading the command line and today's date, refusing a date in the future, and passing the other
-  labels and options to the book, such as counts, dates and what to discard.
+The proofs stop at those answers, and at the book in memory. They don't rule out a crash. These are
+only tested:
+- Reading the command line and today's date, and refusing a date in the future.
+- That a command passes counts, dates, what to discard and its other options to the book unchanged,
+  and doesn't itself refuse good work.
 - Reading a sheet's CSV, which reservations `plan` makes, and which row stops a sheet. Also that a
-  refused sheet saves nothing, and that a whole sheet is accepted and counted just as the same work
-  would be by `transfer` and `backup`.
-- All that's printed. That includes a trace's lists of what's affected, and each command's warnings
-  of the drops that it brings to light.
+  blank row stays reserved, that a refused sheet saves nothing, and that a whole sheet is accepted and
+  counted just as the same work would be by `transfer` and `backup`.
+- All that's printed. That includes a trace's lists of what's affected, which drops each command warns
+  of, and the counts and date in a warning.
 - That splitting and pooling bottles doesn't change a population's counts, once all have caught up.
 - That a founding that's entered after later transfers and restarts is judged as on its own day.
 - The day's other tasks, a trace's advice, a tie between backups, and which backup or bottle a refused
