@@ -697,6 +697,49 @@ test "a restart's losses are compared with its own count only if it has no earli
   })
 }
 
+test "a loss that's split between a transfer and discards is a drop" with scenarios {
+  with_book(["found A -n 100 -n 100 -n 100 -n 100 -n 100 --date 2026-01-01"], () => {
+    transfer = "transfer A-1 A-2 A-3 -n 160 --date 2026-01-15"
+    warning = "A: severe drop at generation 1 on 2026-01-15, from 500 to 160 flies"
+    if each(true, false) {
+      _ = output(transfer)
+      expect output("discard A-4 A-5") == """
+        A-4  bottle  gen 0  2026-01-01  100 flies  discarded
+        A-5  bottle  gen 0  2026-01-01  100 flies  discarded
+        {warning}
+        """
+    } else {
+      _ = output("discard A-4 A-5")
+      expect output(transfer) == "A-6  bottle  gen 1  2026-01-15  160 flies\n{warning}"
+    }
+
+    expect output("drops") == warning
+    _ = output("void A-4 A-5")
+    expect output("drops") == "There have been no severe drops."
+  })
+}
+
+test "losing bottles after growth is a drop, and so is a restart that hasn't regrown"
+    with scenarios {
+  setup = [
+    "found A -n 100 --date 2026-01-01",
+    "transfer A-1 -n 100 -n 100 -n 100 -n 100 --date 2026-01-15",
+    "backup A-2 -n 60 --date 2026-01-16 --expires 2099-01-01",
+  ]
+  with_book(setup, () => {
+    expect output("discard A-3 A-4 A-5") == """
+      A-3  bottle  gen 1  2026-01-15  100 flies  discarded
+      A-4  bottle  gen 1  2026-01-15  100 flies  discarded
+      A-5  bottle  gen 1  2026-01-15  100 flies  discarded
+      A: severe drop at generation 1 on 2026-01-15, from 400 to 100 flies
+      """
+    expect output("restart A --from A-6 -n 200 --date 2026-02-01") == """
+      A-7  bottle  gen 1  2026-02-01  200 flies
+      A: severe drop at generation 1 on 2026-02-01, from 400 to 200 flies
+      """
+  })
+}
+
 test "bottles that are set aside don't hold up a warning" with scenarios {
   with_book(["found A -n 100 -n 100 -n 100", "mixup A-2 A-3"], () => {
     expect output("transfer A-1 -n 100").ends_with("from 300 to 100 flies")
