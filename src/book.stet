@@ -3,6 +3,7 @@ import json { Json }
 import time { Date }
 import ./ancestry
 import ./backups
+import ./census
 import ./label { Id, Name, Serial }
 import ./refusal { Refusal }
 import ./reservations { Reservation, Use }
@@ -685,6 +686,13 @@ pub fn Book.discard(edit self, id: Id) {
     marks(old self, self, id, :lost)
   } else {
     marks(old self, self, id, :discarded)
+  }
+
+  // Throwing a bottle away never hides a severe drop.
+  claim every population: Name, first: Id {
+    if census.has_dropped(old self, population, first) {
+      census.has_dropped(self, population, first)
+    }
   }
 
   if @is_void(id) { fail Refusal.void(@label(id)) }

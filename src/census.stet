@@ -418,7 +418,7 @@ pub fn is_severe_drop(generation: Generation, care: Care) -> Bool {
 }
 
 // The rule for a severe drop, in terms of the book's records alone.
-spec fn has_dropped(book: Book, population: Str, first: Id) -> Bool {
+pub spec fn has_dropped(book: Book, population: Str, first: Id) -> Bool {
   care = book.populations.get(population) else return false
   if not is_first(book, population, first) { return false }
   flies = total_with(book, population, book.items[first])

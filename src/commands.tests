@@ -836,6 +836,54 @@ test "the commands agree with a plain model through a long history" (steps: [Ste
   play_history(steps)
 }
 
+// The generations that some output warns of, whatever their counts.
+fn generations_in(printed: Str) -> Set<Text> {
+  Set.of(warnings_in(printed).map(warning => "{warning.cut(',').0}"))
+}
+
+// After something else has happened, some of a generation's bottles are discarded, and the rest are
+// transferred.
+type Loss { meanwhile: Step, generation_of: Few, discards: Few, fresh: Fresh }
+
+test "a loss that would warn in one transfer also warns when it's split with discards" (
+  losses: [Loss; 6],
+) {
+  set_time_limit(120s)
+  var lab = Lab {}
+  lab.found("A", [], [4, 4, 4], :earlier)
+  for loss in losses {
+    lab.play(loss.meanwhile)
+    picked = copy lab.model.entries[lab.model.pick(:live(loss.generation_of))]
+    parents =
+      lab.model.generation(picked.start, picked.generation).filter(id => lab.model.is_live(id))
+    if parents.is_empty() { continue }
+
+    var whole = Lab { ..lab, printed: "" }
+    whole.transfer(parents, loss.fresh, [], :unsaid)
+    if parents.size > 1 {
+      cut = 1 + loss.discards % (parents.size - 1)
+      for order in [[true, false], [false, true]] {
+        var split = copy lab, printed = ""
+        for is_discard in order {
+          if is_discard {
+            split.mark(parents[..cut], :discarded)
+          } else {
+            split.transfer(parents[cut..], loss.fresh, [], :unsaid)
+          }
+
+          printed.add(split.printed)
+        }
+
+        due = generations_in(whole.printed)
+        expect generations_in(printed).has_all(due)
+        expect generations_in(population_reports.drops(split.book)).has_all(due)
+      }
+    }
+
+    lab = whole
+  }
+}
+
 // A day that's planned, and recorded from its sheet after something else has happened.
 type Round {
   pool: Bool,
