@@ -1,13 +1,12 @@
 # Notes
 
 ## Open questions about the spec
-- **May one restart pool backups of different generations?** It's refused, since it couldn't resume at
-  each backup's own generation, as SPEC.md and rule 3 ask. It could take the highest, as a transfer's
-  pool does, but that would change the rule.
-- **What's a restart compared with if its backups are of one generation number, but of different
-  lines?** An earlier restart can repeat a number. It's compared with the largest of those generations'
-  counts, so `restart` warns whenever it would from one of them alone. It could be the newest line's
-  instead.
+- **Should a bottle that fell behind, and was then lost, count in the generations that it missed?**
+  Found five bottles of 100, and transfer three as 300 flies. Pooling that bottle with the other two as
+  160 warns `from 500 to 160`. Discarding those two, and transferring it as 160, reads as 500, 300 and
+  160, and neither step is severe. So here a split loss doesn't warn, though the owner asked that it
+  always should. The book doesn't date a discard, so it can't tell this from two smaller losses, a
+  generation apart. For now, a lost bottle belongs to its own generation alone.
 
 ## Rules that must always hold
 1. Everything that came from a compromised bottle is flagged, even through pooling, and nothing
@@ -30,6 +29,9 @@
 13. A later mix-up that reaches any one of a restart's backups flags every bottle of that restart.
 14. The order in which backups are typed never changes whether a restart is accepted, or what it
     warns of.
+15. A loss that would warn in one transfer also warns when it's split between discards and that
+    transfer, in either order. For a pool of several generations, see the open question.
+16. Discarding a bottle never takes a generation out of `drops`.
 
 ## Other rules
 - A label is the population's name and a serial number that runs through the whole book. Bottles,
@@ -70,17 +72,17 @@
   backup of its parent standing.
 - A drop is severe if a generation has lost half of the flies, or has fewer than 50. Each population
   can have its own numbers.
-- A drop compares the totals of two generations. A restart is compared with its backups' generation,
-  counted once. The newest generation isn't judged while clean bottles of the one before await their
-  transfer.
+- A generation's total is compared with that of the one before, as it was before its losses. A restart
+  is likewise compared with its backups' generation, counted once, even if that has lost every bottle.
+  If they're of several lines, it's the largest of those counts. Void bottles never count.
+- A generation that has itself lost bottles is compared with its own count before those losses, if
+  that's larger. A founding with no losses is judged by the minimum alone, and its warning has no "from".
+- The newest generation isn't judged while clean bottles of the one before await their transfer.
 - That wait has no limit. `today` lists such a bottle as late, and the drop is reported once it's dealt
   with or the population moves on. In the second case it's a false alarm if the bottle catches up.
 - A bottle that's pooled with newer ones also counts in each generation that it skipped.
 - A generation keeps its date and its row in `history`, whatever it loses. With every bottle lost it
   has 0 flies, which is a severe drop, and stays in `drops` after a restart.
-- A founding has no earlier flies to be compared with, and nor has a restart whose backups' generations
-  all have 0. If it has lost bottles, it's compared with its own count before all of those losses, void
-  bottles aside. Otherwise it's judged by the minimum alone, and its warning has no "from".
 - A bottle that was cleared up doesn't become lost when its transfer, or the restart that retired it,
   is voided. Its flies count until it's put back by `undo-discard` and discarded again.
 - Discarding a bottle again changes nothing. Discards that were recorded before the book marked lost

@@ -93,8 +93,11 @@ was derived before its source's restart can be entered after it, with `found --f
 
 A bottle that's discarded while it's current is *lost*. It's still shown as `discarded`, but no longer
 counts in its generation, unless `undo-discard` puts it back. Discarding a bottle that was transferred
-or retired changes no count. A generation with no earlier flies, such as a founding, is compared with
-its own count before its losses. The warnings have limits:
+or retired changes no count. A generation is compared with the one before as that was before its losses,
+or with its own count before its losses, if it has had any and that's larger. The warnings have limits:
+- One loss can be reported again for the next generation or a restart, if the population hasn't regrown.
+- A lost bottle belongs to its own generation, even if it had fallen behind the rest. So its loss isn't
+  added to that of a transfer from a newer generation (see the open question in NOTES.md).
 - Ending an experiment by discarding its bottles also reads as a drop to 0.
 - A flagged bottle counts until it's discarded.
 
@@ -161,9 +164,9 @@ Proved, for every book:
   - A generation's count leaves out its lost bottles. It includes any older bottle that skipped it on
     the way to a pool. Its date is that of its earliest bottle.
   - The fall is measured from the generation before, or for a restart, from the largest of its backups'
-    generations.
-  - Only if there are no such earlier flies is it measured from the generation's own count before its
-    losses. So growing from 100 flies to 400, and then discarding 300, isn't a drop.
+    generations. Those are counted with their lost bottles.
+  - If the generation has itself lost bottles, and its own count with them is larger, the fall is
+    measured from that.
 - **Transfers that are due.** The day's tasks schedule exactly the current, clean bottles that are
   old enough.
 - **Exit codes.** Once a change to an existing book has been saved without an error, the exit code

@@ -17,8 +17,8 @@ pub data Generation {
   bottles: Size = 0,
   flies: Total = 0,
 
-  // A founding has no earlier flies, and nor has a restart from a generation that has lost every
-  // bottle. For those, this is their own count before their losses, or none if they've had none.
+  // What it's measured against: the generation that it came from, or itself if it has lost bottles
+  // and was larger. Both are counted before their losses. A founding with no losses has none.
   flies_before: Total? = none,
 
   // Some of the previous generation's bottles are still to be transferred, so the count will rise.
@@ -75,29 +75,6 @@ spec fn total_with(book: Book, population: Str, item: Item) -> Int {
   total(book, population, item.line, item.generation, book.items.size)
 }
 
-// The flies in the largest of these items' generations.
-spec fn largest_total(book: Book, population: Str, ids: [Id]) -> Int {
-  require every id in ids { id < book.items.size }
-  claim every id in ids { total_with(book, population, book.items[id]) <= result }
-  claim if ids.is_empty() {
-    result == 0
-  } else {
-    any id in ids { total_with(book, population, book.items[id]) == result }
-  }
-
-  last = ids.last() else return 0
-  max(
-    largest_total(book, population, ids[..ids.size - 1]),
-    total_with(book, population, book.items[last]),
-  )
-}
-
-// The order of a restart's backups never changes the count that it's measured against.
-pub proof fn compares_in_any_order(book: Book, population: Str, ids: [Id], others: [Id]) {
-  require is_permutation(ids, others) and every id in ids { id < book.items.size }
-  claim largest_total(book, population, ids) == largest_total(book, population, others)
-}
-
 // The flies in a generation's lost bottles, among the items before `end`.
 spec fn total_lost(book: Book, population: Str, line: Id, number: Int, end: Int) -> Int {
   claim result >= 0
@@ -109,19 +86,53 @@ spec fn total_lost(book: Book, population: Str, line: Id, number: Int, end: Int)
   total_lost(book, population, line, number, end - 1) + last
 }
 
+// The flies that a generation had before its losses.
+spec fn full_total(book: Book, population: Str, line: Id, number: Int) -> Int {
+  total(book, population, line, number, book.items.size)
+    + total_lost(book, population, line, number, book.items.size)
+}
+
+spec fn full_total_with(book: Book, population: Str, item: Item) -> Int {
+  full_total(book, population, item.line, item.generation)
+}
+
+// The flies in the largest of these items' generations, before their losses.
+spec fn largest_total(book: Book, population: Str, ids: [Id]) -> Int {
+  require every id in ids { id < book.items.size }
+  claim every id in ids { full_total_with(book, population, book.items[id]) <= result }
+  claim if ids.is_empty() {
+    result == 0
+  } else {
+    any id in ids { full_total_with(book, population, book.items[id]) == result }
+  }
+
+  last = ids.last() else return 0
+  max(
+    largest_total(book, population, ids[..ids.size - 1]),
+    full_total_with(book, population, book.items[last]),
+  )
+}
+
+// The order of a restart's backups never changes the count that it's measured against.
+pub proof fn compares_in_any_order(book: Book, population: Str, ids: [Id], others: [Id]) {
+  require is_permutation(ids, others) and every id in ids { id < book.items.size }
+  claim largest_total(book, population, ids) == largest_total(book, population, others)
+}
+
 // The count that this bottle's generation is measured against, or 0 if there's none.
 spec fn total_before(book: Book, population: Str, first: Id) -> Int {
   bottle = book.items.get(first) else return 0
   earlier = total_earlier(book, population, first)
   lost = total_lost(book, population, bottle.line, bottle.generation, book.items.size)
-  if earlier == 0 and lost > 0 { total_with(book, population, bottle) + lost } else { earlier }
+  if lost > 0 { max(earlier, full_total_with(book, population, bottle)) } else { earlier }
 }
 
-// The flies in the largest generation that this bottle's came from, or 0 if there's none.
+// The flies in the largest generation that this bottle's came from, before its losses, or 0 if
+// there's none.
 spec fn total_earlier(book: Book, population: Str, first: Id) -> Int {
   bottle = book.items.get(first) else return 0
   if bottle.kind is :restarted { return largest_total(book, population, bottle.parents) }
-  total(book, population, bottle.line, bottle.generation - 1, book.items.size)
+  full_total(book, population, bottle.line, bottle.generation - 1)
 }
 
 spec fn is_newest(book: Book, population: Str, first: Id) -> Bool {
@@ -221,9 +232,11 @@ spec fn marks_bottles(book: Book, population: Str, is_own: [Bool]) -> Bool {
 
 type Count { bottles: Size = 0, flies: Total = 0, lost_flies: Total = 0 }
 
+fn Count.before_losses(self) -> Total { @flies + @lost_flies }
+
 fn baseline(own: Count, earlier: Total) -> Total? {
-  if earlier > 0 { return earlier }
-  if own.lost_flies > 0 { own.flies + own.lost_flies } else { none }
+  if own.lost_flies > 0 { return max(earlier, own.before_losses()) }
+  if earlier > 0 { earlier } else { none }
 }
 
 // Adds up each generation, under its line and number. A bottle also counts in any that it skipped
@@ -388,12 +401,12 @@ fn earlier_flies(book: Book, counts: Map<(Id, Int), Count>, generation: Generati
   first = book.items[generation.first_bottle]
   if first.kind is :restarted {
     totals = first.parents.map(
-      id => counts.get((book.items[id].line, book.items[id].generation))?.flies else 0
+      id => counts.get((book.items[id].line, book.items[id].generation))?.before_losses() else 0
     )
     return totals.max() else panic("a restart has a backup")
   }
 
-  counts.get((generation.line, generation.number - 1))?.flies else 0
+  counts.get((generation.line, generation.number - 1))?.before_losses() else 0
 }
 
 pub fn is_severe_drop(generation: Generation, care: Care) -> Bool {

@@ -62,5 +62,6 @@ test "the flies that are left decide a drop, whether a transfer or a discard los
   survivors = stock.live_bottles(book, "A").sum(id => book.items[id].flies)
   counts = generations(book, "A").map(generation => Int(generation.flies))
   expect counts == List.filled(counts.size - 1, population_size) + [survivors]
-  expect severe_drops(book, "A").size == if survivors <= population_size / 2 { 1 } else { 0 }
+  peak = max(population_size, fates.sum(fate => 10 * fate.tens_of_flies))
+  expect severe_drops(book, "A").size == if survivors <= peak / 2 { 1 } else { 0 }
 }

@@ -215,9 +215,8 @@ fn Model.generation(self, start: Int, number: Int) -> List<Id> {
   )
 }
 
-// The flies in a generation's bottles that weren't lost, and in the older ones that a pool took
-// past it.
-fn Model.flies_in(self, start: Int, number: Int) -> Int {
+// A generation's bottles, lost or not, and the older ones that a pool took past it.
+fn Model.carriers(self, start: Int, number: Int) -> List<Id> {
   transfers = @ids((_, child) => child.role is :transferred and not child.is_void())
   moved = Set.of(transfers.flat_map(id => @entries[id].parents))
   moved_by_then = Set.of(
@@ -230,10 +229,10 @@ fn Model.flies_in(self, start: Int, number: Int) -> Int {
       and not moved_by_then.has(id)
   )
 
-  (@generation(start, number) + skipping)
-    .filter(id => not @entries[id].is_lost())
-    .sum(id => @entries[id].flies)
+  @generation(start, number) + skipping
 }
+
+fn Model.flies_in(self, ids: [Id]) -> Int { ids.sum(id => @entries[id].flies) }
 
 fn Model.tallies(self, population: Str) -> List<Tally> {
   waiting = @live(population).filter(id => not @is_flagged(id))
@@ -243,28 +242,24 @@ fn Model.tallies(self, population: Str) -> List<Tally> {
     bottles = @generation(entry.start, entry.generation)
     if bottles.first() != id { continue }
 
-    (start_before, number_before) = if entry.role is :restarted {
-      sources = entry.parents.map(backup => (@entries[backup].start, @entries[backup].generation))
-      sources.sorted_by(((start, number)) => -@flies_in(start, number))[0]
-    } else {
-      (entry.start, entry.generation - 1)
+    carriers = @carriers(entry.start, entry.generation)
+    var compared: List<List<Id>> = match entry.role {
+      :transferred => [@carriers(entry.start, entry.generation - 1)]
+      :restarted =>
+        entry.parents.map(backup => @carriers(@entries[backup].start, @entries[backup].generation))
+      else => []
     }
 
-    previous = @generation(start_before, number_before)
-    flies_before = @flies_in(start_before, number_before)
-    has_lost = bottles.any(bottle => @entries[bottle].is_lost())
+    if bottles.any(bottle => @entries[bottle].is_lost()) { compared.push(carriers) }
+    previous = @generation(entry.start, entry.generation - 1)
     is_newest = @generation(entry.start, entry.generation + 1).is_empty()
     tallies.push(Tally {
       population,
       start: entry.start,
       number: entry.generation,
       began: bottles.map(bottle => @entries[bottle].day).min() else panic("it has this bottle"),
-      flies: @flies_in(entry.start, entry.generation),
-      flies_before: if entry.role is :founder or (entry.role is :restarted and flies_before == 0) {
-        if has_lost { bottles.sum(bottle => @entries[bottle].flies) } else { none }
-      } else {
-        flies_before
-      },
+      flies: @flies_in(carriers.filter(bottle => not @entries[bottle].is_lost())),
+      flies_before: compared.map(ids => @flies_in(ids)).max(),
       is_partial: is_newest and previous.any(bottle => waiting.has(bottle)),
     })
   }

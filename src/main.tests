@@ -343,6 +343,7 @@ test "a restart from two lines is compared with the larger, in either order" wit
     (second_line, larger) = each((100, 180), (400, 400))
     _ = output("restart A --from A-5 -n {second_line} --date 2027-02-28")
     _ = output("backup A-9 -n 30")
+    if each(false, true) { _ = output("discard A-9") }
     from = each("--from A-5 --from A-10", "--from A-10 --from A-5")
     expect output("restart A {from} -n 90") == """
       A-11  bottle  gen 1  2027-03-01  90 flies
@@ -595,13 +596,20 @@ test "a generation that loses every bottle keeps its row, with no flies" with sc
   })
 }
 
-test "a restart from a generation that was lost is judged by the minimum alone" with scenarios {
+test "a restart from a generation that was lost is compared with what it had" with scenarios {
   with_book(["found A -n 200 --date 2027-02-20", "backup A-1 -n 200", "discard A-1"], () => {
     loss = "A: severe drop at generation 0 on 2027-02-20, from 200 to 0 flies"
-    _ = output("restart A --from A-2 -n 50")
+    _ = output("restart A --from A-2 -n 101")
     expect output("drops") == loss
-    _ = output("restart A --from A-2 -n 49")
-    expect output("drops") == "{loss}\nA: severe drop at generation 0 on 2027-03-01, to 49 flies"
+    _ = output("restart A --from A-2 -n 100")
+    expect output("drops")
+      == "{loss}\nA: severe drop at generation 0 on 2027-03-01, from 200 to 100 flies"
+  })
+}
+
+test "a founding with no losses is judged by the minimum alone" with scenarios {
+  with_book(["found A -n 50", "found B -n 49"], () => {
+    expect output("drops") == "B: severe drop at generation 0 on 2027-03-01, to 49 flies"
   })
 }
 
@@ -653,15 +661,19 @@ test "a generation isn't judged until all of its bottles are in" with scenarios 
     _ = output("discard A-2 A-3")
     expect output("drops") == """
       A: severe drop at generation 0 on 2027-03-01, from 300 to 100 flies
-      A: severe drop at generation 1 on 2027-03-01, from 100 to 50 flies
+      A: severe drop at generation 1 on 2027-03-01, from 300 to 50 flies
       """
   })
 }
 
-test "bottles that are lost during a transfer are a drop in their own generation" with scenarios {
+test "bottles that are lost during a transfer are a drop in both generations" with scenarios {
   with_book(["found A -n 300", "transfer A-1 -n 100 -n 100 -n 100", "transfer A-2 -n 100"], () => {
-    expect output("discard A-3 A-4")
-      .ends_with("\nA: severe drop at generation 1 on 2027-03-01, from 300 to 100 flies")
+    expect output("discard A-3 A-4") == """
+      A-3  bottle  gen 1  2027-03-01  100 flies  discarded
+      A-4  bottle  gen 1  2027-03-01  100 flies  discarded
+      A: severe drop at generation 1 on 2027-03-01, from 300 to 100 flies
+      A: severe drop at generation 2 on 2027-03-01, from 300 to 100 flies
+      """
   })
 }
 
@@ -675,6 +687,7 @@ test "founders that are lost are compared with their own count before the losses
       A-2  bottle  gen 0  2026-01-01  100 flies  discarded
       A-3  bottle  gen 0  2026-01-01  100 flies  discarded
       A: severe drop at generation 0 on 2026-01-01, from 300 to 100 flies
+      A: severe drop at generation 1 on 2026-01-15, from 300 to 100 flies
       """
     _ = output("undo-discard A-3")
     expect output("drops") == "There have been no severe drops."
@@ -682,18 +695,13 @@ test "founders that are lost are compared with their own count before the losses
   })
 }
 
-test "a restart's losses are compared with its own count only if it has no earlier flies"
-    with scenarios {
-  with_book(["found A -n 150", "backup A-1 -n 200"], () => {
-    is_founder_lost = each(false, true)
-    if is_founder_lost { _ = output("discard A-1") }
+test "a restart's losses are compared with its own count only if that's the larger" with scenarios {
+  (founders, larger) = each((150, 300), (400, 400))
+  with_book(["found A -n {founders}", "backup A-1 -n 200"], () => {
+    if each(false, true) { _ = output("discard A-1") }
     _ = output("restart A --from A-2 -n 100 -n 200")
     expect output("discard A-4").lines().get(1)
-      == if is_founder_lost {
-        "A: severe drop at generation 0 on 2027-03-01, from 300 to 100 flies"
-      } else {
-        none
-      }
+      == "A: severe drop at generation 0 on 2027-03-01, from {larger} to 100 flies"
   })
 }
 
@@ -752,8 +760,8 @@ test "a drop that was waiting for a bottle is reported by whatever ends the wait
     (command, counts) = each(
       ("transfer A-3 -n 100", "from 200 to 3"),
       ("restart A --from A-4 -n 200", "from 200 to 3"),
-      ("discard A-2", "from 100 to 3"),
-      ("discard A-2 A-3", "from 100 to 0"),
+      ("discard A-2", "from 200 to 3"),
+      ("discard A-2 A-3", "from 200 to 0"),
       ("mixup A-2", "from 200 to 3"),
     )
     expect output(command)
