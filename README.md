@@ -167,6 +167,7 @@ Proved, for every book:
     generations. Those are counted with their lost bottles.
   - If the generation has itself lost bottles, and its own count with them is larger, the fall is
     measured from that.
+  - A discard never stops a generation from being a severe drop.
 - **Transfers that are due.** The day's tasks schedule exactly the current, clean bottles that are
   old enough.
 - **Exit codes.** Once a change to an existing book has been saved without an error, the exit code

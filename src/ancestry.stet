@@ -59,3 +59,16 @@ pub proof fn whole_line_is_flagged(book: Book, line: [Id]) {
 
   if line.size > 1 { whole_line_is_flagged(book, line[..line.size - 1]) }
 }
+
+// Descent depends on the items alone, and not on what has been discarded.
+pub proof fn descends_alike(book: Book, other: Book, roots: [Id], id: Id) {
+  require other.items == book.items
+  claim descends(other, roots, id) == descends(book, roots, id)
+  decreases id
+
+  prove every parent in 0..id {
+    descends(other, roots, parent) == descends(book, roots, parent)
+  } by {
+    descends_alike(book, other, roots, parent)
+  }
+}

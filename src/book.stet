@@ -688,11 +688,15 @@ pub fn Book.discard(edit self, id: Id) {
     marks(old self, self, id, :discarded)
   }
 
-  // Throwing a bottle away never hides a severe drop.
+  // Throwing a bottle away never hides a severe drop, in any book whose mix-ups fit in a list.
   claim every population: Name, first: Id {
-    if census.has_dropped(old self, population, first) {
+    if census.has_dropped(old self, population, first)
+        and ancestry.reported(old self) returns _
+        and ancestry.reported(self) returns _ {
       census.has_dropped(self, population, first)
     }
+  } by {
+    census.discards_keep_drop(old self, self, population, first)
   }
 
   if @is_void(id) { fail Refusal.void(@label(id)) }
