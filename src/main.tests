@@ -1162,6 +1162,49 @@ test "a cancelled label is never used, and its parent can be planned again" with
   })
 }
 
+test "planned work can't also be entered by transfer" with scenarios {
+  with_book(["found A -n 200 --date 2027-02-15", "plan"], () => {
+    expect refusal("transfer A-1 -n 80").ends_with("record or cancel A-2")
+    expect record(["A-2,bottle,1,2027-03-01,A-1,80,"]).ends_with("from 200 to 80 flies")
+  })
+}
+
+test "a transfer names its parents' open bottle reservations, whatever their dates" with scenarios {
+  setup = ["found A -n 200 -n 200 -n 200 --date 2026-01-01", "plan --backup --date 2028-01-01"]
+  with_book(setup, () => {
+    transfer = "transfer A-2 A-1 -n 80 --date 2026-01-15"
+    expect refusal(transfer)
+      == "a transfer from those bottles is already planned, so record or cancel A-4, A-5"
+    _ = record(["A-4,bottle,1,2026-01-15,A-1,80,"])
+    expect refusal(transfer).ends_with("record or cancel A-5")
+    _ = record(["A-5,,,,,-,"])
+    expect output(transfer) == "A-10  bottle  gen 1  2026-01-15  80 flies"
+  })
+}
+
+test "a planned transfer stops no other work, and other refusals come first" with scenarios {
+  with_planned_book(() => {
+    expect refusal("transfer A-2 -n 9").ends_with("record or cancel A-7, A-8")
+    for command in ["backup A-1", "sample A-1", "found D --from A-1"] {
+      _ = output("{command} -n 9")
+    }
+
+    _ = output("care A --backup-days {Int.max_value()}")
+    _ = output("discard A-2")
+    for (rest, message) in [
+      ("A-99", "nothing has the label"),
+      ("a-1", "is named twice"),
+      ("A-2", "has been discarded"),
+      ("B-3", "different populations"),
+      ("--date 2027-03-02", "is in the future"),
+      ("--date 2025-12-31", "wasn't made until"),
+      ("--backup 9", "outlast the calendar"),
+    ] {
+      expect refusal("transfer A-1 {rest} -n 9").contains(message)
+    }
+  })
+}
+
 test "a sheet warns only of the drops that are there once all of it is in" with scenarios {
   with_planned_book(() => {
     expect record(["A-7,bottle,1,2026-01-15,A-1 A-2,10,", "A-8,bottle,1,2026-01-15,A-1 A-2,300,"])
