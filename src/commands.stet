@@ -57,6 +57,13 @@ fn changed_care(care: Care, given: CareOptions) -> Care {
 pub fn transfer(edit book: Book, labels: Labels, given: Transfer, today: Date) -> Text {
   claim if succeeds { adds_children(old book, book, labels) }
 
+  // No open row of a sheet is for a transfer from the same bottles, which would count it twice.
+  claim if succeeds {
+    every item in book.items[old book.items.size..] {
+      every parent in item.parents { not reservations.is_planned(book, parent) }
+    }
+  }
+
   first_new = book.items.size
   parents = find_all(book, labels)
   date = work_date(given.date, today)

@@ -392,11 +392,15 @@ fn Model.hold(edit self, population: Str, kind: Str, parents: [Id], day: Int) {
   @holds.push(Hold { label, number: @last_number, population, kind, day, parents: copy parents })
 }
 
+fn Model.is_planned(self, id: Id) -> Bool {
+  @holds.any(hold => hold.kind == "bottle" and hold.parents.has(id))
+}
+
 fn Model.plan(edit self, population: Str, day: Int, pool: Bool, backup: Bool) {
   due = @live(population).filter(
     id => not @is_flagged(id)
       and @entries[id].day + @care[population].transfer_days <= day
-      and not @holds.any(hold => hold.kind == "bottle" and hold.parents.has(id))
+      and not @is_planned(id)
   )
   sources = due.map(id => due.filter(other => pool or other == id))
   for parents in sources { @hold(population, "bottle", parents, day) }
@@ -540,7 +544,7 @@ fn Lab.transfer(edit self, parents: [Id], fresh: Fresh, retained: [Count], when:
     date: @model.typed_date(when),
   }
 
-  is_allowed = @model.can_pool(parents, day)
+  is_allowed = @model.can_pool(parents, day) and not parents.any(id => @model.is_planned(id))
   if @agrees(is_allowed, (edit book, today) => transfer(edit book, labels, given, today)) {
     @model.draw(parents, fresh, :transferred, day)
     @model.draw(parents, retained, :backup(day + @model.backup_days(parents[0])), day)

@@ -31,6 +31,9 @@ fn run(command: Command, path: Path, today: Date) -> Text {
   claim before Book.fulfill(_, _, _, _, _) { command is :record(_) }
   claim before Book.cancel(_, _) { command is :record(_) }
 
+  // No third way to enter a transfer skips the check that it isn't planned.
+  claim before Book.transfer(_, _, _, _) { command is :transfer(_, _) | :record(_) }
+
   claim if options.only_looks(command) { storage.update never called }
 
   match command {

@@ -16,6 +16,13 @@ pub data Reservation {
   is_cancelled: Bool = false,
 }
 
+// The bottle's transfer is waiting to be recorded from a sheet.
+pub spec fn is_planned(book: Book, id: Id) -> Bool {
+  any _, reserved in book.reservations {
+    reserved.kind is :bottle and not reserved.is_cancelled and reserved.parents.has(id)
+  }
+}
+
 // The wanted reservations that are still open, by their numbers.
 pub fn open_where(book: Book, is_wanted: fn(Reservation) -> Bool) -> List<Serial> {
   book.reservations.keys()
