@@ -99,8 +99,11 @@
 - `plan` reserves a fresh bottle for each bottle that's due, unless that's a parent of an open bottle
   reservation. An open backup reservation holds nothing back. Populations go in `status` order, however
   they're named. With nothing open, the sheet is just its header.
-- A reservation is never counted, scheduled or proposed. Its parents can still be transferred,
-  discarded, retired or voided, and it stays open until a sheet records or cancels it.
+- A reservation is never counted, scheduled or proposed. Its parents can still be backed up, founded
+  from, discarded, retired or voided, and it stays open until a sheet records or cancels it.
+- `transfer` is refused from any parent of an open bottle reservation, whatever its planned date. The
+  message lists all such reservations by number. Other refusals come first. An open backup reservation
+  stops nothing, and no reservation stops another row of a sheet.
 - `today` lists the open reservations planned for that date or earlier. A trace lists those with a
   parent that the mix-up reaches, even a void one.
 - A sheet's columns are found by their names, and only `label`, `kind`, `date`, `from` and `flies` are

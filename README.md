@@ -70,8 +70,11 @@ order, by the rules of `transfer` and `backup`, and skips those that the book al
 can be entered in stages. One bad row stops the whole sheet, and the message gives its line.
 
 Until it's recorded, a reservation isn't counted, its parents stay due, and other commands refuse its
-label. So a pool that's only partly entered can warn of a drop, until the rest is in. If you enter
-planned work with `transfer` instead, it gets new labels, and the reserved ones need cancelling.
+label. So a pool that's only partly entered can warn of a drop, until the rest is in.
+
+`transfer` refuses a bottle whose transfer is planned, until you record or cancel those rows. The book
+can't otherwise tell that work was entered twice. A transfer that's typed again, or after its row is
+recorded, counts again if it has the same date, and that can hide a drop.
 
 ## Commands
 
@@ -149,7 +152,7 @@ Proved, for every book:
 - **Reservations.** No item has a label that's still reserved or was cancelled. Only `record` can use
   or cancel a reservation. One that's used becomes an item of the population and kind that it was
   reserved for. A cancellation is final. Every other new label is numbered after all that have been
-  given out.
+  given out. `transfer` never accepts a parent of an open bottle reservation.
 - **Sheets.** Once a sheet is accepted, the book has each filled-in row's kind, date, parents and count
   under that row's label, or its cancellation. If that record had been voided, it stays void. Recording
   the sheet again succeeds and changes nothing. A row's item meets the same rules for sources,

@@ -70,6 +70,13 @@ pub fn transfer(edit book: Book, labels: Labels, given: Transfer, today: Date) -
   known = KnownDrops(book, book.populations_of(parents))
   book.transfer(parents, given.flies, date)
   if not given.backups.is_empty() { book.back_up(parents, given.backups, date, none) }
+
+  // This comes last, since other refusals come first. A command that fails saves nothing.
+  planned = reservations.transfers_from(book, parents)
+  if not planned.is_empty() {
+    fail Refusal.already_planned(reservations.labels(book, planned))
+  }
+
   reports.new_items(book, first_new) + known.new_warnings(book)
 }
 

@@ -981,7 +981,7 @@ test "a reservation is no bottle or backup, and other commands number theirs aft
     }
 
     expect refusal("show B-7") == "nothing has the label B-7"
-    expect output("transfer A-1 -n 200") == "A-11  bottle  gen 1  2027-03-01  200 flies"
+    expect output("transfer B-3 -n 200") == "B-11  bottle  gen 1  2027-03-01  200 flies"
     expect refusal("show A-7").contains("reserved")
   })
 }

@@ -28,6 +28,7 @@ pub type Refusal =
   | reserved(label: Text)
   | cancelled(label: Text)
   | already_recorded(label: Text)
+  | already_planned(labels: Text)
   | other_kind(label: Text, reserved: Use)
   | no_parents(label: Text)
   | in_row(line: Size, Refusal)
@@ -62,6 +63,8 @@ pub fn Refusal.message(self) -> Text {
     :reserved(label) => "{label} is reserved, and hasn't been recorded yet"
     :cancelled(label) => "{label} was cancelled"
     :already_recorded(label) => "{label} has already been recorded"
+    :already_planned(labels) =>
+      "a transfer from those bottles is already planned, so record or cancel {labels}"
     :other_kind(label, reserved) => "{label} is reserved for a {reserved.name}"
     :no_parents(label) => "{label} needs the labels of the bottles that it came from"
 

@@ -30,6 +30,13 @@ pub fn open_where(book: Book, is_wanted: fn(Reservation) -> Bool) -> List<Serial
     .sorted()
 }
 
+// The open bottle reservations that have any of these bottles as a parent.
+pub fn transfers_from(book: Book, bottles: [Id]) -> List<Serial> {
+  claim result.is_empty() == every id in bottles { not is_planned(book, id) }
+
+  open_where(book, each => each.kind is :bottle and each.parents.any(id => bottles.has(id)))
+}
+
 pub fn labels(book: Book, serials: [Serial]) -> Text {
   serials.map(serial => book.reserved_label(serial)).join(", ")
 }

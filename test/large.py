@@ -21,12 +21,12 @@ def label(position):
     return f"{items[position]['population']}-{position + 1}"
 
 
-def run(*arguments):
+def run(*arguments, code=0, says=""):
     start = time.monotonic()
-    output = subprocess.run([os.environ["PROGRAM"], *arguments], check=True, text=True,
-                            stdout=subprocess.PIPE).stdout
+    result = subprocess.run([os.environ["PROGRAM"], *arguments], text=True, capture_output=True)
     print(f"{time.monotonic() - start:5.2f} s  {' '.join(arguments):.80}")
-    return output
+    assert result.returncode == code and says in result.stderr, result.stderr
+    return result.stdout
 
 
 names = [f"P{number}" for number in range(POPULATIONS)]
@@ -93,7 +93,11 @@ assert ": transfer " not in run("today")
 
 # The widest sheet of 500 rows has 500 parents in each.
 run("found", "Wide", *["-n", "200"] * 500, "--date", str(today - datetime.timedelta(days=14)))
-assert record(run("plan", "Wide", "--pool"), 100).endswith("from 100000 to 50000 flies\n")
+sheet = run("plan", "Wide", "--pool")
+rows = [row.split(",") for row in sheet.splitlines()[1:]]
+reserved = ", ".join(row[0] for row in rows)
+run("transfer", *rows[0][4].split(), "-n", "100", code=1, says=f"record or cancel {reserved}\n")
+assert record(sheet, 100).endswith("from 100000 to 50000 flies\n")
 
 # A restart pools 500 backups, and is compared with their generation just once.
 bottle = run("found", "Vials", "-n", "1000").split()[0]
