@@ -895,6 +895,16 @@ test "flagged bottles are never scheduled, and a restart is asked for until it's
 
 const header = "label,kind,gen,date,from,flies,note"
 
+// The sheet of a plan that has to say that just these labels were reserved before it.
+fn replan(command: Str, unchanged: Str) -> Text {
+  result = run_command(command)
+  expect result.exit_code == 0
+  expect result.stderr
+    == "flybook: already reserved, and unchanged: {unchanged}\n"
+      + "If the work differs, correct their date and from on the sheet, or cancel them and plan again.\n"
+  result.stdout.trim_suffix("\n")
+}
+
 // A and B are due on 2026-01-15, apart from B-4, which is flagged. C is due on 2026-01-24.
 fn with_due_book(scene: fn()) {
   setup = [
@@ -933,6 +943,16 @@ test "a plan reserves labels for the clean bottles that are due, once each" with
       B-13,backup,0,2026-01-16,B-5,,
       """
     expect output("plan A --backup") == pooled
+  })
+}
+
+test "a plan says which rows its options didn't change" with scenarios {
+  with_book(["found A -n 200 -n 200 --date 2026-01-01", "plan --date 2026-01-15"], () => {
+    expect replan("plan --pool --backup --date 2026-01-16", unchanged: "A-3, A-4") == """
+      {header}
+      A-3,bottle,1,2026-01-15,A-1,,
+      A-4,bottle,1,2026-01-15,A-2,,
+      """
   })
 }
 
