@@ -956,6 +956,38 @@ test "a plan says which rows its options didn't change" with scenarios {
   })
 }
 
+fn labels_on(printed_sheet: Str) -> List<Text> {
+  printed_sheet.lines()[1..].map(row => "{row.cut(',').0}")
+}
+
+// A plan, after which the first row of its sheet may be cancelled.
+type Planning { names: Choice, date: Choice, options: Choice, cancels: Bool }
+type Choice = Int where 0 <= it <= 3
+
+test "a plan names just the rows that an earlier sheet had" (plans: [Planning; 4]) with scenarios {
+  set_time_limit(120s)
+  with_due_book(() => {
+    var seen = Set<Text>()
+    for plan in plans {
+      names = ["", "A", "B", "C A"][plan.names]
+      date = ["2026-01-15", "2026-01-14", "2026-01-24", "2028-01-01"][plan.date]
+      flags = ["", "--pool", "--backup", "--pool --backup"][plan.options]
+      result = run_command("plan {names} {flags} --date {date}")
+      labels = labels_on(result.stdout)
+      repeated = labels.filter(label => seen.has(label))
+      expect result.exit_code == 0
+      if repeated.is_empty() {
+        expect result.stderr == ""
+      } else {
+        expect result.stderr.contains("already reserved, and unchanged: {repeated.join(", ")}\n")
+      }
+
+      seen.extend(labels)
+      if plan.cancels and labels.first() is some(label) { _ = record(["{label},,,,,-,"]) }
+    }
+  })
+}
+
 test "a plan goes by status order and recorded order, and can be for the future" with scenarios {
   setup = [
     "found B -n 100 -n 100 -n 100 --date 2027-02-01",
