@@ -64,6 +64,10 @@ due bottles. `--backup` adds a backup for each parent, or one for the pool. The 
 populations' open reservations, old and new, so `plan` also reprints one that's lost. `note` says
 `FLAGGED` if a parent is.
 
+`--pool`, `--backup` and `--date` apply only to new rows. `plan` names the others on standard error, as
+in `already reserved, and unchanged: A-3, A-4`. Correct their `date` and `from` on the sheet, or cancel
+them and plan again.
+
 In `flies`, put a count, or `-` to cancel the label for good, or leave it blank for later. Correct
 `date` and `from` if the work went differently. Then run `flybook record day.csv`. It enters the rows in
 order, by the rules of `transfer` and `backup`, and skips those that the book already has, so a sheet

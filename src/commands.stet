@@ -93,10 +93,14 @@ spec fn only_reserves(before: Book, after: Book) -> Bool {
     and every serial, reserved in before.reservations { after.reservations.get(serial) == reserved }
 }
 
+// A sheet, and the labels of its rows that were reserved earlier, if there are any.
+pub data Planned { sheet: Text, unchanged: Text? }
+
 // Reserves labels for the transfers that are due, and returns the sheet of all that are open.
-pub fn plan(edit book: Book, names: [Text], given: Plan, today: Date) -> Text {
+pub fn plan(edit book: Book, names: [Text], given: Plan, today: Date) -> Planned {
   claim only_reserves(old book, book)
 
+  last_issued = book.labels_issued()
   date = given.date else today
   named = names.map(name => find_population(book, name))
   populations = book.populations.keys().filter(name => named.is_empty() or named.has(name))
@@ -112,7 +116,12 @@ pub fn plan(edit book: Book, names: [Text], given: Plan, today: Date) -> Text {
     }
   }
 
-  sheet.write(book, reservations.open_where(book, each => populations.has(each.population)))
+  open = reservations.open_where(book, each => populations.has(each.population))
+  earlier = open.filter(serial => serial <= last_issued)
+  Planned {
+    sheet: sheet.write(book, open),
+    unchanged: if earlier.is_empty() { none } else { reservations.labels(book, earlier) },
+  }
 }
 
 // The fresh bottles and then the backups to make from one population's due bottles.

@@ -566,7 +566,7 @@ fn Lab.back_up(edit self, parents: [Id], fresh: Fresh, lasts: Few?, when: When) 
 fn Lab.plan(edit self, named: [Text], days_ahead: Few?, pool: Bool, backup: Bool) {
   day = @model.day + (days_ahead else 0)
   given = Plan { date: days_ahead.map(_ => date_of(day)), pool, backup }
-  _ = @agrees(true, (edit book, today) => plan(edit book, named, given, today))
+  _ = @agrees(true, (edit book, today) => plan(edit book, named, given, today).sheet)
 
   populations = @model.care.keys().filter(name => named.is_empty() or named.has(name))
   for population in populations { @model.plan(population, day, pool, backup) }

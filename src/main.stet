@@ -47,8 +47,11 @@ fn run(command: Command, path: Path, today: Date) -> Text {
       storage.update(path, (edit book) => commands.transfer(edit book, labels, given, today))
     :backup(labels, given) =>
       storage.update(path, (edit book) => commands.back_up(edit book, labels, given, today))
-    :plan(names, given) =>
-      storage.update(path, (edit book) => commands.plan(edit book, names, given, today))
+    :plan(names, given) => {
+      planned = storage.update(path, (edit book) => commands.plan(edit book, names, given, today))
+      if planned.unchanged is some(labels) { report_unchanged(labels) }
+      planned.sheet
+    }
     :record(file) => {
       rows = sheet.read(io.read(file.path()))
       storage.update(path, (edit book) => commands.record(edit book, rows, today))
@@ -87,6 +90,13 @@ fn run(command: Command, path: Path, today: Date) -> Text {
     :today(day) => daily_reports.today(storage.load(path), day.date else today)
     :labels(day) => reports.labels(storage.load(path), day.date else today)
   }
+}
+
+fn report_unchanged(labels: Str) {
+  io.print_error(
+    "flybook: already reserved, and unchanged: {labels}\n"
+      + "If the work differs, correct their date and from on the sheet, or cancel them and plan again."
+  )
 }
 
 fn local_date() -> Date { zone.local(system.time_zone()).to_local(Clock.now()).date }

@@ -920,7 +920,7 @@ fn with_due_book(scene: fn()) {
 fn with_planned_book(scene: fn()) {
   with_due_book(() => {
     _ = output("plan a --pool --backup --date 2026-01-15")
-    _ = output("plan --backup --date 2026-01-16")
+    _ = replan("plan --backup --date 2026-01-16", unchanged: "A-7, A-8, A-9")
     scene()
   })
 }
@@ -935,14 +935,14 @@ test "a plan reserves labels for the clean bottles that are due, once each" with
       A-9,backup,0,2026-01-15,A-1 A-2,,
       """
     expect output("plan a --pool --backup --date 2026-01-15") == pooled
-    expect output("plan --backup --date 2026-01-16") == """
+    expect replan("plan --backup --date 2026-01-16", unchanged: "A-7, A-8, A-9") == """
       {pooled}
       B-10,bottle,1,2026-01-16,B-3,,
       B-11,bottle,1,2026-01-16,B-5,,
       B-12,backup,0,2026-01-16,B-3,,
       B-13,backup,0,2026-01-16,B-5,,
       """
-    expect output("plan A --backup") == pooled
+    expect replan("plan A --backup", unchanged: "A-7, A-8, A-9") == pooled
   })
 }
 
@@ -1065,7 +1065,8 @@ test "a mix-up reaches reservations, in its trace and on their sheet" with scena
         B: there's no clean, unexpired backup to restart from. Still clean: B-3
       """
     expect not output("trace 1").contains("reservations")
-    expect output("plan B") == """
+    unchanged = "B-10, B-11, B-12, B-13"
+    expect replan("plan B", unchanged) == """
       {header}
       B-10,bottle,1,2026-01-16,B-3,,
       B-11,bottle,1,2026-01-16,B-5,,FLAGGED
@@ -1073,7 +1074,7 @@ test "a mix-up reaches reservations, in its trace and on their sheet" with scena
       B-13,backup,0,2026-01-16,B-5,,FLAGGED
       """
     _ = output("withdraw 2")
-    expect not output("plan B").contains("FLAGGED")
+    expect not replan("plan B", unchanged).contains("FLAGGED")
   })
 }
 
@@ -1205,7 +1206,7 @@ test "a cancelled label is never used, and its parent can be planned again" with
     write_sheet(["B-10,bottle,1,2026-01-16,B-3,90,"])
     expect refusal("record sheet.csv") == "line 2: B-10 was cancelled"
     expect refusal("transfer B-10 -n 9") == "B-10 was cancelled"
-    expect output("plan B") == """
+    expect replan("plan B", unchanged: "B-11, B-12") == """
       {header}
       B-11,bottle,1,2026-01-16,B-5,,
       B-12,backup,0,2026-01-16,B-3,,

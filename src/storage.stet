@@ -25,8 +25,8 @@ pub fn load(path: Path) -> Book {
 
 // Applies a change and saves it, while other runs wait. Returns the change's report only once the
 // book is saved, so that nobody sees a label that could be given out again.
-pub fn update<E>(path: Path, change: readonly fn(edit Book) -> Text fails E) -> Text {
-  var report: Text? = none
+pub fn update<T, E>(path: Path, change: readonly fn(edit Book) -> T fails E) -> T {
+  var report: T? = none
   io.update(path, contents => {
     var book = decode(contents else fail StorageError.no_book)
     report = apply(edit book, change)
@@ -39,7 +39,7 @@ pub fn update<E>(path: Path, change: readonly fn(edit Book) -> Text fails E) -> 
   report else panic("a book is saved only after its change")
 }
 
-fn apply<E>(edit book: Book, change: readonly fn(edit Book) -> Text fails E) -> Text {
+fn apply<T, E>(edit book: Book, change: readonly fn(edit Book) -> T fails E) -> T {
   // No command swaps the book for one that has lost a label, which would be given out again.
   claim if succeeds { keeps_items(old book, book) }
   claim if succeeds { keeps_reservations(old book, book) }

@@ -83,7 +83,7 @@ def record(sheet, flies):
 due = POPULATIONS - 3
 assert record(run("plan", "--backup"), "-").count("P") == due * 2 * BOTTLES
 run("plan", *names[3:30], "--pool", "--backup")
-sheet = run("plan", "--backup")
+sheet = run("plan", "--backup", says="already reserved, and unchanged: P3-")
 rows = sheet.splitlines()[1:]
 assert len(rows) == 27 * (BOTTLES + 1) + 30 * 2 * BOTTLES
 assert ([line.split()[0] for line in record(sheet, 200).splitlines()]
@@ -96,6 +96,7 @@ run("found", "Wide", *["-n", "200"] * 500, "--date", str(today - datetime.timede
 sheet = run("plan", "Wide", "--pool")
 rows = [row.split(",") for row in sheet.splitlines()[1:]]
 reserved = ", ".join(row[0] for row in rows)
+assert run("plan", "Wide", says=f"unchanged: {reserved}\n") == sheet
 run("transfer", *rows[0][4].split(), "-n", "100", code=1, says=f"record or cancel {reserved}\n")
 assert record(sheet, 100).endswith("from 100000 to 50000 flies\n")
 
