@@ -1176,6 +1176,19 @@ test "a sheet that can't be read exits with 2, and records nothing" with scenari
   })
 }
 
+test "ditto marks make a sheet unreadable" with scenarios {
+  with_book(["found A -n 200 -n 200 --date 2026-01-01", "plan --date 2026-01-15"], () => {
+    saved = read_file("flybook.json")
+    write_sheet([`A-3,bottle,1,2026-01-15,A-1,180,"`, `A-4,bottle,1,2026-01-15,A-2,170,"`])
+    expect run_command("record sheet.csv") == CommandResult {
+      exit_code: 2,
+      stderr: "flybook: line 2: a quote isn't closed on this line, and a cell has to fit on one\n",
+    }
+
+    expect read_file("flybook.json") == saved
+  })
+}
+
 test "a recorded row can be repeated or left blank, but not changed" with scenarios {
   with_planned_book(() => {
     _ = record(["A-7,bottle,1,2026-01-15,A-1 A-2,300,"])

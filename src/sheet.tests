@@ -39,6 +39,15 @@ test "an unreadable row is named by its line" {
   expect read("{header}A-8,,,,,-,\nA-7,bottle,1,{rest}") fails Unreadable { line: 3, .. }
 }
 
+test "a cell of several lines is unreadable anywhere, and is named by its row's first line" {
+  note = "\"two{each("\n", "\r\n", "\r")}{each("lines", "")}\"{each("", " and more")}"
+  expect read(
+    "{header}\nA-7,bottle,1,2026-01-16,A-1,{each("200", "-", "")},{note}\n"
+  ) fails Unreadable { line: 3, .. }
+  expect read(header.replace("note", note)) fails Unreadable { line: 1, .. }
+  expect read("\n" + header.replace("note", note)) fails Unreadable { line: 2, .. }
+}
+
 test "a sheet needs its header" {
   text = each(
     "",
