@@ -57,3 +57,50 @@ test "a sheet needs its header" {
   )
   expect read(text) fails Unreadable { line: 1, .. }
 }
+
+table Scribble | text: Str {
+  nothing      | ""
+  ditto        | `"`
+  doubled      | `""`
+  quoted       | `"mold, ""few"""`
+  opened       | `"mold`
+  closed       | `few"`
+}
+
+// A good row, with something typed over one of its cells.
+type Typed { column: Column, scribble: Scribble, is_filled: Bool, ends_in_crlf: Bool }
+type Column = Int where 0 <= it <= 6
+
+fn Typed.line(self) -> Text {
+  var cells: List<Text> = [
+    "A-7",
+    "bottle",
+    "1",
+    "2026-01-16",
+    "A-1",
+    if @is_filled { "200" } else { "" },
+    "",
+  ]
+  cells[@column] = @scribble.text
+  cells.join(",") + if @ends_in_crlf { "\r\n" } else { "\n" }
+}
+
+test "each line of a sheet is read just as it would be alone" (typed: List<Typed>) {
+  // People copy what's in the row above.
+  copies = each(1, 2)
+  lines = typed.flat_map(row => List.filled(copies, row.line()))
+  text = header + lines.join("")
+  var expected = List<Row>()
+  for at, line in lines {
+    alone = read(header + line) catch problem {
+      expect read(text) fails Unreadable { line: named, reason }
+        and named == at + 2
+        and reason == problem.reason
+      return
+    }
+
+    expected.append(alone.map(row => Row { ..row, line: at + 2 }))
+  }
+
+  expect read(text) == expected
+}
