@@ -32,6 +32,7 @@
 15. A loss that would warn in one transfer also warns when it's split between discards and that
     transfer, in either order. For a pool of several generations, see the open question.
 16. Discarding a bottle never takes a generation out of `drops`.
+17. When `record` succeeds, no line of the sheet was read as part of another row.
 
 ## Other rules
 - A label is the population's name and a serial number that runs through the whole book. Bottles,
@@ -112,7 +113,9 @@
   is read.
 - A row repeats a record even with its parents in another order. A label that's recorded or cancelled
   by one row is refused in a later row of the same sheet.
-- A row with a blank count is skipped, whatever its label and its other cells hold.
+- A cell that runs over more than one line makes the sheet unreadable, even in the header or in a row
+  with a blank count. A lone carriage return in a cell also counts as a line break.
+- Otherwise a row with a blank count is skipped, whatever its label and its other cells hold.
 - A row that repeats a record that has since been voided is skipped silently, and the record stays void.
 - The whole sheet is read before any row is judged, so an unreadable row is named before a refused
   one. A count of 0 is unreadable, as on the command line. A row is named by the line that it starts on.

@@ -72,6 +72,8 @@ In `flies`, put a count, or `-` to cancel the label for good, or leave it blank 
 `date` and `from` if the work went differently. Then run `flybook record day.csv`. It enters the rows in
 order, by the rules of `transfer` and `backup`, and skips those that the book already has, so a sheet
 can be entered in stages. One bad row stops the whole sheet, and the message gives its line.
+A note must fit on one line, as must every other cell. A bare `"` opens a quote, so it can't be used as a
+ditto mark.
 
 Until it's recorded, a reservation isn't counted, its parents stay due, and other commands refuse its
 label. So a pool that's only partly entered can warn of a drop, until the rest is in.

@@ -38,9 +38,27 @@ pub fn write(book: Book, serials: [Serial]) -> Text {
 // Returns the rows whose count isn't blank.
 pub fn read(contents: [u8]) -> List<Row> {
   // A spreadsheet may save a note in another encoding. The cells that matter are all ASCII.
-  read_rows(contents.utf8_lossy()) catch csv.ParseError(e) {
-    fail Unreadable { line: e.line, reason: "{e.kind.message()}" }
+  read_rows(up_to_unclosed_quote(contents).utf8_lossy()) catch csv.ParseError(e) {
+    reason: Text = if e.kind is :unclosed_quote {
+      "a quote isn't closed on this line, and a cell has to fit on one"
+    } else {
+      "{e.kind.message()}"
+    }
+
+    fail Unreadable { line: e.line, reason }
   }
+}
+
+// CSV lets a quoted cell take in the lines below it. So the sheet is cut off where a line ends
+// inside quotes, and the reader then fails on that line, unless an earlier one is unreadable.
+fn up_to_unclosed_quote(contents: [u8]) -> [u8] {
+  var is_quoted = false
+  for at, byte in contents {
+    if byte == '"' { is_quoted = not is_quoted }
+    if is_quoted and byte is '\n' | '\r' { return contents[..at] }
+  }
+
+  contents
 }
 
 fn read_rows(text: Str) -> List<Row> {

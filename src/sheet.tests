@@ -23,7 +23,7 @@ test "a note needn't be UTF-8" {
 }
 
 test "a blank row is skipped whatever it holds, and every line is counted" {
-  text = "{header}?,?,?,?,?, ,\"two\nlines\"\n\n,,,,,,\nA-7,bottle,1,2026-01-16,A-1 A-2,200,\nA-8,,,,,-,\n"
+  text = "{header}?,?,?,?,?, ,\"mold, few\"\n\n\n,,,,,,\nA-7,bottle,1,2026-01-16,A-1 A-2,200,\nA-8,,,,,-,\n"
   expect read(text) == [pooled_row(6), Row { line: 7, label: "A-8", outcome: :cancelled }]
   expect read(header).is_empty()
 }
