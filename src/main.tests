@@ -215,6 +215,23 @@ test "withdrawing a mix-up leaves the others in force" with scenarios {
   })
 }
 
+test "a mix-up names a label once, even if an older book has it twice" with scenarios {
+  with_book(["found A -n 200 -n 200 --date 2026-01-01"], () => {
+    _ = output("mixup A-2")
+    saved = read_file("flybook.json") else panic("the book was saved")
+    write_file("flybook.json", saved.replace(`"compromised":[1]`, `"compromised":[1,0,1]`))
+    expect output("trace 1") == """
+      Mix-up 1 in A-2, A-1, reported 2027-03-01
+      Affected bottles:
+        A-1  bottle  gen 0  2026-01-01  200 flies  FLAGGED
+        A-2  bottle  gen 0  2026-01-01  200 flies  FLAGGED
+      What to do:
+        A: there's no clean, unexpired backup to restart from
+      """
+    expect output("mixup A-1 a-1").starts_with("Mix-up 2 in A-1, reported")
+  })
+}
+
 test "a restart resumes at the backup's generation, and retires the old bottles" with scenarios {
   with_pooled_book(() => {
     _ = output("mixup A-1")
