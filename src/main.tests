@@ -232,6 +232,24 @@ test "a mix-up names a label once, even if an older book has it twice" with scen
   })
 }
 
+type Choice = Int where 0 <= it <= 3
+
+test "wherever a mix-up is shown, its labels are in the order first typed" (
+  typed: [(Choice, Bool); 5],
+) with scenarios {
+  with_book(["found A -n 90 -n 90 -n 90 -n 90"], () => {
+    var mixup = "mixup", distinct = List<Text>()
+    for (bottle, is_lower) in typed {
+      mixup.add(" {if is_lower { "a" } else { "A" }}-{bottle + 1}")
+      distinct.push_unique("A-{bottle + 1}")
+    }
+
+    for command in [mixup[..], "mixups", "trace 1", "withdraw 1", "mixups"] {
+      expect output(command).starts_with("Mix-up 1 in {distinct.join(", ")}, reported")
+    }
+  })
+}
+
 test "a restart resumes at the backup's generation, and retires the old bottles" with scenarios {
   with_pooled_book(() => {
     _ = output("mixup A-1")
@@ -979,7 +997,6 @@ fn labels_on(printed_sheet: Str) -> List<Text> {
 
 // A plan, after which the first row of its sheet may be cancelled.
 type Planning { names: Choice, date: Choice, options: Choice, cancels: Bool }
-type Choice = Int where 0 <= it <= 3
 
 test "a plan names just the rows that an earlier sheet had" (plans: [Planning; 4]) with scenarios {
   set_time_limit(120s)
