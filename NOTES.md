@@ -53,6 +53,7 @@
 - A count of 0 flies is refused. To record that a population died out, discard its bottles.
 - Work can't be dated in the future, or before its source was made. Dates are in the local time zone.
 - A mix-up flags all that ever came from the bottle, even what left it before the mix-up happened.
+- Wherever a mix-up is shown, it names each label once, in the order first typed, in old books too.
 - A flagged bottle is never scheduled, but work on it can still be recorded, and is flagged too.
 - A backup can be used on its expiry date. A restart with `--date` is judged by that date's expiry
   and by today's flags. A backup stays usable after a restart, until it's discarded.

@@ -59,7 +59,8 @@ pub fn proposal(book: Book, population: Str, today: Date) -> Text {
 
 fn heading(book: Book, at: Size) -> Text {
   mixup = book.mixups[at]
-  var line = "Mix-up {at + 1} in {book.labels(mixup.compromised)}, reported {mixup.reported}"
+  labels = book.labels(Set.of(mixup.compromised).keys())
+  var line = "Mix-up {at + 1} in {labels}, reported {mixup.reported}"
   if mixup.is_withdrawn { line.add(" and withdrawn") }
   if not mixup.note.is_empty() { line.add(": {printf.replace_control_chars(mixup.note)}") }
   line + "\n"
