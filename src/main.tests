@@ -44,6 +44,23 @@ test "founding a population labels its bottles" with scenarios {
   })
 }
 
+test "a founding can't be dated before 1900" with scenarios {
+  with_book(["found A -n 100 --date 1900-01-01"], () => {
+    date = each("0027-01-08", "1899-12-31")
+    expect refusal("found B {each("", "--from A-1")} -n 100 --date {date}")
+      == "{date} is before 1900, which is too early for a founding"
+  })
+}
+
+test "an older book with a founding before 1900 still opens" with scenarios {
+  with_book(["found A -n 100"], () => {
+    saved = read_file("flybook.json") else panic("the book was saved")
+    write_file("flybook.json", saved.replace("2027-03-01", "0027-01-08"))
+    expect output("show A-1") == "A-1  bottle  gen 0  0027-01-08  100 flies"
+    expect output("transfer A-1 -n 100") == "A-2  bottle  gen 1  2027-03-01  100 flies"
+  })
+}
+
 test "today is the date in the lab's time zone" with scenarios {
   with_book([], () => {
     expect output("TZ=HST10 found A -n 9").contains("2027-02-28")
