@@ -122,6 +122,11 @@ pub type Book {
     every id in (old @items.size)..@items.size { @serial(id) > (old self).labels_issued() }
   }
 
+  // No work is ever dated before 1900, unless an older version had already let such a date in.
+  claim every pub method {
+    if has_likely_dates(old self) { has_likely_dates(self) }
+  }
+
   // Only a withdrawal can take a mix-up out of force.
   claim every method except [withdraw] { keeps_mixups(old self, self) }
 
@@ -183,6 +188,10 @@ spec fn is_as_reserved(item: Item, serial: Serial, reserved: Reservation) -> Boo
     :bottle => item.kind is :transferred
     :backup => item.kind is :backup(_)
   }
+}
+
+spec fn has_likely_dates(book: Book) -> Bool {
+  every item in book.items { item.made.year >= 1900 }
 }
 
 spec fn keeps_mixups(before: Book, after: Book) -> Bool {
