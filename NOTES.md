@@ -52,6 +52,7 @@
   retired it. That's the first one recorded after the bottle that isn't wholly void.
 - A count of 0 flies is refused. To record that a population died out, discard its bottles.
 - Work can't be dated in the future, or before its source was made. Dates are in the local time zone.
+- A founding can't be dated before 1900. An old book with such a date still opens.
 - A mix-up flags all that ever came from the bottle, even what left it before the mix-up happened.
 - Wherever a mix-up is shown, it names each label once, in the order first typed, in old books too.
 - A flagged bottle is never scheduled, but work on it can still be recorded, and is flagged too.

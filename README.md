@@ -138,9 +138,10 @@ Proved, for every book:
   its ancestors, through any pool. `mixup` reports just the items whose labels were typed. Only
   `withdraw` takes a report back, and just the one whose number was typed.
 - **Recording.** The book accepts a founding, transfer, backup or sample exactly when its name,
-  sources and expiry meet the rules in NOTES.md. Each new item has the right kind, date, flies,
-  population and expiry, and its parents are just those whose labels were typed. A transfer is one
-  generation above its highest parent. A backup or a sample keeps that parent's generation.
+  sources and expiry meet the rules in NOTES.md, and it isn't a founding dated before 1900. Each new
+  item has the right kind, date, flies, population and expiry, and its parents are just those whose
+  labels were typed. A transfer is one generation above its highest parent. A backup or a sample keeps
+  that parent's generation. No item is dated before 1900, unless the book already had one that was.
 - **Restarts.**
   - The book accepts one exactly when its backups are all usable on its date, named once and of one
     generation, and the population has no bottle dated later, void ones aside.

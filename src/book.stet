@@ -9,6 +9,9 @@ import ./refusal { Refusal }
 import ./reservations { Reservation, Use }
 import ./stock
 
+// An earlier founding is a slip, such as 0027 for 2027.
+pub const earliest_year = 1900
+
 pub type Flies = Int where it >= 1
 pub type Days = Int where it >= 1
 pub type Percent = Int where 1 <= it <= 100
@@ -368,7 +371,9 @@ spec fn sets_care(before: Book, after: Book, population: Name, care: Care) -> Bo
 pub fn Book.found(edit self, name: Name, care: Care, parents: [Id], counts: Counts, date: Date) {
   proved require @has_all(parents)
   claim succeeds
-    == (is_free(old self, name) and stock.can_draw_all(old self, parents, date, :founding))
+    == (date.year >= 1900
+      and is_free(old self, name)
+      and stock.can_draw_all(old self, parents, date, :founding))
   claim if fails { identical(self, old self) } else { sets_care(old self, self, name, care) }
   claim if succeeds {
     adds(
@@ -384,6 +389,7 @@ pub fn Book.found(edit self, name: Name, care: Care, parents: [Id], counts: Coun
     )
   }
 
+  if date.year < earliest_year { fail Refusal.too_early(date) }
   if @find_population(name) is some(taken) and (taken != name or @has_records(taken)) {
     fail Refusal.name_taken(taken)
   }

@@ -1,11 +1,13 @@
 // The reasons why the book turns a command down. Nothing is recorded when it does.
 import time { Date }
 import ./backups { Objection }
+import ./book { earliest_year }
 import ./reservations { Use }
 
 pub type Refusal =
   | name_taken(name: Text)
   | in_the_future(Date)
+  | too_early(Date)
   | unknown_label(label: Text)
   | named_twice(label: Text)
   | not_made_yet(label: Text, made: Date)
@@ -37,6 +39,7 @@ pub fn Refusal.message(self) -> Text {
   match self {
     :name_taken(name) => "there's already a population called {name}"
     :in_the_future(date) => "{date} is in the future, and only finished work is recorded"
+    :too_early(date) => "{date} is before {earliest_year}, which is too early for a founding"
     :unknown_label(label) => "nothing has the label {label}"
     :named_twice(label) => "{label} is named twice"
     :not_made_yet(label, made) => "{label} wasn't made until {made}"
