@@ -655,6 +655,8 @@ pub fn Book.restart(edit self, population: Str, parents: Sources, counts: Counts
 
   // The newest bottle decides which line is current.
   prove stock.is_bottle_of(self, population, @items.size - 1)
+
+  // So it's the new line, and no other.
   prove every line: Id {
     if stock.is_current_line(self, population, line) { line == old @items.size }
   }

@@ -492,6 +492,7 @@ pub proof fn discards_keep_drop(before: Book, after: Book, population: Str, firs
   require ancestry.reported(before) returns _ and ancestry.reported(after) returns _
   claim has_dropped(after, population, first)
 
+  // Counts from before the losses stay as they were.
   bottle = before.items[first]
   discards_become_losses(
     before, after, population, bottle.line, bottle.generation, before.items.size,
@@ -504,6 +505,8 @@ pub proof fn discards_keep_drop(before: Book, after: Book, population: Str, firs
 
   prove total_earlier(after, population, first) == total_earlier(before, population, first)
   prove total_before(after, population, first) >= total_before(before, population, first)
+
+  // No bottle begins to await its transfer.
   prove every id: Id {
     is_first(after, population, id) == is_first(before, population, id)
   }
@@ -533,6 +536,8 @@ pub proof fn discards_keep_drop(before: Book, after: Book, population: Str, firs
   }
 
   prove is_newest(after, population, first) == is_newest(before, population, first)
+
+  // Nor does the count at which the fall becomes severe go down.
   percent = before.populations[population].drop_percent
   prove (100 - percent) * total_before(after, population, first)
     >= (100 - percent) * total_before(before, population, first)
