@@ -181,18 +181,22 @@ Proved, for every book:
 - **Transfers that are due.** The day's tasks schedule exactly the current, clean bottles that are
   old enough.
 - **Exit codes.** Once a change to an existing book has been saved without an error, the exit code
-  is 0 or 3.
+  is 0 or 3, unless a signal such as Ctrl-C stops the command.
 
 The proofs stop at those answers, and at the book in memory. They don't rule out a crash. These are
 only tested:
 - Reading the command line and today's date, and refusing a date in the future.
 - That a command passes counts, dates, what to discard and its other options to the book unchanged,
   and doesn't itself refuse good work.
-- Reading a sheet's CSV, which reservations `plan` makes, and which row stops a sheet. Also that a
-  blank row stays reserved, that a refused sheet saves nothing, and that a whole sheet is accepted and
-  counted just as the same work would be by `transfer` and `backup`.
-- All that's printed. That includes a trace's lists of what's affected, which drops each command warns
-  of, and the counts and date in a warning.
+- Reading a sheet's CSV, and that no line of it is read as part of another row.
+- Which reservations `plan` makes, and which row stops a sheet. Also that a blank row stays reserved,
+  that a refused sheet or transfer saves nothing, and that a whole sheet is accepted and counted just
+  as the same work would be by `transfer` and `backup`, had it not been planned.
+- All that's printed. That includes a mix-up's labels, a trace's lists of what's affected, which drops
+  each command warns of, the counts and date in a warning, and which reservations `plan` or a refused
+  `transfer` names.
+- That a loss which would warn in one transfer from a single generation also warns when it's split
+  between discards and that transfer, in either order.
 - That splitting and pooling bottles doesn't change a population's counts, once all have caught up.
 - That a founding that's entered after later transfers and restarts is judged as on its own day.
 - The day's other tasks, a trace's advice, a tie between backups, and which backup or bottle a refused
