@@ -873,7 +873,12 @@ test "a loss that would warn in one transfer also warns when it's split with dis
           printed.add(split.printed)
         }
 
+        // Without a flagged parent the fresh bottles are clean, so a newer generation waits for
+        // them.
+        waiting = split.model.tallies(picked.population)
+          .filter(tally => tally.is_partial and tally.number == picked.generation + 2)
         due = generations_in(whole.printed)
+          .difference(generations_in(waiting.map(tally => tally.warning()).join("\n")))
         expect generations_in(printed).has_all(due)
         expect generations_in(population_reports.drops(split.book)).has_all(due)
       }

@@ -821,6 +821,23 @@ test "a drop that was waiting for a bottle is reported by whatever ends the wait
   })
 }
 
+test "a newer generation waits for a late transfer's bottle, unless a flagged one went into it"
+    with scenarios {
+  setup = ["found A -n 100 -n 100 -n 100", "transfer A-3 -n 10", "transfer A-4 -n 10", "mixup A-1"]
+  with_book(setup, () => {
+    loss = "A: severe drop at generation 1 on 2027-03-01, from 300 to 20 flies"
+    if each(true, false) {
+      expect output("transfer A-1 A-2 -n 10")
+        .ends_with("{loss}\nA: severe drop at generation 2 on 2027-03-01, from 20 to 10 flies")
+    } else {
+      _ = output("discard A-1")
+      expect output("transfer A-2 -n 10").ends_with(loss)
+      expect output("transfer A-6 -n 1")
+        .ends_with("generation 2 on 2027-03-01, from 20 to 11 flies")
+    }
+  })
+}
+
 test "a mix-up can bring a drop to light in a derived population" with scenarios {
   with_book(["found A -n 100", "found B --from A-1 -n 100 -n 100", "transfer B-2 -n 3"], () => {
     expect output("mixup A-1")
