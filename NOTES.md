@@ -1,38 +1,25 @@
 # Notes
 
-## Open questions about the spec
-- **Should a bottle that fell behind, and was then lost, count in the generations that it missed?**
-  Found five bottles of 100, and transfer three as 300 flies. Pooling that bottle with the other two as
-  160 warns `from 500 to 160`. Discarding those two, and transferring it as 160, reads as 500, 300 and
-  160, and neither step is severe. So here a split loss doesn't warn, though the owner asked that it
-  always should. The book doesn't date a discard, so it can't tell this from two smaller losses, a
-  generation apart. For now, a lost bottle belongs to its own generation alone.
-
 ## Rules that must always hold
-1. Everything that came from a compromised bottle is flagged, even through pooling, and nothing
-   else is.
-2. A population restarts only from its own backups, each of which is clean and hasn't expired.
-3. A restart resumes at the generation number of each backup that it uses.
-4. If a population has such a backup, the best one is proposed.
-5. No label is ever given out twice.
+1. Everything that came from a compromised bottle is flagged, and nothing else is. That holds through
+   any pool, whether of bottles or of a restart's backups, and however late the mix-up is reported.
+2. A population restarts only from its own clean, unexpired backups, and resumes at the generation of
+   each of them. The order in which they're typed never changes whether the restart is accepted, or
+   what it warns of.
+3. A restart never retires a bottle that was made after it.
+4. If a population has a usable backup, the best one is proposed. That's never one below the minimum
+   while a usable one has enough flies.
+5. No label is ever given out twice. A reserved one goes to nothing but its own row, even after a
+   cancellation or when two people plan at once.
 6. What has been recorded is never lost or rewritten, by a crash, a refused command or two
    technicians working at once.
-7. A severe drop never goes unreported once its generation's transfers are done, whether the flies
-   were lost in a transfer or with a discarded bottle.
-8. A backup below the minimum is never proposed while a usable one has enough flies.
-9. A restart never retires a bottle that was made after it.
-10. A reserved label never goes to anything but its own row, even after a cancellation or when two
-    people plan at once.
-11. A sheet is recorded whole or not at all, and recording it again changes nothing.
-12. A sheet gives the same ancestry, flags, generations and counts as the same work entered by
-    `transfer` and `backup`.
-13. A later mix-up that reaches any one of a restart's backups flags every bottle of that restart.
-14. The order in which backups are typed never changes whether a restart is accepted, or what it
-    warns of.
-15. A loss that would warn in one transfer also warns when it's split between discards and that
-    transfer, in either order. For a pool of several generations, see the open question.
-16. Discarding a bottle never takes a generation out of `drops`.
-17. When `record` succeeds, no line of the sheet was read as part of another row.
+7. A severe drop never goes unreported once its generation's transfers are done, and no discard takes
+   it out of `drops`. The flies may have been lost in a transfer or with discarded bottles. If the
+   parents are of one generation, the loss may also be split between the two, in either order.
+8. A sheet is recorded whole or not at all, with no line read as part of another row, and recording it
+   again changes nothing.
+9. A sheet gives the same ancestry, flags, generations and counts as the same work entered by
+   `transfer` and `backup`.
 
 ## Other rules
 - A label is the population's name and a serial number that runs through the whole book. Bottles,

@@ -106,7 +106,8 @@ or retired changes no count. A generation is compared with the one before as tha
 or with its own count before its losses, if it has had any and that's larger. The warnings have limits:
 - One loss can be reported again for the next generation or a restart, if the population hasn't regrown.
 - A lost bottle belongs to its own generation, even if it had fallen behind the rest. So its loss isn't
-  added to that of a transfer from a newer generation (see the open question in NOTES.md).
+  added to that of a transfer from a newer generation, and a loss that's split between discards and a
+  transfer is sure to warn only if the parents are of one generation.
 - Ending an experiment by discarding its bottles also reads as a drop to 0.
 - A flagged bottle counts until it's discarded.
 
