@@ -1,4 +1,12 @@
 // Counts each generation of a population, and finds the severe drops.
+//
+// A generation has five counts of flies, and each goes by one word:
+// - lost: those in its lost bottles.
+// - remaining: all the others. This is the count that's shown and judged.
+// - original: the lost and the remaining together.
+// - source: the original count of the generation that it came from.
+// - baseline: the count that a fall is measured from. That's the source count, or its own original
+//   count if it has lost bottles and that's larger.
 import time { Date }
 import ./ancestry
 import ./book { Book, Care, Item }
@@ -15,11 +23,10 @@ pub data Generation {
   first_bottle: Id,
   began: Date,
   bottles: Size = 0,
-  flies: Total = 0,
+  remaining: Total = 0,
 
-  // What it's measured against: the generation that it came from, or itself if it has lost bottles
-  // and was larger. Both are counted before their losses. A founding with no losses has none.
-  flies_before: Total? = none,
+  // A founding with no losses has none.
+  baseline: Total? = none,
 
   // Some of the previous generation's bottles are still to be transferred, so the count will rise.
   is_partial: Bool = false,
@@ -57,8 +64,8 @@ spec fn counts_in(book: Book, population: Str, line: Id, number: Int, id: Int) -
     and (book.items[id].generation == number or skips(book, id, number))
 }
 
-// The flies in a generation's bottles, among the items before `end`.
-spec fn total(book: Book, population: Str, line: Id, number: Int, end: Int) -> Int {
+// The flies in a generation's bottles that aren't lost, among the first `end` items.
+spec fn remaining_total(book: Book, population: Str, line: Id, number: Int, end: Int) -> Int {
   claim result >= 0
 
   if end <= 0 { return 0 }
@@ -68,71 +75,78 @@ spec fn total(book: Book, population: Str, line: Id, number: Int, end: Int) -> I
     0
   }
 
-  total(book, population, line, number, end - 1) + last
+  remaining_total(book, population, line, number, end - 1) + last
 }
 
-spec fn total_with(book: Book, population: Str, item: Item) -> Int {
-  total(book, population, item.line, item.generation, book.items.size)
+spec fn remaining_total_of(book: Book, population: Str, item: Item) -> Int {
+  remaining_total(book, population, item.line, item.generation, book.items.size)
 }
 
-// The flies in a generation's lost bottles, among the items before `end`.
-spec fn total_lost(book: Book, population: Str, line: Id, number: Int, end: Int) -> Int {
+// The flies in a generation's lost bottles, among the first `end` items.
+spec fn lost_total(book: Book, population: Str, line: Id, number: Int, end: Int) -> Int {
   claim result >= 0
 
   if end <= 0 { return 0 }
   is_loss =
     is_in(book, population, line, number, end - 1) and book.removed.get(end - 1) is some(:lost)
   last = if is_loss { book.items[end - 1].flies } else { 0 }
-  total_lost(book, population, line, number, end - 1) + last
+  lost_total(book, population, line, number, end - 1) + last
 }
 
-// The flies that a generation had before its losses.
-spec fn full_total(book: Book, population: Str, line: Id, number: Int) -> Int {
-  total(book, population, line, number, book.items.size)
-    + total_lost(book, population, line, number, book.items.size)
+spec fn original_total(book: Book, population: Str, line: Id, number: Int) -> Int {
+  remaining_total(book, population, line, number, book.items.size)
+    + lost_total(book, population, line, number, book.items.size)
 }
 
-spec fn full_total_with(book: Book, population: Str, item: Item) -> Int {
-  full_total(book, population, item.line, item.generation)
+spec fn original_total_of(book: Book, population: Str, item: Item) -> Int {
+  original_total(book, population, item.line, item.generation)
 }
 
-// The flies in the largest of these items' generations, before their losses.
-spec fn largest_total(book: Book, population: Str, ids: [Id]) -> Int {
+// The largest original count among these items' generations.
+spec fn largest_original_total(book: Book, population: Str, ids: [Id]) -> Int {
   require every id in ids { id < book.items.size }
-  claim every id in ids { full_total_with(book, population, book.items[id]) <= result }
+  claim every id in ids {
+    original_total_of(book, population, book.items[id]) <= result
+  }
+
   claim if ids.is_empty() {
     result == 0
   } else {
-    any id in ids { full_total_with(book, population, book.items[id]) == result }
+    any id in ids {
+      original_total_of(book, population, book.items[id]) == result
+    }
   }
 
   last = ids.last() else return 0
   max(
-    largest_total(book, population, ids[..ids.size - 1]),
-    full_total_with(book, population, book.items[last]),
+    largest_original_total(book, population, ids[..ids.size - 1]),
+    original_total_of(book, population, book.items[last]),
   )
 }
 
 // The order of a restart's backups never changes the count that it's measured against.
 pub proof fn compares_in_any_order(book: Book, population: Str, ids: [Id], others: [Id]) {
   require is_permutation(ids, others) and every id in ids { id < book.items.size }
-  claim largest_total(book, population, ids) == largest_total(book, population, others)
+  claim largest_original_total(book, population, ids)
+    == largest_original_total(book, population, others)
 }
 
-// The count that this bottle's generation is measured against, or 0 if there's none.
-spec fn total_before(book: Book, population: Str, first: Id) -> Int {
+// The count that a fall in this bottle's generation is measured from, or 0 if there's none.
+spec fn baseline_total(book: Book, population: Str, first: Id) -> Int {
   bottle = book.items.get(first) else return 0
-  earlier = total_earlier(book, population, first)
-  lost = total_lost(book, population, bottle.line, bottle.generation, book.items.size)
-  if lost > 0 { max(earlier, full_total_with(book, population, bottle)) } else { earlier }
+  source = source_total(book, population, first)
+  lost = lost_total(book, population, bottle.line, bottle.generation, book.items.size)
+  if lost > 0 { max(source, original_total_of(book, population, bottle)) } else { source }
 }
 
-// The flies in the largest generation that this bottle's came from, before its losses, or 0 if
-// there's none.
-spec fn total_earlier(book: Book, population: Str, first: Id) -> Int {
+// The original count of the largest generation that this bottle's came from, or 0 if there's none.
+spec fn source_total(book: Book, population: Str, first: Id) -> Int {
   bottle = book.items.get(first) else return 0
-  if bottle.kind is :restarted { return largest_total(book, population, bottle.parents) }
-  full_total(book, population, bottle.line, bottle.generation - 1)
+  if bottle.kind is :restarted {
+    return largest_original_total(book, population, bottle.parents)
+  }
+
+  original_total(book, population, bottle.line, bottle.generation - 1)
 }
 
 spec fn is_newest(book: Book, population: Str, first: Id) -> Bool {
@@ -169,8 +183,9 @@ spec fn is_dated(book: Book, population: Str, generation: Generation, end: Int) 
 spec fn is_counted(book: Book, population: Str, generation: Generation) -> Bool {
   is_begun(book, population, generation)
     and is_dated(book, population, generation, book.items.size)
-    and generation.flies == total_with(book, population, book.items[generation.first_bottle])
-    and (generation.flies_before else 0) == total_before(book, population, generation.first_bottle)
+    and generation.remaining
+      == remaining_total_of(book, population, book.items[generation.first_bottle])
+    and (generation.baseline else 0) == baseline_total(book, population, generation.first_bottle)
 }
 
 // The list has each of the population's generations, with the right counts.
@@ -205,7 +220,7 @@ pub fn generations(book: Book, population: Str) -> List<Generation> {
   all
 }
 
-// Gives each generation its own total, and the one that it's measured against.
+// Gives each generation its remaining count and its baseline.
 fn counted(book: Book, population: Str) -> List<Generation> {
   claim is_census(book, population, result) and is_in_order(result)
   claim every each in result { not each.is_partial }
@@ -217,8 +232,8 @@ fn counted(book: Book, population: Str) -> List<Generation> {
     Generation {
       ..each,
       bottles: own.bottles,
-      flies: own.flies,
-      flies_before: baseline(own, earlier_flies(book, counts, each)),
+      remaining: own.remaining,
+      baseline: baseline_count(own, source_count(book, counts, each)),
     }
   })
 }
@@ -230,13 +245,13 @@ spec fn marks_bottles(book: Book, population: Str, is_own: [Bool]) -> Bool {
     and every id, is_marked in is_own { is_marked == stock.is_bottle_of(book, population, id) }
 }
 
-type Count { bottles: Size = 0, flies: Total = 0, lost_flies: Total = 0 }
+type Count { bottles: Size = 0, remaining: Total = 0, lost: Total = 0 }
 
-fn Count.before_losses(self) -> Total { @flies + @lost_flies }
+fn Count.original(self) -> Total { @remaining + @lost }
 
-fn baseline(own: Count, earlier: Total) -> Total? {
-  if own.lost_flies > 0 { return max(earlier, own.before_losses()) }
-  if earlier > 0 { earlier } else { none }
+fn baseline_count(own: Count, source: Total) -> Total? {
+  if own.lost > 0 { return max(source, own.original()) }
+  if source > 0 { source } else { none }
 }
 
 // Adds up each generation, under its line and number. A bottle also counts in any that it skipped
@@ -244,7 +259,8 @@ fn baseline(own: Count, earlier: Total) -> Total? {
 fn tally(book: Book, population: Str, is_own: [Bool]) -> Map<(Id, Int), Count> {
   proved require marks_bottles(book, population, is_own)
   claim every key: (Id, Int) {
-    (result.get(key)?.flies else 0) == total(book, population, key.0, key.1, book.items.size)
+    (result.get(key)?.remaining else 0)
+      == remaining_total(book, population, key.0, key.1, book.items.size)
   }
 
   claim are_losses(book, population, result, book.items.size)
@@ -254,12 +270,12 @@ fn tally(book: Book, population: Str, is_own: [Bool]) -> Map<(Id, Int), Count> {
   for id, bottle in book.items {
     invariant are_losses(book, population, counts, id)
     invariant every key: (Id, Int) {
-      (counts.get(key)?.flies else 0) == total(book, population, key.0, key.1, id)
+      (counts.get(key)?.remaining else 0) == remaining_total(book, population, key.0, key.1, id)
     }
 
     if not is_own[id] { continue }
     if book.is_lost(id) {
-      counts.get_or_insert((bottle.line, bottle.generation), Count {}).lost_flies += bottle.flies
+      counts.get_or_insert((bottle.line, bottle.generation), Count {}).lost += bottle.flies
       continue
     }
 
@@ -272,8 +288,8 @@ fn tally(book: Book, population: Str, is_own: [Bool]) -> Map<(Id, Int), Count> {
     for number in bottle.generation..end {
       invariant are_losses(book, population, counts, id)
       invariant every key: (Id, Int) {
-        (counts.get(key)?.flies else 0)
-          == total(book, population, key.0, key.1, id)
+        (counts.get(key)?.remaining else 0)
+          == remaining_total(book, population, key.0, key.1, id)
             + if key.0 == bottle.line and bottle.generation <= key.1 < number {
               bottle.flies
             } else {
@@ -283,7 +299,7 @@ fn tally(book: Book, population: Str, is_own: [Bool]) -> Map<(Id, Int), Count> {
 
       edit count = counts.get_or_insert((bottle.line, number), Count {})
       count.bottles += 1
-      count.flies += bottle.flies
+      count.remaining += bottle.flies
     }
   }
 
@@ -292,7 +308,7 @@ fn tally(book: Book, population: Str, is_own: [Bool]) -> Map<(Id, Int), Count> {
 
 spec fn are_losses(book: Book, population: Str, counts: Map<(Id, Int), Count>, end: Int) -> Bool {
   every key: (Id, Int) {
-    (counts.get(key)?.lost_flies else 0) == total_lost(book, population, key.0, key.1, end)
+    (counts.get(key)?.lost else 0) == lost_total(book, population, key.0, key.1, end)
   }
 }
 
@@ -397,49 +413,49 @@ fn awaits_transfer(book: Book, population: Str, number: Int) -> Bool {
 
 // A restart is measured against the generation that its backups were taken from. If they're of
 // several lines, that's the largest, so that a small line doesn't hide a drop from a large one.
-fn earlier_flies(book: Book, counts: Map<(Id, Int), Count>, generation: Generation) -> Total {
+fn source_count(book: Book, counts: Map<(Id, Int), Count>, generation: Generation) -> Total {
   first = book.items[generation.first_bottle]
   if first.kind is :restarted {
     totals = first.parents.map(
-      id => counts.get((book.items[id].line, book.items[id].generation))?.before_losses() else 0
+      id => counts.get((book.items[id].line, book.items[id].generation))?.original() else 0
     )
     return totals.max() else panic("a restart has a backup")
   }
 
-  counts.get((generation.line, generation.number - 1))?.before_losses() else 0
+  counts.get((generation.line, generation.number - 1))?.original() else 0
 }
 
 pub fn is_severe_drop(generation: Generation, care: Care) -> Bool {
   claim if not generation.is_partial {
     result
-      == (generation.flies < care.min_flies
-        or (generation.flies_before is some(before)
-          and 100 * (before - generation.flies) >= care.drop_percent * before))
+      == (generation.remaining < care.min_flies
+        or (generation.baseline is some(baseline)
+          and 100 * (baseline - generation.remaining) >= care.drop_percent * baseline))
   }
 
   // A healthy population that holds its size raises no alarm.
-  claim if generation.flies >= care.min_flies
-      and generation.flies_before is some(before)
-      and generation.flies >= before {
+  claim if generation.remaining >= care.min_flies
+      and generation.baseline is some(baseline)
+      and generation.remaining >= baseline {
     not result
   }
 
   if generation.is_partial { return false }
-  if generation.flies < care.min_flies { return true }
-  before = generation.flies_before else return false
-  generation.flies * 100 <= before * (100 - care.drop_percent)
+  if generation.remaining < care.min_flies { return true }
+  baseline = generation.baseline else return false
+  generation.remaining * 100 <= baseline * (100 - care.drop_percent)
 }
 
 // The rule for a severe drop, in terms of the book's records alone.
 pub spec fn has_dropped(book: Book, population: Str, first: Id) -> Bool {
   care = book.populations.get(population) else return false
   if not is_first(book, population, first) { return false }
-  flies = total_with(book, population, book.items[first])
-  before = total_before(book, population, first)
+  remaining = remaining_total_of(book, population, book.items[first])
+  baseline = baseline_total(book, population, first)
   is_under_way = is_newest(book, population, first)
     and has_clean_bottle(book, population, book.items[first].generation - 1)
   not is_under_way
-    and (flies < care.min_flies or 100 * (before - flies) >= care.drop_percent * before)
+    and (remaining < care.min_flies or 100 * (baseline - remaining) >= care.drop_percent * baseline)
 }
 
 // A population that's still to be founded has had none.
@@ -465,7 +481,7 @@ spec fn only_discards(before: Book, after: Book) -> Bool {
     }
 }
 
-// The flies that leave a generation's total are all among its losses.
+// The flies that leave a generation's remaining count all join its lost count.
 proof fn discards_become_losses(
   before: Book,
   after: Book,
@@ -475,36 +491,38 @@ proof fn discards_become_losses(
   end: Int,
 ) {
   require only_discards(before, after)
-  claim total(after, population, line, number, end) <= total(before, population, line, number, end)
-  claim total(after, population, line, number, end)
-      + total_lost(after, population, line, number, end)
-    == total(before, population, line, number, end)
-      + total_lost(before, population, line, number, end)
+  claim remaining_total(after, population, line, number, end)
+    <= remaining_total(before, population, line, number, end)
+  claim remaining_total(after, population, line, number, end)
+      + lost_total(after, population, line, number, end)
+    == remaining_total(before, population, line, number, end)
+      + lost_total(before, population, line, number, end)
 
   if end > 0 {
     discards_become_losses(before, after, population, line, number, end - 1)
   }
 }
 
-// A discard can only lower a generation's count, raise what it's measured against, or end its wait.
+// A discard can only lower a generation's remaining count, raise its baseline, or end its wait.
 pub proof fn discards_keep_drop(before: Book, after: Book, population: Str, first: Id) {
   require only_discards(before, after) and has_dropped(before, population, first)
   require ancestry.reported(before) returns _ and ancestry.reported(after) returns _
   claim has_dropped(after, population, first)
 
-  // Counts from before the losses stay as they were.
+  // Original counts stay as they were.
   bottle = before.items[first]
   discards_become_losses(
     before, after, population, bottle.line, bottle.generation, before.items.size,
   )
   prove every line: Id, number: Int {
-    full_total(after, population, line, number) == full_total(before, population, line, number)
+    original_total(after, population, line, number)
+      == original_total(before, population, line, number)
   } by {
     discards_become_losses(before, after, population, line, number, before.items.size)
   }
 
-  prove total_earlier(after, population, first) == total_earlier(before, population, first)
-  prove total_before(after, population, first) >= total_before(before, population, first)
+  prove source_total(after, population, first) == source_total(before, population, first)
+  prove baseline_total(after, population, first) >= baseline_total(before, population, first)
 
   // No bottle begins to await its transfer.
   prove every id: Id {
@@ -539,6 +557,6 @@ pub proof fn discards_keep_drop(before: Book, after: Book, population: Str, firs
 
   // Nor does the count at which the fall becomes severe go down.
   percent = before.populations[population].drop_percent
-  prove (100 - percent) * total_before(after, population, first)
-    >= (100 - percent) * total_before(before, population, first)
+  prove (100 - percent) * baseline_total(after, population, first)
+    >= (100 - percent) * baseline_total(before, population, first)
 }

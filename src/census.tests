@@ -32,7 +32,7 @@ test "however bottles are split and pooled, only a real loss is a drop" (moves: 
   survivors = each(population_size, half + 1, half)
   book.transfer(stock.live_bottles(book, "A"), [survivors], day)
 
-  counts = generations(book, "A").map(generation => Int(generation.flies))
+  counts = generations(book, "A").map(generation => Int(generation.remaining))
   expect counts == List.filled(counts.size - 1, population_size) + [survivors]
   expect severe_drops(book, "A").size == if survivors == half { 1 } else { 0 }
 }
@@ -60,7 +60,7 @@ test "the flies that are left decide a drop, whether a transfer or a discard los
   }
 
   survivors = stock.live_bottles(book, "A").sum(id => book.items[id].flies)
-  counts = generations(book, "A").map(generation => Int(generation.flies))
+  counts = generations(book, "A").map(generation => Int(generation.remaining))
   expect counts == List.filled(counts.size - 1, population_size) + [survivors]
   peak = max(population_size, fates.sum(fate => 10 * fate.tens_of_flies))
   expect severe_drops(book, "A").size == if survivors <= peak / 2 { 1 } else { 0 }

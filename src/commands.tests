@@ -204,8 +204,8 @@ type Tally {
   start: Int,
   number: Int,
   began: Int,
-  flies: Int,
-  flies_before: Int?,
+  remaining: Int,
+  baseline: Int?,
   is_partial: Bool,
 }
 
@@ -258,8 +258,8 @@ fn Model.tallies(self, population: Str) -> List<Tally> {
       start: entry.start,
       number: entry.generation,
       began: bottles.map(bottle => @entries[bottle].day).min() else panic("it has this bottle"),
-      flies: @flies_in(carriers.filter(bottle => not @entries[bottle].is_lost())),
-      flies_before: compared.map(ids => @flies_in(ids)).max(),
+      remaining: @flies_in(carriers.filter(bottle => not @entries[bottle].is_lost())),
+      baseline: compared.map(ids => @flies_in(ids)).max(),
       is_partial: is_newest and previous.any(bottle => waiting.has(bottle)),
     })
   }
@@ -269,8 +269,8 @@ fn Model.tallies(self, population: Str) -> List<Tally> {
 
 fn Tally.is_severe(self, care: Care) -> Bool {
   has_fallen =
-    @flies_before is some(before) and 100 * (before - @flies) >= care.drop_percent * before
-  not @is_partial and (has_fallen or @flies < care.min_flies)
+    @baseline is some(baseline) and 100 * (baseline - @remaining) >= care.drop_percent * baseline
+  not @is_partial and (has_fallen or @remaining < care.min_flies)
 }
 
 fn Model.severe_drops(self) -> List<Tally> {
@@ -278,8 +278,8 @@ fn Model.severe_drops(self) -> List<Tally> {
 }
 
 fn Tally.warning(self) -> Text {
-  from = @flies_before.map(before => "from {before} ") else ""
-  "{@population}: severe drop at generation {@number} on {date_of(@began)}, {from}to {@flies.with_noun("fly", "flies")}"
+  from = @baseline.map(baseline => "from {baseline} ") else ""
+  "{@population}: severe drop at generation {@number} on {date_of(@began)}, {from}to {@remaining.with_noun("fly", "flies")}"
 }
 
 fn Model.labels(self, ids: [Id]) -> Text { ids.map(id => @label(id)).join(", ") }
@@ -739,8 +739,8 @@ fn Lab.check_population(self, population: Str) {
   expect generations.size == tallies.size
   for at, tally in tallies {
     counted = generations[at]
-    expect counted.number == tally.number and counted.flies == tally.flies
-    expect counted.flies_before.map(flies => Int(flies)) == tally.flies_before
+    expect counted.number == tally.number and counted.remaining == tally.remaining
+    expect counted.baseline.map(flies => Int(flies)) == tally.baseline
     expect counted.is_partial == tally.is_partial
   }
 }

@@ -18,7 +18,7 @@ pub fn history(book: Book, population: Str) -> Text {
       "{generation.number}",
       "{generation.began}",
       "{generation.bottles}",
-      "{generation.flies}",
+      "{generation.remaining}",
     ]
     remarks = remarks_on(book, generation, book.care(population))
     if not remarks.is_empty() { row.push(remarks.join("; ")) }
@@ -83,8 +83,10 @@ fn warnings(population: Str, severe: [Generation]) -> Text {
   var lines = ""
   for generation in severe {
     lines.add("{population}: severe drop at generation {generation.number} on {generation.began}, ")
-    if generation.flies_before is some(before) { lines.add("from {before} ") }
-    lines.add("to {generation.flies} {if generation.flies == 1 { "fly" } else { "flies" }}\n")
+    if generation.baseline is some(baseline) { lines.add("from {baseline} ") }
+    lines.add(
+      "to {generation.remaining} {if generation.remaining == 1 { "fly" } else { "flies" }}\n"
+    )
   }
 
   lines
