@@ -3,7 +3,8 @@ import json { Json }
 import time { Date }
 import ./ancestry
 import ./backups
-import ./census
+import ./discard_proof
+import ./drop_rule
 import ./label { Id, Name, Serial }
 import ./refusal { Refusal }
 import ./reservations { Reservation, Use }
@@ -707,13 +708,13 @@ pub fn Book.discard(edit self, id: Id) {
 
   // Throwing a bottle away never hides a severe drop, in any book whose mix-ups fit in a list.
   claim every population: Name, first: Id {
-    if census.has_dropped(old self, population, first)
+    if drop_rule.has_dropped(old self, population, first)
         and ancestry.reported(old self) returns _
         and ancestry.reported(self) returns _ {
-      census.has_dropped(self, population, first)
+      drop_rule.has_dropped(self, population, first)
     }
   } by {
-    census.discards_keep_drop(old self, self, population, first)
+    discard_proof.discards_keep_drop(old self, self, population, first)
   }
 
   if @is_void(id) { fail Refusal.void(@label(id)) }

@@ -1,15 +1,12 @@
-// Counts each generation of a population, and finds the severe drops.
-//
-// A generation has five counts of flies, and each goes by one word:
-// - lost: those in its lost bottles.
-// - remaining: all the others. This is the count that's shown and judged.
-// - original: the lost and the remaining together.
-// - source: the original count of the generation that it came from.
-// - baseline: the count that a fall is measured from. That's the source count, or its own original
-//   count if it has lost bottles and that's larger.
+// Counts each generation of a population, and finds the severe drops. drop_rule.stet has the rule
+// that this is proved against, and the words for the counts.
 import time { Date }
 import ./ancestry
-import ./book { Book, Care, Item }
+import ./book { Book, Care }
+import ./drop_rule {
+  baseline_total, counts_in, has_clean_bottle, has_dropped, is_first, is_in, is_newest, lost_total,
+  remaining_total, remaining_total_of,
+}
 import ./label { Id }
 import ./stock
 
@@ -30,137 +27,6 @@ pub data Generation {
 
   // Some of the previous generation's bottles are still to be transferred, so the count will rise.
   is_partial: Bool = false,
-}
-
-spec fn is_in(book: Book, population: Str, line: Id, number: Int, id: Int) -> Bool {
-  0 <= id < book.items.size
-    and stock.is_bottle_of(book, population, id)
-    and book.items[id].line == line
-    and book.items[id].generation == number
-}
-
-// The item is the first bottle of one of the population's generations, and stands for it below.
-spec fn is_first(book: Book, population: Str, id: Id) -> Bool {
-  stock.is_bottle_of(book, population, id) and every earlier in 0..id {
-    not is_in(book, population, book.items[id].line, book.items[id].generation, earlier)
-  }
-}
-
-// The bottle is older than this generation, and its flies went straight into a newer one's pool.
-spec fn skips(book: Book, id: Id, number: Int) -> Bool {
-  id < book.items.size
-    and book.items[id].generation < number
-    and any child in 0..book.items.size { stock.is_transfer_from(book, id, child) }
-    and every child, item in book.items {
-      if stock.is_transfer_from(book, id, child) { number < item.generation }
-    }
-}
-
-spec fn counts_in(book: Book, population: Str, line: Id, number: Int, id: Int) -> Bool {
-  0 <= id < book.items.size
-    and stock.is_bottle_of(book, population, id)
-    and book.removed.get(id) is not some(:lost)
-    and book.items[id].line == line
-    and (book.items[id].generation == number or skips(book, id, number))
-}
-
-// The flies in a generation's bottles that aren't lost, among the first `end` items.
-spec fn remaining_total(book: Book, population: Str, line: Id, number: Int, end: Int) -> Int {
-  claim result >= 0
-
-  if end <= 0 { return 0 }
-  last = if counts_in(book, population, line, number, end - 1) {
-    book.items[end - 1].flies
-  } else {
-    0
-  }
-
-  remaining_total(book, population, line, number, end - 1) + last
-}
-
-spec fn remaining_total_of(book: Book, population: Str, item: Item) -> Int {
-  remaining_total(book, population, item.line, item.generation, book.items.size)
-}
-
-// The flies in a generation's lost bottles, among the first `end` items.
-spec fn lost_total(book: Book, population: Str, line: Id, number: Int, end: Int) -> Int {
-  claim result >= 0
-
-  if end <= 0 { return 0 }
-  is_loss =
-    is_in(book, population, line, number, end - 1) and book.removed.get(end - 1) is some(:lost)
-  last = if is_loss { book.items[end - 1].flies } else { 0 }
-  lost_total(book, population, line, number, end - 1) + last
-}
-
-spec fn original_total(book: Book, population: Str, line: Id, number: Int) -> Int {
-  remaining_total(book, population, line, number, book.items.size)
-    + lost_total(book, population, line, number, book.items.size)
-}
-
-spec fn original_total_of(book: Book, population: Str, item: Item) -> Int {
-  original_total(book, population, item.line, item.generation)
-}
-
-// The largest original count among these items' generations.
-spec fn largest_original_total(book: Book, population: Str, ids: [Id]) -> Int {
-  require every id in ids { id < book.items.size }
-  claim every id in ids {
-    original_total_of(book, population, book.items[id]) <= result
-  }
-
-  claim if ids.is_empty() {
-    result == 0
-  } else {
-    any id in ids {
-      original_total_of(book, population, book.items[id]) == result
-    }
-  }
-
-  last = ids.last() else return 0
-  max(
-    largest_original_total(book, population, ids[..ids.size - 1]),
-    original_total_of(book, population, book.items[last]),
-  )
-}
-
-// The order of a restart's backups never changes the count that it's measured against.
-pub proof fn compares_in_any_order(book: Book, population: Str, ids: [Id], others: [Id]) {
-  require is_permutation(ids, others) and every id in ids { id < book.items.size }
-  claim largest_original_total(book, population, ids)
-    == largest_original_total(book, population, others)
-}
-
-// The count that a fall in this bottle's generation is measured from, or 0 if there's none.
-spec fn baseline_total(book: Book, population: Str, first: Id) -> Int {
-  bottle = book.items.get(first) else return 0
-  source = source_total(book, population, first)
-  lost = lost_total(book, population, bottle.line, bottle.generation, book.items.size)
-  if lost > 0 { max(source, original_total_of(book, population, bottle)) } else { source }
-}
-
-// The original count of the largest generation that this bottle's came from, or 0 if there's none.
-spec fn source_total(book: Book, population: Str, first: Id) -> Int {
-  bottle = book.items.get(first) else return 0
-  if bottle.kind is :restarted {
-    return largest_original_total(book, population, bottle.parents)
-  }
-
-  original_total(book, population, bottle.line, bottle.generation - 1)
-}
-
-spec fn is_newest(book: Book, population: Str, first: Id) -> Bool {
-  every id in 0..book.items.size {
-    if is_first(book, population, id) { id <= first }
-  }
-}
-
-spec fn has_clean_bottle(book: Book, population: Str, number: Int) -> Bool {
-  any id, item in book.items {
-    stock.is_live(book, population, id)
-      and not ancestry.is_flagged(book, id)
-      and item.generation == number
-  }
 }
 
 // The generation has the line and the number of its first bottle.
@@ -446,18 +312,6 @@ pub fn is_severe_drop(generation: Generation, care: Care) -> Bool {
   generation.remaining * 100 <= baseline * (100 - care.drop_percent)
 }
 
-// The rule for a severe drop, in terms of the book's records alone.
-pub spec fn has_dropped(book: Book, population: Str, first: Id) -> Bool {
-  care = book.populations.get(population) else return false
-  if not is_first(book, population, first) { return false }
-  remaining = remaining_total_of(book, population, book.items[first])
-  baseline = baseline_total(book, population, first)
-  is_under_way = is_newest(book, population, first)
-    and has_clean_bottle(book, population, book.items[first].generation - 1)
-  not is_under_way
-    and (remaining < care.min_flies or 100 * (baseline - remaining) >= care.drop_percent * baseline)
-}
-
 // A population that's still to be founded has had none.
 pub fn severe_drops(book: Book, population: Str) -> List<Generation> {
   claim every id: Id {
@@ -466,97 +320,4 @@ pub fn severe_drops(book: Book, population: Str) -> List<Generation> {
 
   care = book.populations.get(population) else return []
   generations(book, population).filter(each => is_severe_drop(each, care))
-}
-
-// Nothing has changed but that some items were discarded, and only live bottles were marked as
-// lost.
-spec fn only_discards(before: Book, after: Book) -> Bool {
-  after.items == before.items
-    and after.mixups == before.mixups
-    and identical(after.populations, before.populations)
-    and every id, item in before.items {
-      after.removed.get(id) == before.removed.get(id)
-        or (not before.removed.has(id) and after.removed.get(id) is some(:discarded))
-        or (stock.is_live(before, item.population, id) and after.removed.get(id) is some(:lost))
-    }
-}
-
-// The flies that leave a generation's remaining count all join its lost count.
-proof fn discards_become_losses(
-  before: Book,
-  after: Book,
-  population: Str,
-  line: Id,
-  number: Int,
-  end: Int,
-) {
-  require only_discards(before, after)
-  claim remaining_total(after, population, line, number, end)
-    <= remaining_total(before, population, line, number, end)
-  claim remaining_total(after, population, line, number, end)
-      + lost_total(after, population, line, number, end)
-    == remaining_total(before, population, line, number, end)
-      + lost_total(before, population, line, number, end)
-
-  if end > 0 {
-    discards_become_losses(before, after, population, line, number, end - 1)
-  }
-}
-
-// A discard can only lower a generation's remaining count, raise its baseline, or end its wait.
-pub proof fn discards_keep_drop(before: Book, after: Book, population: Str, first: Id) {
-  require only_discards(before, after) and has_dropped(before, population, first)
-  require ancestry.reported(before) returns _ and ancestry.reported(after) returns _
-  claim has_dropped(after, population, first)
-
-  // Original counts stay as they were.
-  bottle = before.items[first]
-  discards_become_losses(
-    before, after, population, bottle.line, bottle.generation, before.items.size,
-  )
-  prove every line: Id, number: Int {
-    original_total(after, population, line, number)
-      == original_total(before, population, line, number)
-  } by {
-    discards_become_losses(before, after, population, line, number, before.items.size)
-  }
-
-  prove source_total(after, population, first) == source_total(before, population, first)
-  prove baseline_total(after, population, first) >= baseline_total(before, population, first)
-
-  // No bottle begins to await its transfer.
-  prove every id: Id {
-    is_first(after, population, id) == is_first(before, population, id)
-  }
-
-  prove ancestry.reported(after) == ancestry.reported(before)
-  prove every id: Id {
-    ancestry.is_flagged(after, id) == ancestry.is_flagged(before, id)
-  } by {
-    ancestry.descends_alike(before, after, ancestry.reported(before), id)
-  }
-
-  prove every id: Id, child: Id {
-    stock.is_transfer_from(after, id, child) == stock.is_transfer_from(before, id, child)
-  }
-
-  prove every id: Id {
-    stock.is_bottle_of(after, population, id) == stock.is_bottle_of(before, population, id)
-  }
-
-  prove every line: Id {
-    stock.is_current_line(after, population, line)
-      == stock.is_current_line(before, population, line)
-  }
-
-  prove every id: Id {
-    if stock.is_live(after, population, id) { stock.is_live(before, population, id) }
-  }
-
-  prove is_newest(after, population, first) == is_newest(before, population, first)
-
-  // Nor does the count at which the fall becomes severe go down.
-  percent = before.populations[population].drop_percent
-  prove (100 - percent) * baseline_total(after, population, first)
-    >= (100 - percent) * baseline_total(before, population, first)
 }
