@@ -24,7 +24,7 @@ spec fn is_due(book: Book, id: Id, interval: Days, date: Date) -> Bool {
 }
 
 spec fn needs_transfer(book: Book, population: Str, id: Id, date: Date) -> Bool {
-  stock.is_live(book, population, id)
+  stock.is_current_bottle(book, population, id)
     and not ancestry.is_flagged(book, id)
     and is_due(book, id, book.populations[population].transfer_days, date)
 }
@@ -40,9 +40,9 @@ pub fn tasks(book: Book, population: Str, date: Date) -> List<Task> {
   }
 
   flags = ancestry.flags(book)
-  live = stock.live_bottles(book, population)
-  flagged = live.filter(id => flags[id])
-  clean = live.filter(id => not flags[id])
+  current = stock.current_bottles(book, population)
+  flagged = current.filter(id => flags[id])
+  clean = current.filter(id => not flags[id])
   has_backup = backups.best(book, population, date) is not none
   expired = backups.expired(book, date).filter(id => book.items[id].population == population)
   open =
@@ -65,7 +65,7 @@ pub fn due_bottles(book: Book, population: Str, date: Date) -> List<Id> {
 
   flags = ancestry.flags(book)
   interval = book.care(population).transfer_days
-  stock.live_bottles(book, population)
+  stock.current_bottles(book, population)
     .filter(id => not flags[id] and time.days_between(book.items[id].made, date) >= interval)
 }
 

@@ -42,21 +42,28 @@ pub fn objection(book: Book, population: Str, id: Id, date: Date, is_flagged: Bo
 }
 
 // The rule for the backups of one restart, which resumes at the generation of each of them.
-pub spec fn can_pool(book: Book, population: Str, ids: [Id], date: Date) -> Bool {
+pub spec fn can_restart_from(book: Book, population: Str, ids: [Id], date: Date) -> Bool {
   every at, id in ids {
     is_usable(book, population, id, date) and not ids[..at].has(id)
   } and every id in ids { book.items[id].generation == book.items[ids[0]].generation }
 }
 
 // The order in which backups are typed never decides whether they can be pooled.
-pub proof fn pools_in_any_order(book: Book, population: Str, ids: [Id], others: [Id], date: Date) {
+pub proof fn restarts_in_any_order(
+  book: Book,
+  population: Str,
+  ids: [Id],
+  others: [Id],
+  date: Date,
+) {
   require is_permutation(ids, others)
-  claim can_pool(book, population, ids, date) == can_pool(book, population, others, date)
+  claim can_restart_from(book, population, ids, date)
+    == can_restart_from(book, population, others, date)
 }
 
 // Fails unless the population can restart from all of these together on this date.
-pub fn check_pool(book: Book, population: Str, ids: Sources, date: Date) {
-  claim succeeds == can_pool(book, population, ids, date)
+pub fn check_restart_from(book: Book, population: Str, ids: Sources, date: Date) {
+  claim succeeds == can_restart_from(book, population, ids, date)
 
   flags = ancestry.flags(book)
   for at, id in ids {

@@ -349,7 +349,8 @@ pub spec fn are_one_population(book: Book, ids: Sources) -> Bool {
     and every id in ids { book.items[id].population == book.items[ids[0]].population }
 }
 
-spec fn can_pool(book: Book, sources: Sources, date: Date) -> Bool {
+// The rule for the parents of one transfer or backup.
+spec fn can_draw_together(book: Book, sources: Sources, date: Date) -> Bool {
   stock.can_draw_all(book, sources, date, :upkeep) and are_one_population(book, sources)
 }
 
@@ -418,7 +419,7 @@ pub fn Book.set_care(edit self, population: Name, care: Care) {
 // Moves a population on to fresh bottles. Each of them descends from all of the parents.
 pub fn Book.transfer(edit self, parents: Sources, counts: Counts, date: Date) {
   proved require @has_all(parents)
-  claim succeeds == can_pool(old self, parents, date)
+  claim succeeds == can_draw_together(old self, parents, date)
   claim if fails { identical(self, old self) }
   claim if succeeds {
     adds(
@@ -434,9 +435,9 @@ pub fn Book.transfer(edit self, parents: Sources, counts: Counts, date: Date) {
   // The fresh bottles take the place of their parents, and of no others.
   claim if succeeds {
     every id, item in @items {
-      stock.is_live(self, item.population, id)
+      stock.is_current_bottle(self, item.population, id)
         == (id >= old @items.size
-          or (stock.is_live(old self, item.population, id) and not parents.has(id)))
+          or (stock.is_current_bottle(old self, item.population, id) and not parents.has(id)))
     }
   }
 
@@ -464,7 +465,7 @@ pub fn Book.transfer(edit self, parents: Sources, counts: Counts, date: Date) {
 pub fn Book.back_up(edit self, parents: Sources, counts: Counts, date: Date, expiry: Date?) {
   proved require @has_all(parents)
   claim succeeds
-    == (can_pool(old self, parents, date)
+    == (can_draw_together(old self, parents, date)
       and expiry_of(old self, (old @items)[parents[0]].population, date, expiry) is some(expires)
       and date <= expires)
   claim if fails { identical(self, old self) }
@@ -516,7 +517,7 @@ pub fn Book.reserve(edit self, kind: Use, parents: Sources, planned: Date) {
 pub fn Book.fulfill(edit self, serial: Serial, parents: Sources, flies: Flies, date: Date) {
   proved require @is_open(serial) and @has_all(parents)
   claim succeeds
-    == (can_pool(old self, parents, date)
+    == (can_draw_together(old self, parents, date)
       and (old @items)[parents[0]].population == (old @reservations)[serial].population
       and ((old @reservations)[serial].kind is :bottle
         or (expiry_of(old self, (old @items)[parents[0]].population, date, none) is some(expires)
@@ -592,7 +593,7 @@ pub fn Book.sample(edit self, source: Id, flies: Flies, note: Str, date: Date) {
 pub fn Book.restart(edit self, population: Str, parents: Sources, counts: Counts, date: Date) {
   proved require @has_all(parents)
   claim succeeds
-    == (backups.can_pool(old self, population, parents, date)
+    == (backups.can_restart_from(old self, population, parents, date)
       and not stock.has_bottle_after(old self, population, date))
   claim if fails { identical(self, old self) }
   claim if succeeds {
@@ -620,7 +621,7 @@ pub fn Book.restart(edit self, population: Str, parents: Sources, counts: Counts
   // up.
   claim if succeeds {
     every id in 0..@items.size {
-      stock.is_live(self, population, id) == (id >= old @items.size)
+      stock.is_current_bottle(self, population, id) == (id >= old @items.size)
     }
   }
 
@@ -634,19 +635,20 @@ pub fn Book.restart(edit self, population: Str, parents: Sources, counts: Counts
 
   // A restart never takes away a bottle that was made after it.
   claim every id, item in old @items {
-    if item.made > date and stock.is_live(old self, item.population, id) {
-      stock.is_live(self, item.population, id)
+    if item.made > date and stock.is_current_bottle(old self, item.population, id) {
+      stock.is_current_bottle(self, item.population, id)
     }
   }
 
   // No other population loses a bottle.
   claim every id, item in old @items {
     if item.population != population {
-      stock.is_live(self, item.population, id) == stock.is_live(old self, item.population, id)
+      stock.is_current_bottle(self, item.population, id)
+        == stock.is_current_bottle(old self, item.population, id)
     }
   }
 
-  backups.check_pool(self, population, parents, date)
+  backups.check_restart_from(self, population, parents, date)
   if stock.bottles(self, population).last_where(id => @items[id].made > date) is some(later) {
     fail Refusal.later_bottle(date, @label(later), @items[later].made)
   }
@@ -654,7 +656,7 @@ pub fn Book.restart(edit self, population: Str, parents: Sources, counts: Counts
   parent = copy @items[parents[0]]
   @add_each(counts, Item { ..parent, kind: :restarted, made: date, parents, line: @items.size })
 
-  // The newest bottle decides which line is current.
+  // The last bottle decides which line is current.
   prove stock.is_bottle_of(self, population, @items.size - 1)
 
   // So it's the new line, and no other.
@@ -700,7 +702,8 @@ pub fn Book.discard(edit self, id: Id) {
   claim fails == (old self).is_void(id)
   claim if fails {
     identical(self, old self)
-  } else if stock.is_live(old self, (old @items)[id].population, id) or (old self).is_lost(id) {
+  } else if stock.is_current_bottle(old self, (old @items)[id].population, id)
+      or (old self).is_lost(id) {
     marks(old self, self, id, :lost)
   } else {
     marks(old self, self, id, :discarded)

@@ -4,8 +4,8 @@ import time { Date }
 import ./ancestry
 import ./book { Book, Care }
 import ./drop_rule {
-  baseline_total, counts_in, has_clean_bottle, has_dropped, is_first, is_in, is_newest, lost_total,
-  remaining_total, remaining_total_of,
+  baseline_total, counts_in, has_clean_bottle, has_dropped, is_first, is_in, is_newest_generation,
+  lost_total, remaining_total, remaining_total_of,
 }
 import ./label { Id }
 import ./stock
@@ -74,7 +74,7 @@ pub fn generations(book: Book, population: Str) -> List<Generation> {
   claim is_census(book, population, result)
   claim every each in result {
     each.is_partial
-      == (is_newest(book, population, each.first_bottle)
+      == (is_newest_generation(book, population, each.first_bottle)
         and has_clean_bottle(book, population, each.number - 1))
   }
 
@@ -91,7 +91,7 @@ fn counted(book: Book, population: Str) -> List<Generation> {
   claim is_census(book, population, result) and is_in_order(result)
   claim every each in result { not each.is_partial }
 
-  is_own = List.filled_by(book.items.size, id => stock.counts_toward(book, population, id))
+  is_own = List.filled_by(book.items.size, id => stock.is_own_bottle(book, population, id))
   counts = tally(book, population, is_own)
   beginnings(book, population, is_own).values().map(each => {
     own = counts.get((each.line, each.number)) else Count {}
@@ -271,7 +271,8 @@ spec fn are_beginnings(
 fn awaits_transfer(book: Book, population: Str, number: Int) -> Bool {
   claim result == has_clean_bottle(book, population, number)
 
-  waiting = stock.live_bottles(book, population).filter(id => book.items[id].generation == number)
+  waiting =
+    stock.current_bottles(book, population).filter(id => book.items[id].generation == number)
   if waiting.is_empty() { return false }
   flags = ancestry.flags(book)
   waiting.any(id => not flags[id])

@@ -17,8 +17,8 @@ fn book_after(moves: [Move]) -> Book {
   var book = Book.new()
   book.found("A", Care {}, [], shares(population_size, 4), day)
   for move in moves {
-    live = stock.live_bottles(book, "A")
-    parents = Set.of(move.picks.map(pick => live[pick % live.size])).keys()
+    current = stock.current_bottles(book, "A")
+    parents = Set.of(move.picks.map(pick => current[pick % current.size])).keys()
     flies = parents.sum(id => book.items[id].flies)
     book.transfer(parents, shares(flies, min(move.fresh_bottles, flies)), day)
   }
@@ -30,7 +30,7 @@ test "however bottles are split and pooled, only a real loss is a drop" (moves: 
   var book = book_after(moves)
   half = population_size / 2
   survivors = each(population_size, half + 1, half)
-  book.transfer(stock.live_bottles(book, "A"), [survivors], day)
+  book.transfer(stock.current_bottles(book, "A"), [survivors], day)
 
   counts = generations(book, "A").map(generation => Int(generation.remaining))
   expect counts == List.filled(counts.size - 1, population_size) + [survivors]
@@ -49,7 +49,7 @@ test "the flies that are left decide a drop, whether a transfer or a discard los
   var book = book_after(moves)
   first_fresh = book.items.size
   book.transfer(
-    stock.live_bottles(book, "A"),
+    stock.current_bottles(book, "A"),
     fates.map(fate => Flies(10 * fate.tens_of_flies)),
     day,
   )
@@ -59,7 +59,7 @@ test "the flies that are left decide a drop, whether a transfer or a discard los
     if fate.is_discarded { book.discard(first_fresh + at) }
   }
 
-  survivors = stock.live_bottles(book, "A").sum(id => book.items[id].flies)
+  survivors = stock.current_bottles(book, "A").sum(id => book.items[id].flies)
   counts = generations(book, "A").map(generation => Int(generation.remaining))
   expect counts == List.filled(counts.size - 1, population_size) + [survivors]
   peak = max(population_size, fates.sum(fate => 10 * fate.tens_of_flies))

@@ -9,8 +9,8 @@ import ./stock
 type Few = Int where 0 <= it <= 3
 
 // Most picks are of something that a technician would use, so that histories get deep.
-type Pick = newest_live | live(Few) | backup(Few) | recent(Few) | anywhere(u8)
-type Picks = one(Pick) | two(Pick, Pick) | all_live(Pick)
+type Pick = newest_current | current(Few) | backup(Few) | recent(Few) | anywhere(u8)
+type Picks = one(Pick) | two(Pick, Pick) | all_current(Pick)
 
 // The backups of a restart, each counted back from the newest.
 type Vials = List<Few> where 1 <= it.size <= 3
@@ -126,7 +126,8 @@ fn Entry.is_lost(self) -> Bool { @mark is some(:lost) }
 
 fn Entry.is_discarded(self) -> Bool { @mark is some(:discarded | :lost) }
 
-fn Entry.counts_as_bottle(self) -> Bool {
+// A void record is no bottle.
+fn Entry.is_bottle(self) -> Bool {
   @role is :founder | :transferred | :restarted and not @is_void()
 }
 
@@ -153,17 +154,17 @@ fn Model.had_flies(self, id: Id, day: Int) -> Bool {
       and child.parents.has(id)
       and child.day < day
   )
-  entry.counts_as_bottle() and entry.mark is none and entry.day <= day and not was_transferred
+  entry.is_bottle() and entry.mark is none and entry.day <= day and not was_transferred
 }
 
 fn Model.is_in_use(self, id: Id, day: Int) -> Bool {
   @had_flies(id, day) and @day_retired(id) is none
 }
 
-fn Model.is_live(self, id: Id) -> Bool { @is_in_use(id, @day + 1) }
+fn Model.is_current(self, id: Id) -> Bool { @is_in_use(id, @day + 1) }
 
-fn Model.live(self, population: Str) -> List<Id> {
-  @ids((id, entry) => entry.population == population and @is_live(id))
+fn Model.current_bottles(self, population: Str) -> List<Id> {
+  @ids((id, entry) => entry.population == population and @is_current(id))
 }
 
 fn Model.can_draw(self, ids: [Id], day: Int) -> Bool {
@@ -176,7 +177,7 @@ fn Model.can_found_from(self, ids: [Id], day: Int) -> Bool {
     and not ids.any(id => @day_retired(id) is some(retired) and retired < day)
 }
 
-fn Model.can_pool(self, ids: [Id], day: Int) -> Bool {
+fn Model.can_draw_together(self, ids: [Id], day: Int) -> Bool {
   @can_draw(ids, day) and Set.of(ids.map(id => @entries[id].population)).size == 1
 }
 
@@ -210,9 +211,7 @@ type Tally {
 }
 
 fn Model.generation(self, start: Int, number: Int) -> List<Id> {
-  @ids(
-    (_, entry) => entry.counts_as_bottle() and entry.start == start and entry.generation == number
-  )
+  @ids((_, entry) => entry.is_bottle() and entry.start == start and entry.generation == number)
 }
 
 // A generation's bottles, lost or not, and the older ones that a pool took past it.
@@ -235,7 +234,7 @@ fn Model.carriers(self, start: Int, number: Int) -> List<Id> {
 fn Model.flies_in(self, ids: [Id]) -> Int { ids.sum(id => @entries[id].flies) }
 
 fn Model.tallies(self, population: Str) -> List<Tally> {
-  waiting = @live(population).filter(id => not @is_flagged(id))
+  waiting = @current_bottles(population).filter(id => not @is_flagged(id))
   var tallies = List<Tally>()
   for id, entry in @entries {
     if entry.population != population { continue }
@@ -296,9 +295,9 @@ fn Model.proposal(self, population: Str, day: Int) -> Text {
 }
 
 fn Model.advice(self, population: Str) -> Text {
-  clean = @live(population).filter(id => not @is_flagged(id))
+  clean = @current_bottles(population).filter(id => not @is_flagged(id))
   if clean.is_empty() { return @proposal(population, @day) }
-  if @live(population).any(id => @is_flagged(id)) {
+  if @current_bottles(population).any(id => @is_flagged(id)) {
     return "{@proposal(population, @day)}. Still clean: {@labels(clean)}"
   }
 
@@ -306,8 +305,8 @@ fn Model.advice(self, population: Str) -> Text {
 }
 
 fn Model.tasks(self, population: Str, day: Int) -> List<Text> {
-  flagged = @live(population).filter(id => @is_flagged(id))
-  clean = @live(population).filter(id => not @is_flagged(id))
+  flagged = @current_bottles(population).filter(id => @is_flagged(id))
+  clean = @current_bottles(population).filter(id => not @is_flagged(id))
   has_backup = @best_backup(population, day) is not none
   has_ended = flagged.is_empty() and clean.is_empty() and not has_backup
   expired = @expired(day).filter(id => @entries[id].population == population)
@@ -341,8 +340,8 @@ fn from_last(ids: [Id], back: Int) -> Id {
 
 fn Model.pick(self, pick: Pick) -> Id {
   match pick {
-    :newest_live => @pick(:live(0))
-    :live(back) => from_last(@ids((id, _) => @is_live(id)), back)
+    :newest_current => @pick(:current(0))
+    :current(back) => from_last(@ids((id, _) => @is_current(id)), back)
     :backup(back) => from_last(@ids((_, entry) => entry.role is :backup(_)), back)
     :recent(back) => from_last(@ids((_, _) => true), back)
     :anywhere(back) => from_last(@ids((_, _) => true), back)
@@ -353,9 +352,9 @@ fn Model.pick_all(self, picks: Picks) -> List<Id> {
   match picks {
     :one(pick) => [@pick(pick)]
     :two(one, other) => [@pick(one), @pick(other)]
-    :all_live(pick) => {
-      live = @live(@entries[@pick(pick)].population)
-      if live.is_empty() { [@pick(pick)] } else { live }
+    :all_current(pick) => {
+      current = @current_bottles(@entries[@pick(pick)].population)
+      if current.is_empty() { [@pick(pick)] } else { current }
     }
   }
 }
@@ -397,7 +396,7 @@ fn Model.is_planned(self, id: Id) -> Bool {
 }
 
 fn Model.plan(edit self, population: Str, day: Int, pool: Bool, backup: Bool) {
-  due = @live(population).filter(
+  due = @current_bottles(population).filter(
     id => not @is_flagged(id)
       and @entries[id].day + @care[population].transfer_days <= day
       and not @is_planned(id)
@@ -466,7 +465,7 @@ fn Model.record(edit self, lines: [Line]) -> Bool {
     Hold { number, kind, day, parents, .. } = line.hold
     open = @holds.remove(@holds.find_where(hold => hold.number == number) else return false)
     count = line.count else continue
-    if kind != open.kind or day > @day or not @can_pool(parents, day) { return false }
+    if kind != open.kind or day > @day or not @can_draw_together(parents, day) { return false }
     if @entries[parents[0]].population != open.population { return false }
 
     role: Role = if kind == "bottle" {
@@ -544,7 +543,8 @@ fn Lab.transfer(edit self, parents: [Id], fresh: Fresh, retained: [Count], when:
     date: @model.typed_date(when),
   }
 
-  is_allowed = @model.can_pool(parents, day) and not parents.any(id => @model.is_planned(id))
+  is_allowed =
+    @model.can_draw_together(parents, day) and not parents.any(id => @model.is_planned(id))
   if @agrees(is_allowed, (edit book, today) => transfer(edit book, labels, given, today)) {
     @model.draw(parents, fresh, :transferred, day)
     @model.draw(parents, retained, :backup(day + @model.backup_days(parents[0])), day)
@@ -557,7 +557,7 @@ fn Lab.back_up(edit self, parents: [Id], fresh: Fresh, lasts: Few?, when: When) 
   labels = @model.typed(parents)
   expires = lasts.map(_ => date_of(last_day))
   given = Backup { flies: as_flies(fresh), expires, date: @model.typed_date(when) }
-  is_allowed = @model.can_pool(parents, day) and day <= last_day
+  is_allowed = @model.can_draw_together(parents, day) and day <= last_day
   if @agrees(is_allowed, (edit book, today) => back_up(edit book, labels, given, today)) {
     @model.draw(parents, fresh, :backup(last_day), day)
   }
@@ -601,7 +601,7 @@ fn Lab.restart(edit self, population_of: Id, ids: [Id], fresh: Fresh, when: When
   population = copy @model.entries[population_of].population
   given = Restart { from: @model.typed(ids), flies: as_flies(fresh), date: @model.typed_date(when) }
   has_later_bottle = @model.entries.any(
-    entry => entry.population == population and entry.counts_as_bottle() and entry.day > day
+    entry => entry.population == population and entry.is_bottle() and entry.day > day
   )
   is_allowed = ids.all(id => @model.can_restart(population, id, day))
     and Set.of(ids).size == ids.size
@@ -647,7 +647,7 @@ fn Lab.mark(edit self, ids: [Id], mark: Removal?) {
 
   if is_done {
     for id in ids {
-      is_lost = mark is some(:discarded) and (@model.is_live(id) or @model.entries[id].is_lost())
+      is_lost = mark is some(:discarded) and (@model.is_current(id) or @model.entries[id].is_lost())
       @model.entries[id].mark = if is_lost { :lost } else { mark }
     }
   }
@@ -730,7 +730,7 @@ fn Lab.check_items(self) {
 }
 
 fn Lab.check_population(self, population: Str) {
-  expect stock.live_bottles(@book, population) == @model.live(population)
+  expect stock.current_bottles(@book, population) == @model.current_bottles(population)
   expect backups.best(@book, population, date_of(@model.day))
     == @model.best_backup(population, @model.day)
 
@@ -781,7 +781,7 @@ fn Lab.check_day(self, day: Int) {
   expect section_of(printed, "Tasks for {date_of(day)}") == tasks
 
   current = @model.severe_drops()
-    .filter(drop => @model.generation(drop.start, drop.number).any(id => @model.is_live(id)))
+    .filter(drop => @model.generation(drop.start, drop.number).any(id => @model.is_current(id)))
   expect section_of(printed, "Warnings") == current.map(drop => drop.warning())
 
   made = @model.ids((_, entry) => entry.day == day and entry.mark is none)
@@ -852,9 +852,9 @@ test "a loss that would warn in one transfer also warns when it's split with dis
   lab.found("A", [], [4, 4, 4], :earlier)
   for loss in losses {
     lab.play(loss.meanwhile)
-    picked = copy lab.model.entries[lab.model.pick(:live(loss.generation_of))]
+    picked = copy lab.model.entries[lab.model.pick(:current(loss.generation_of))]
     parents =
-      lab.model.generation(picked.start, picked.generation).filter(id => lab.model.is_live(id))
+      lab.model.generation(picked.start, picked.generation).filter(id => lab.model.is_current(id))
     if parents.is_empty() { continue }
 
     var whole = Lab { ..lab, printed: "" }
@@ -920,7 +920,7 @@ type Rescue { retained: Fresh, meanwhile: Step, vials: Vials, fresh: Fresh }
 
 fn Rescue.steps(self) -> List<Step> {
   [
-    :back_up(:one(:newest_live), @retained, none, :unsaid),
+    :back_up(:one(:newest_current), @retained, none, :unsaid),
     @meanwhile,
     :restart_from_several(@vials, @fresh, :unsaid),
   ]

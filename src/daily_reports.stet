@@ -18,7 +18,7 @@ pub fn today(book: Book, date: Date) -> Text {
       tasks.add("{name}: {describe(book, name, task, date)}\n")
     }
 
-    warnings.add(population_reports.drop_warnings(book, name, stock.live_bottles(book, name)))
+    warnings.add(population_reports.drop_warnings(book, name, stock.current_bottles(book, name)))
   }
 
   reports.section("Tasks for {date}", if tasks.is_empty() { "none" } else { tasks })
@@ -44,10 +44,11 @@ pub fn status(book: Book, date: Date) -> Text {
   flags = ancestry.flags(book)
   var rows: List<List<Text>> = [["population", "gen", "best backup", "bottles"]]
   for name in book.populations.keys().filter(name => book.has_records(name)) {
-    live = stock.live_bottles(book, name)
-    generation = live.map(id => book.items[id].generation).max()
+    current = stock.current_bottles(book, name)
+    generation = current.map(id => book.items[id].generation).max()
     backup = backups.best(book, name, date)
-    bottles = live.map(id => if flags[id] { "{book.label(id)} (FLAGGED)" } else { book.label(id) })
+    bottles =
+      current.map(id => if flags[id] { "{book.label(id)} (FLAGGED)" } else { book.label(id) })
     rows.push([
       name,
       generation.map(number => "{number}") else "-",

@@ -2,13 +2,13 @@
 import ./ancestry
 import ./book { Book }
 import ./drop_rule {
-  baseline_total, has_dropped, is_first, is_newest, lost_total, original_total, remaining_total,
-  source_total,
+  baseline_total, has_dropped, is_first, is_newest_generation, lost_total, original_total,
+  remaining_total, source_total,
 }
 import ./label { Id }
 import ./stock
 
-// Nothing has changed but that some items were discarded, and only live bottles were marked as
+// Nothing has changed but that some items were discarded, and only current bottles were marked as
 // lost.
 spec fn only_discards(before: Book, after: Book) -> Bool {
   after.items == before.items
@@ -17,7 +17,8 @@ spec fn only_discards(before: Book, after: Book) -> Bool {
     and every id, item in before.items {
       after.removed.get(id) == before.removed.get(id)
         or (not before.removed.has(id) and after.removed.get(id) is some(:discarded))
-        or (stock.is_live(before, item.population, id) and after.removed.get(id) is some(:lost))
+        or (stock.is_current_bottle(before, item.population, id)
+          and after.removed.get(id) is some(:lost))
     }
 }
 
@@ -90,10 +91,13 @@ pub proof fn discards_keep_drop(before: Book, after: Book, population: Str, firs
   }
 
   prove every id: Id {
-    if stock.is_live(after, population, id) { stock.is_live(before, population, id) }
+    if stock.is_current_bottle(after, population, id) {
+      stock.is_current_bottle(before, population, id)
+    }
   }
 
-  prove is_newest(after, population, first) == is_newest(before, population, first)
+  prove is_newest_generation(after, population, first)
+    == is_newest_generation(before, population, first)
 
   // Nor does the count at which the fall becomes severe go down.
   percent = before.populations[population].drop_percent

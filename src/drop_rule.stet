@@ -130,7 +130,7 @@ pub spec fn source_total(book: Book, population: Str, first: Id) -> Int {
   original_total(book, population, bottle.line, bottle.generation - 1)
 }
 
-pub spec fn is_newest(book: Book, population: Str, first: Id) -> Bool {
+pub spec fn is_newest_generation(book: Book, population: Str, first: Id) -> Bool {
   every id in 0..book.items.size {
     if is_first(book, population, id) { id <= first }
   }
@@ -138,7 +138,7 @@ pub spec fn is_newest(book: Book, population: Str, first: Id) -> Bool {
 
 pub spec fn has_clean_bottle(book: Book, population: Str, number: Int) -> Bool {
   any id, item in book.items {
-    stock.is_live(book, population, id)
+    stock.is_current_bottle(book, population, id)
       and not ancestry.is_flagged(book, id)
       and item.generation == number
   }
@@ -150,7 +150,7 @@ pub spec fn has_dropped(book: Book, population: Str, first: Id) -> Bool {
   if not is_first(book, population, first) { return false }
   remaining = remaining_total_of(book, population, book.items[first])
   baseline = baseline_total(book, population, first)
-  is_under_way = is_newest(book, population, first)
+  is_under_way = is_newest_generation(book, population, first)
     and has_clean_bottle(book, population, book.items[first].generation - 1)
   not is_under_way
     and (remaining < care.min_flies or 100 * (baseline - remaining) >= care.drop_percent * baseline)

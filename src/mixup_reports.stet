@@ -39,10 +39,10 @@ pub fn traced(book: Book, at: Size, today: Date) -> Text {
 // This goes by every mix-up in force, since a backup that one has spared may be flagged by another.
 fn advice_for(book: Book, population: Str, today: Date) -> Text {
   flags = ancestry.flags(book)
-  live = stock.live_bottles(book, population)
-  clean = live.filter(id => not flags[id])
+  current = stock.current_bottles(book, population)
+  clean = current.filter(id => not flags[id])
   if clean.is_empty() { return proposal(book, population, today) }
-  if clean == live {
+  if clean == current {
     return "no restart is needed, as its current bottles are clean"
   }
 

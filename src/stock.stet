@@ -15,7 +15,8 @@ pub spec fn is_bottle_of(book: Book, population: Str, id: Id) -> Bool {
     and book.removed.get(id) is not some(:void)
 }
 
-spec fn is_newest(book: Book, population: Str, id: Id) -> Bool {
+// No bottle of the population was recorded after this one.
+spec fn is_last_bottle(book: Book, population: Str, id: Id) -> Bool {
   is_bottle_of(book, population, id) and every other in 0..book.items.size {
     if is_bottle_of(book, population, other) { other <= id }
   }
@@ -23,7 +24,7 @@ spec fn is_newest(book: Book, population: Str, id: Id) -> Bool {
 
 pub spec fn is_current_line(book: Book, population: Str, line: Id) -> Bool {
   any id in 0..book.items.size {
-    is_newest(book, population, id) and book.items[id].line == line
+    is_last_bottle(book, population, id) and book.items[id].line == line
   }
 }
 
@@ -47,7 +48,7 @@ spec fn was_transferred_before(book: Book, id: Id, date: Date) -> Bool {
 }
 
 // The bottle carries its population now, and awaits its transfer.
-pub spec fn is_live(book: Book, population: Str, id: Id) -> Bool {
+pub spec fn is_current_bottle(book: Book, population: Str, id: Id) -> Bool {
   is_bottle_of(book, population, id)
     and not book.removed.has(id)
     and is_current_line(book, population, book.items[id].line)
@@ -162,7 +163,7 @@ fn retirement_date(book: Book, id: Id) -> Date? {
     item = book.items[other]
     if item.kind is :restarted
         and item.line != bottle.line
-        and counts_toward(book, bottle.population, other) {
+        and is_own_bottle(book, bottle.population, other) {
       return item.made
     }
   }
@@ -175,7 +176,7 @@ fn current_line(book: Book, population: Str) -> Id? {
   claim every line: Id { (result == line) == is_current_line(book, population, line) }
 
   for id in reverse 0..book.items.size {
-    if counts_toward(book, population, id) { return book.items[id].line }
+    if is_own_bottle(book, population, id) { return book.items[id].line }
   }
 
   none
@@ -206,10 +207,11 @@ pub fn bottles(book: Book, population: Str) -> List<Id> {
   claim every id: Id { result.has(id) == is_bottle_of(book, population, id) }
   claim result.is_sorted()
 
-  book.ids_where(id => counts_toward(book, population, id))
+  book.ids_where(id => is_own_bottle(book, population, id))
 }
 
-pub inline fn counts_toward(book: Book, population: Str, id: Id) -> Bool {
+// True of a lost bottle too, but not of a void one.
+pub inline fn is_own_bottle(book: Book, population: Str, id: Id) -> Bool {
   claim result == is_bottle_of(book, population, id)
 
   is_bottle(book.items[id].kind)
@@ -217,10 +219,10 @@ pub inline fn counts_toward(book: Book, population: Str, id: Id) -> Bool {
     and not book.is_void(id)
 }
 
-// Says whether this is one of its population's live bottles, without listing them all.
+// Says whether this is one of its population's current bottles, without listing them all.
 pub fn is_current(book: Book, id: Id) -> Bool {
   require id < book.items.size
-  claim result == is_live(book, book.items[id].population, id)
+  claim result == is_current_bottle(book, book.items[id].population, id)
 
   if not is_bottle(book.items[id].kind) or book.removed.has(id) { return false }
   for child in id + 1..book.items.size {
@@ -234,8 +236,8 @@ pub fn is_current(book: Book, id: Id) -> Bool {
 }
 
 // The bottles that carry a population now: those of its current line that await their transfer.
-pub fn live_bottles(book: Book, population: Str) -> List<Id> {
-  claim every id: Id { result.has(id) == is_live(book, population, id) }
+pub fn current_bottles(book: Book, population: Str) -> List<Id> {
+  claim every id: Id { result.has(id) == is_current_bottle(book, population, id) }
 
   line = current_line(book, population)
   in_line = bottles(book, population).filter(id => book.items[id].line == line)
