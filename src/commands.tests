@@ -4,6 +4,9 @@ import json
 import ./book { Flies, Removal }
 import ./census
 import ./daily_reports
+import ./options { Plan }
+import ./sheet
+import ./sheet_commands
 import ./stock
 
 type Few = Int where 0 <= it <= 3
@@ -566,7 +569,7 @@ fn Lab.back_up(edit self, parents: [Id], fresh: Fresh, lasts: Few?, when: When) 
 fn Lab.plan(edit self, named: [Text], days_ahead: Few?, pool: Bool, backup: Bool) {
   day = @model.day + (days_ahead else 0)
   given = Plan { date: days_ahead.map(_ => date_of(day)), pool, backup }
-  _ = @agrees(true, (edit book, today) => plan(edit book, named, given, today).sheet)
+  _ = @agrees(true, (edit book, today) => sheet_commands.plan(edit book, named, given, today).sheet)
 
   populations = @model.care.keys().filter(name => named.is_empty() or named.has(name))
   for population in populations { @model.plan(population, day, pool, backup) }
@@ -578,11 +581,14 @@ fn Lab.record(edit self, lines: [Line]) {
   rows = sheet.read(@model.csv(lines))
   var after = copy @model
   is_allowed = after.record(lines)
-  if not @agrees(is_allowed, (edit book, today) => record(edit book, rows, today)) { return }
+  if not @agrees(is_allowed, (edit book, today) => sheet_commands.record(edit book, rows, today)) {
+    return
+  }
+
   @model = after
 
   var again = copy @book
-  expect record(edit again, rows, date_of(@model.day)) == ""
+  expect sheet_commands.record(edit again, rows, date_of(@model.day)) == ""
   expect again == @book
 }
 

@@ -8,12 +8,14 @@ import zone
 import ./book { Book }
 import ./commands
 import ./daily_reports
+import ./lookup
 import ./mixup_reports
 import ./options { Command, Options }
 import ./population_reports
 import ./refusal { Refusal }
 import ./reports
 import ./sheet { Unreadable }
+import ./sheet_commands
 import ./storage { StorageError }
 
 fn run(command: Command, path: Path, today: Date) -> Text {
@@ -48,13 +50,14 @@ fn run(command: Command, path: Path, today: Date) -> Text {
     :backup(labels, given) =>
       storage.update(path, (edit book) => commands.back_up(edit book, labels, given, today))
     :plan(names, given) => {
-      planned = storage.update(path, (edit book) => commands.plan(edit book, names, given, today))
+      planned =
+        storage.update(path, (edit book) => sheet_commands.plan(edit book, names, given, today))
       if planned.unchanged is some(labels) { report_unchanged(labels) }
       planned.sheet
     }
     :record(file) => {
       rows = sheet.read(io.read(file.path()))
-      storage.update(path, (edit book) => commands.record(edit book, rows, today))
+      storage.update(path, (edit book) => sheet_commands.record(edit book, rows, today))
     }
     :sample(label, given) =>
       storage.update(path, (edit book) => commands.sample(edit book, label, given, today))
@@ -74,17 +77,17 @@ fn run(command: Command, path: Path, today: Date) -> Text {
       storage.update(path, (edit book) => commands.set_care(edit book, name, given))
     :history(name) => {
       book = storage.load(path)
-      population_reports.history(book, commands.find_population(book, name))
+      population_reports.history(book, lookup.find_population(book, name))
     }
     :drops => population_reports.drops(storage.load(path))
     :mixups => mixup_reports.list(storage.load(path))
     :trace(number) => {
       book = storage.load(path)
-      mixup_reports.traced(book, commands.find_mixup(book, number), today)
+      mixup_reports.traced(book, lookup.find_mixup(book, number), today)
     }
     :show(label) => {
       book = storage.load(path)
-      reports.details(book, commands.find(book, label))
+      reports.details(book, lookup.find(book, label))
     }
     :status => daily_reports.status(storage.load(path), today)
     :today(day) => daily_reports.today(storage.load(path), day.date else today)
