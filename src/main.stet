@@ -52,7 +52,7 @@ fn run(command: Command, path: Path, today: Date) -> Text {
     :plan(names, given) => {
       planned =
         storage.update(path, (edit book) => sheet_commands.plan(edit book, names, given, today))
-      if planned.unchanged is some(labels) { report_unchanged(labels) }
+      if planned.notice is some(notice) { io.print_error("flybook: {notice}") }
       planned.sheet
     }
     :record(file) => {
@@ -93,13 +93,6 @@ fn run(command: Command, path: Path, today: Date) -> Text {
     :today(day) => daily_reports.today(storage.load(path), day.date else today)
     :labels(day) => reports.labels(storage.load(path), day.date else today)
   }
-}
-
-fn report_unchanged(labels: Str) {
-  io.print_error(
-    "flybook: already reserved, and unchanged: {labels}\n"
-      + "If the work differs, correct their date and from on the sheet, or cancel them and plan again."
-  )
 }
 
 fn local_date() -> Date { zone.local(system.time_zone()).to_local(Clock.now()).date }

@@ -10,14 +10,15 @@ import ./refusal { Refusal }
 import ./reports
 import ./reservations { Use }
 import ./sheet { Row }
+import ./sheet_reports
 
 spec fn only_reserves(before: Book, after: Book) -> Bool {
   after.items == before.items
     and every serial, reserved in before.reservations { after.reservations.get(serial) == reserved }
 }
 
-// A sheet, and the labels of its rows that were reserved earlier, if there are any.
-pub data Planned { sheet: Text, unchanged: Text? }
+// The notice is kept apart, so that it doesn't end up in the sheet's file.
+pub data Planned { sheet: Text, notice: Text? }
 
 // Reserves labels for the transfers that are due, and returns the sheet of all that are open.
 pub fn plan(edit book: Book, names: [Text], given: Plan, today: Date) -> Planned {
@@ -41,10 +42,7 @@ pub fn plan(edit book: Book, names: [Text], given: Plan, today: Date) -> Planned
 
   open = reservations.open_where(book, each => populations.has(each.population))
   earlier = open.filter(serial => serial <= last_issued)
-  Planned {
-    sheet: sheet.write(book, open),
-    unchanged: if earlier.is_empty() { none } else { reservations.labels(book, earlier) },
-  }
+  Planned { sheet: sheet.write(book, open), notice: sheet_reports.unchanged(book, earlier) }
 }
 
 // The fresh bottles and then the backups to make from one population's due bottles.
@@ -113,13 +111,9 @@ pub fn record(edit book: Book, rows: [Row], today: Date) -> Text {
   cancelled = new_rows
     .filter(row => row.outcome is :cancelled)
     .filter_map(row => book.find_reservation(row.label))
-  notice = if cancelled.is_empty() {
-    ""
-  } else {
-    "Cancelled {reservations.labels(book, cancelled)}\n"
-  }
-
-  reports.new_items(book, first_new) + notice + known.new_warnings(book)
+  reports.new_items(book, first_new)
+    + sheet_reports.cancelled(book, cancelled)
+    + known.new_warnings(book)
 }
 
 fn is_entered(book: Book, row: Row) -> Bool {
