@@ -149,7 +149,8 @@ test "a command that's refused for one of its labels marks none of them" with sc
 
 test "a bottle can be drawn from again only on the day of its transfer" with scenarios {
   with_book(["found A -n 100 --date 2027-02-01", "transfer A-1 -n 90 --date 2027-02-28"], () => {
-    expect refusal("transfer A-1 -n 80").starts_with("A-1 was transferred on 2027-02-28")
+    expect refusal("transfer A-1 -n 80")
+      == "A-1 was transferred on 2027-02-28. To record more of that day's work, add --date 2027-02-28"
     expect output("transfer A-1 -n 80 --date 2027-02-28").starts_with("A-3  bottle  gen 1")
   })
 }

@@ -43,8 +43,7 @@ pub fn Refusal.message(self) -> Text {
     :unknown_label(label) => "nothing has the label {label}"
     :named_twice(label) => "{label} is named twice"
     :not_made_yet(label, made) => "{label} wasn't made until {made}"
-    :already_transferred(label, on) =>
-      "{label} was transferred on {on}. To record more of that day's work, add --date {on}"
+    :already_transferred(label, on) => transferred_message(label, on, remedy: "add --date {on}")
     :different_populations(label, other) => "{label} and {other} are of different populations"
     :not_a_bottle(label) => "{label} isn't a working bottle"
     :expires_before_made(expires) => "a backup can't expire on {expires}, before it's made"
@@ -72,7 +71,12 @@ pub fn Refusal.message(self) -> Text {
     :no_parents(label) => "{label} needs the labels of the bottles that it came from"
 
     // A sheet has no --date.
-    :in_row(line, :already_transferred(label, on)) => "line {line}: {label} was transferred on {on}. To record more of that day's work, give the row that date"
+    :in_row(line, :already_transferred(label, on)) =>
+      "line {line}: " + transferred_message(label, on, remedy: "give the row that date")
     :in_row(line, refusal) => "line {line}: {refusal.message()}"
   }
+}
+
+fn transferred_message(label: Str, on: Date, remedy: Str) -> Text {
+  "{label} was transferred on {on}. To record more of that day's work, {remedy}"
 }

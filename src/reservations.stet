@@ -16,6 +16,9 @@ pub data Reservation {
   is_cancelled: Bool = false,
 }
 
+// It's an open reservation for a bottle, so its parents' transfer is planned.
+fn Reservation.is_open_transfer(self) -> Bool { @kind is :bottle and not @is_cancelled }
+
 // The bottle's transfer is waiting to be recorded from a sheet.
 pub spec fn is_planned(book: Book, id: Id) -> Bool {
   any _, reserved in book.reservations {
@@ -34,16 +37,15 @@ pub fn open_where(book: Book, is_wanted: fn(Reservation) -> Bool) -> List<Serial
 pub fn transfers_from(book: Book, bottles: [Id]) -> List<Serial> {
   claim result.is_empty() == every id in bottles { not is_planned(book, id) }
 
-  open_where(book, each => each.kind is :bottle and each.parents.any(id => bottles.has(id)))
-}
-
-pub fn labels(book: Book, serials: [Serial]) -> Text {
-  serials.map(serial => book.reserved_label(serial)).join(", ")
+  open_where(book, each => each.is_open_transfer() and each.parents.any(id => bottles.has(id)))
 }
 
 // The bottles whose transfer has an open reservation.
 pub fn planned_parents(book: Book) -> Set<Id> {
-  bottles =
-    book.reservations.values().filter(each => each.kind is :bottle and not each.is_cancelled)
-  Set.of(bottles.flat_map(each => each.parents))
+  transfers = book.reservations.values().filter(each => each.is_open_transfer())
+  Set.of(transfers.flat_map(each => each.parents))
+}
+
+pub fn labels(book: Book, serials: [Serial]) -> Text {
+  serials.map(serial => book.reserved_label(serial)).join(", ")
 }
