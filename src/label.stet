@@ -43,10 +43,6 @@ pub proof fn labels_differ(population: Str, serial: Serial, other_population: St
   claim text(population, serial) != text(other_population, other)
 }
 
-pub proof fn reads_back(population: Str, serial: Serial) {
-  claim serial_in(text(population, serial)) == serial
-}
-
 // Only the population's name has letters, so the serial number was typed exactly.
 pub proof fn reads_back_in_any_case(population: Str, serial: Serial, typed: Str) {
   claim if spells(typed, population, serial) { serial_in(typed) == serial }
