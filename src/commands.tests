@@ -281,7 +281,8 @@ fn Model.severe_drops(self) -> List<Tally> {
 
 fn Tally.warning(self) -> Text {
   from = @baseline.map(baseline => "from {baseline} ") else ""
-  "{@population}: severe drop at generation {@number} on {date_of(@began)}, {from}to {@remaining.with_noun("fly", "flies")}"
+  to = @remaining.with_noun("fly", "flies").replace(",", "")
+  "{@population}: severe drop at generation {@number} on {date_of(@began)}, {from}to {to}"
 }
 
 fn Model.labels(self, ids: [Id]) -> Text { ids.map(id => @label(id)).join(", ") }

@@ -903,6 +903,17 @@ test "a generation began with its earliest bottle, even if that was recorded las
   })
 }
 
+test "a sticker's count has commas, and a warning's has none" with scenarios {
+  with_book(["found A -n 1200 -n 1200 --date 2026-01-01"], () => {
+    expect output("transfer A-1 A-2 -n 1200 --backup 1000 --date 2026-01-15") == """
+      A-3  bottle  gen 1  2026-01-15  1,200 flies
+      A-4  backup  gen 0  2026-01-15  1,000 flies  expires 2026-02-26
+      A: severe drop at generation 1 on 2026-01-15, from 2400 to 1200 flies
+      """
+    expect output("transfer A-3 -n 1").ends_with("from 1200 to 1 fly")
+  })
+}
+
 test "the largest counts add up" with scenarios {
   most = "-n {Int.max_value()}"
   with_book(["found A {most} {most}"], () => {

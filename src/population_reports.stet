@@ -3,6 +3,7 @@ import unicode
 import ./book { Book, Care }
 import ./census { Generation }
 import ./label { Id, Name }
+import ./reports
 
 pub fn care(book: Book, population: Str) -> Text {
   Care { transfer_days, backup_days, min_flies, drop_percent } = book.care(population)
@@ -84,9 +85,7 @@ fn warnings(population: Str, severe: [Generation]) -> Text {
   for generation in severe {
     lines.add("{population}: severe drop at generation {generation.number} on {generation.began}, ")
     if generation.baseline is some(baseline) { lines.add("from {baseline} ") }
-    lines.add(
-      "to {generation.remaining} {if generation.remaining == 1 { "fly" } else { "flies" }}\n"
-    )
+    lines.add("to {reports.fly_count_without_commas(generation.remaining)}\n")
   }
 
   lines

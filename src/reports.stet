@@ -3,6 +3,7 @@ import time { Date }
 import unicode
 import ./ancestry
 import ./book { Book, Item, Kind, Removal }
+import ./census { Total }
 import ./label { Id }
 
 // The labels of all that a command has just added.
@@ -70,4 +71,10 @@ table adjective(removal: Removal) -> Str {
   :void               => "void"
 }
 
+// A count as a sticker or a proposal has it, such as "1,200 flies".
 pub fn fly_count(flies: Int) -> Text { flies.with_noun("fly", "flies") }
+
+// A count as a warning has it, such as "1200 flies". The missing comma is meant.
+pub fn fly_count_without_commas(flies: Total) -> Text {
+  if flies == 1 { "1 fly" } else { "{flies} flies" }
+}
