@@ -30,6 +30,28 @@ fn refusal(command: Str) -> Text {
   result.stderr.trim_prefix("flybook: ").trim_suffix("\n")
 }
 
+// Changes the book's file, as someone might by hand, or as an older version would have written it.
+fn edit_saved_book(text: Str, replacement: Str) {
+  saved = read_file("flybook.json") else panic("the book was saved")
+  expect saved.contains(text)
+  write_file("flybook.json", saved.replace(text, replacement))
+}
+
+// Runs a scene on a book from before items had serial numbers or were marked as lost. Its
+// population A has so many founding bottles of 200 flies, and the first may have been discarded.
+fn with_old_book(bottles: Size, made: Str, is_first_discarded: Bool = false, scene: fn()) {
+  bottle = `{"population":"A","kind":"founder","generation":0,"flies":200,"parents":[],"line":0,`
+    + `"made":"`
+    + made
+    + `"}`
+  items = List.filled(bottles, bottle).join(",")
+  removed = if is_first_discarded { `,"removed":[[0,"discarded"]]` } else { "" }
+  with_no_book(() => {
+    write_file("flybook.json", `{"populations":{"A":{}},"items":[` + "{items}]{removed}" + `}`)
+    scene()
+  })
+}
+
 test "founding a population labels its bottles" with scenarios {
   with_book(["found A -n 100 --date 2027-02-28"], () => {
     stickers = """
@@ -54,8 +76,7 @@ test "a founding can't be dated before 1900" with scenarios {
 
 test "an older book with a founding before 1900 still opens" with scenarios {
   with_book(["found A -n 100"], () => {
-    saved = read_file("flybook.json") else panic("the book was saved")
-    write_file("flybook.json", saved.replace("2027-03-01", "0027-01-08"))
+    edit_saved_book("2027-03-01", "0027-01-08")
     expect output("show A-1") == "A-1  bottle  gen 0  0027-01-08  100 flies"
     expect output("transfer A-1 -n 100") == "A-2  bottle  gen 1  2027-03-01  100 flies"
   })
@@ -236,8 +257,7 @@ test "withdrawing a mix-up leaves the others in force" with scenarios {
 test "a mix-up names a label once, even if an older book has it twice" with scenarios {
   with_book(["found A -n 200 -n 200 --date 2026-01-01"], () => {
     _ = output("mixup A-2")
-    saved = read_file("flybook.json") else panic("the book was saved")
-    write_file("flybook.json", saved.replace(`"compromised":[1]`, `"compromised":[1,0,1]`))
+    edit_saved_book(`"compromised":[1]`, `"compromised":[1,0,1]`)
     expect output("trace 1") == """
       Mix-up 1 in A-2, A-1, reported 2027-03-01
       Affected bottles:
@@ -484,8 +504,7 @@ test "a void restart retired nothing, so a founding is judged by the next" with 
 test "a bottle was retired by the next restart recorded, even if an old book has one dated earlier"
     with scenarios {
   with_restarted_book(() => {
-    saved = read_file("flybook.json") else panic("the book was saved")
-    write_file("flybook.json", saved.replace("2027-01-05", "2026-12-16"))
+    edit_saved_book("2027-01-05", "2026-12-16")
     expect output("found B --from A-2 -n 100 --date 2026-12-30").ends_with("FLAGGED")
   })
 }
@@ -692,13 +711,7 @@ test "clearing up transferred and retired bottles changes no count" with scenari
 }
 
 test "a discard that an older version recorded changes no count" with scenarios {
-  with_no_book(() => {
-    bottle = `{"population":"A","kind":"founder","generation":0,"made":"2026-11-01",`
-      + `"flies":200,"parents":[],"line":0}`
-    write_file(
-      "flybook.json",
-      `{"populations":{"A":{}},"items":[` + bottle + `],"removed":[[0,"discarded"]]}`,
-    )
+  with_old_book(bottles: 1, made: "2026-11-01", is_first_discarded: true, () => {
     expect output("drops") == "There have been no severe drops."
     expect output("discard A-1").ends_with("discarded")
 
@@ -1375,48 +1388,39 @@ test "a row can draw on an earlier one, and a tie goes to the last recorded" wit
 
 test "a book with a reservation that clashes with its items is rejected" with scenarios {
   with_planned_book(() => {
-    saved = read_file("flybook.json") else panic("the book was saved")
     (right, wrong) = each(
       (`[13,{`, `[6,{`),
       (`[13,{`, `[14,{`),
       (`"parents":[4]`, `"parents":[5]`),
       (`"parents":[4]`, `"parents":[6]`),
     )
-    write_file("flybook.json", saved.replace(right, wrong))
+    edit_saved_book(right, wrong)
     expect run_command("status").stderr.contains("can't be read as a book")
   })
 }
 
 test "a book whose ancestry is broken is rejected" with scenarios {
   with_pooled_book(() => {
-    saved = read_file("flybook.json") else panic("the book was saved")
-    write_file(
-      "flybook.json",
-      saved.replace(`"parents":[0]`, each(`"parents":[]`, `"parents":[7]`)),
-    )
+    edit_saved_book(`"parents":[0]`, each(`"parents":[]`, `"parents":[7]`))
     expect run_command("history A").stderr.contains("can't be read as a book")
   })
 }
 
 test "a book with a bottle in the wrong line, or a mark on no item, is rejected" with scenarios {
   with_book(["found A -n 100", "transfer A-1 -n 100", "discard A-2"], () => {
-    saved = read_file("flybook.json") else panic("the book was saved")
     (right, wrong) = each(
       (`[0],"line":0`, `[0],"line":1`),
       (`"line":0`, `"line":2`),
       (`[1,"lost"]`, `[2,"lost"]`),
       (`[1,"lost"]`, `[2,"discarded"]`),
     )
-    write_file("flybook.json", saved.replace(right, wrong))
+    edit_saved_book(right, wrong)
     expect run_command("status").stderr.contains("can't be read as a book")
   })
 }
 
 test "an older version's book keeps its labels, and new ones follow them" with scenarios {
-  with_no_book(() => {
-    bottle = `{"population":"A","kind":"founder","generation":0,"made":"2027-03-01",`
-      + `"flies":200,"parents":[],"line":0}`
-    write_file("flybook.json", `{"populations":{"A":{}},"items":[` + "{bottle},{bottle}" + `]}`)
+  with_old_book(bottles: 2, made: "2027-03-01", () => {
     _ = output("transfer A-2 -n 100")
     expect output("show a-3") == """
       A-3  bottle  gen 1  2027-03-01  100 flies
@@ -1428,8 +1432,7 @@ test "an older version's book keeps its labels, and new ones follow them" with s
 
 test "a book in which a number is used twice, or could be, is rejected" with scenarios {
   with_book(["found A -n 100 -n 100"], () => {
-    saved = read_file("flybook.json") else panic("the book was saved")
-    write_file("flybook.json", saved.replace(`"serial":2`, each(`"serial":1`, `"serial":3`)))
+    edit_saved_book(`"serial":2`, each(`"serial":1`, `"serial":3`))
     expect run_command("status").stderr.contains("can't be read as a book")
   })
 }
