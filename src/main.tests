@@ -270,16 +270,16 @@ test "a mix-up names a label once, even if an older book has it twice" with scen
   })
 }
 
-type Choice = Int where 0 <= it <= 3
+type TypedLabel { serial: FirstFour, is_lowercase: Bool }
+type FirstFour = Int where 1 <= it <= 4
 
-test "wherever a mix-up is shown, its labels are in the order first typed" (
-  typed: [(Choice, Bool); 5],
-) with scenarios {
+test "wherever a mix-up is shown, its labels are in the order first typed" (typed: [TypedLabel; 5])
+    with scenarios {
   with_book(["found A -n 90 -n 90 -n 90 -n 90"], () => {
     var mixup = "mixup", distinct = List<Text>()
-    for (bottle, is_lower) in typed {
-      mixup.add(" {if is_lower { "a" } else { "A" }}-{bottle + 1}")
-      distinct.push_unique("A-{bottle + 1}")
+    for TypedLabel { serial, is_lowercase } in typed {
+      mixup.add(" {if is_lowercase { "a" } else { "A" }}-{serial}")
+      distinct.push_unique("A-{serial}")
     }
 
     for command in [mixup[..], "mixups", "trace 1", "withdraw 1", "mixups"] {
@@ -1054,18 +1054,32 @@ fn labels_on(printed_sheet: Str) -> List<Text> {
   printed_sheet.lines()[1..].map(row => "{row.cut(',').0}")
 }
 
+table Populations | names: Str {
+  every_one       | ""
+  just_a          | "A"
+  just_b          | "B"
+  c_and_a         | "C A"
+}
+
+// Dates for a plan of the book in `with_due_book`.
+table PlanDay | date: Str {
+  a_and_b_due | "2026-01-15"
+  none_due    | "2026-01-14"
+  all_due     | "2026-01-24"
+  future      | "2028-01-01"
+}
+
 // A plan, after which the first row of its sheet may be cancelled.
-type Planning { names: Choice, date: Choice, options: Choice, cancels: Bool }
+type Planning { populations: Populations, day: PlanDay, pool: Bool, backup: Bool, cancels: Bool }
 
 test "a plan names just the rows that an earlier sheet had" (plans: [Planning; 4]) with scenarios {
   set_time_limit(120s)
   with_due_book(() => {
     var seen = Set<Text>()
     for plan in plans {
-      names = ["", "A", "B", "C A"][plan.names]
-      date = ["2026-01-15", "2026-01-14", "2026-01-24", "2028-01-01"][plan.date]
-      flags = ["", "--pool", "--backup", "--pool --backup"][plan.options]
-      result = run_command("plan {names} {flags} --date {date}")
+      pool = if plan.pool { "--pool" } else { "" }
+      backup = if plan.backup { "--backup" } else { "" }
+      result = run_command("plan {plan.populations.names} {pool} {backup} --date {plan.day.date}")
       labels = labels_on(result.stdout)
       repeated = labels.filter(label => seen.has(label))
       expect result.exit_code == 0
