@@ -3,54 +3,13 @@ import server/scenarios {
   CommandResult, check_all_or_nothing, check_concurrent, read_file, run_command, start_command,
   write_file,
 }
-
-fn with_no_book(scene: fn()) { scenarios.run(main, autostart: false, scene) }
-
-// Runs a scene on a new book, after these commands.
-fn with_book(setup: [Str], scene: fn()) {
-  with_no_book(() => {
-    _ = output("init")
-    for command in setup { _ = output(command) }
-    scene()
-  })
+import ./scenes/books { with_due_book, with_old_book, with_planned_book, with_pooled_book }
+import ./scenes/helpers {
+  edit_saved_book, header, output, record, refusal, replan, with_book, write_sheet,
 }
 
-// What a command prints, less the last newline. It has to succeed.
-fn output(command: Str) -> Text {
-  result = run_command(command)
-  expect result.stderr == "" and result.exit_code == 0
-  result.stdout.trim_suffix("\n")
-}
-
-// The message of a command that has to be refused, and to leave the book as it was.
-fn refusal(command: Str) -> Text {
-  before = read_file("flybook.json")
-  result = run_command(command)
-  expect result.exit_code == 1 and result.stdout == "" and read_file("flybook.json") == before
-  result.stderr.trim_prefix("flybook: ").trim_suffix("\n")
-}
-
-// Changes the book's file, as someone might by hand, or as an older version would have written it.
-fn edit_saved_book(text: Str, replacement: Str) {
-  saved = read_file("flybook.json") else panic("the book was saved")
-  expect saved.contains(text)
-  write_file("flybook.json", saved.replace(text, replacement))
-}
-
-// Runs a scene on a book from before items had serial numbers or were marked as lost. Its
-// population A has so many founding bottles of 200 flies, and the first may have been discarded.
-fn with_old_book(bottles: Size, made: Str, is_first_discarded: Bool = false, scene: fn()) {
-  bottle = `{"population":"A","kind":"founder","generation":0,"flies":200,"parents":[],"line":0,`
-    + `"made":"`
-    + made
-    + `"}`
-  items = List.filled(bottles, bottle).join(",")
-  removed = if is_first_discarded { `,"removed":[[0,"discarded"]]` } else { "" }
-  with_no_book(() => {
-    write_file("flybook.json", `{"populations":{"A":{}},"items":[` + "{items}]{removed}" + `}`)
-    scene()
-  })
-}
+// Runs a scene on a simulated machine. This is here because main is private.
+pub fn with_no_book(scene: fn()) { scenarios.run(main, autostart: false, scene) }
 
 test "founding a population labels its bottles" with scenarios {
   with_book(["found A -n 100 --date 2027-02-28"], () => {
@@ -198,19 +157,6 @@ test "a backup's expiry has to be possible" with scenarios {
     // The transfer isn't recorded without its backup.
     expect refusal("transfer A-1 -n 9 --backup 9").contains("outlast the calendar")
   })
-}
-
-// A-1 and A-2 are kept apart for a generation, and then pooled into A-6. B is founded from that.
-fn with_pooled_book(scene: fn()) {
-  setup = [
-    "found A -n 100 -n 100 --date 2027-02-01",
-    "transfer A-1 -n 100 --date 2027-02-15",
-    "transfer A-2 -n 100 --backup 80 --date 2027-02-15",
-    "transfer A-3 A-4 -n 200 --backup 90",
-    "sample A-6 -n 20",
-    "found B --from A-6 -n 60",
-  ]
-  with_book(setup, scene)
 }
 
 test "a mix-up reaches pools, backups, samples and derived populations" with scenarios {
@@ -987,38 +933,6 @@ test "flagged bottles are never scheduled, and a restart is asked for until it's
   })
 }
 
-const header = "label,kind,gen,date,from,flies,note"
-
-// The sheet of a plan that has to say that just these labels were reserved before it.
-fn replan(command: Str, unchanged: Str) -> Text {
-  result = run_command(command)
-  expect result.exit_code == 0
-  expect result.stderr
-    == "flybook: already reserved, and unchanged: {unchanged}\n"
-      + "If the work differs, correct their date and from on the sheet, or cancel them and plan again.\n"
-  result.stdout.trim_suffix("\n")
-}
-
-// A and B are due on 2026-01-15, apart from B-4, which is flagged. C is due on 2026-01-24.
-fn with_due_book(scene: fn()) {
-  setup = [
-    "found A -n 200 -n 200 --date 2026-01-01",
-    "found B -n 100 -n 100 -n 100 --date 2026-01-01",
-    "found C -n 100 --date 2026-01-10",
-    "mixup B-4",
-  ]
-  with_book(setup, scene)
-}
-
-// The same book with the labels A-7 to B-13 reserved, as in the next test.
-fn with_planned_book(scene: fn()) {
-  with_due_book(() => {
-    _ = output("plan a --pool --backup --date 2026-01-15")
-    _ = replan("plan --backup --date 2026-01-16", unchanged: "A-7, A-8, A-9")
-    scene()
-  })
-}
-
 test "a plan reserves labels for the clean bottles that are due, once each" with scenarios {
   with_due_book(() => {
     expect output("plan --date 2026-01-14") == header
@@ -1183,13 +1097,6 @@ test "a mix-up reaches reservations, in its trace and on their sheet" with scena
     _ = output("withdraw 2")
     expect not replan("plan B", unchanged).contains("FLAGGED")
   })
-}
-
-fn write_sheet(rows: [Str]) { write_file("sheet.csv", "{header}\n{rows.join("\n")}\n") }
-
-fn record(rows: [Str]) -> Text {
-  write_sheet(rows)
-  output("record sheet.csv")
 }
 
 test "a sheet is recorded in its own order, in stages, and only once" with scenarios {
