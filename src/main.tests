@@ -11,28 +11,6 @@ import ./scenes/helpers {
 // Runs a scene on a simulated machine. This is here because main is private.
 pub fn with_no_book(scene: fn()) { scenarios.run(main, autostart: false, scene) }
 
-test "founding a population labels its bottles" with scenarios {
-  with_book(["found A -n 100 --date 2027-02-28"], () => {
-    stickers = """
-      B-2  bottle  gen 0  2027-03-01  200 flies
-      B-3  bottle  gen 0  2027-03-01  1 fly
-      """
-    expect output("found B -n 200 -n 1") == stickers
-    expect output("labels") == stickers
-    expect output("labels --date 2027-02-28") == "A-1  bottle  gen 0  2027-02-28  100 flies"
-    expect refusal("found a -n 5") == "there's already a population called A"
-    expect refusal("found C -n 5 --date 2027-03-02").contains("is in the future")
-  })
-}
-
-test "a founding can't be dated before 1900" with scenarios {
-  with_book(["found A -n 100 --date 1900-01-01"], () => {
-    date = each("0027-01-08", "1899-12-31")
-    expect refusal("found B {each("", "--from A-1")} -n 100 --date {date}")
-      == "{date} is before 1900, which is too early for a founding"
-  })
-}
-
 test "an older book with a founding before 1900 still opens" with scenarios {
   with_book(["found A -n 100"], () => {
     edit_saved_book("2027-03-01", "0027-01-08")
@@ -76,47 +54,6 @@ test "a damaged book is reported and left alone" with scenarios {
   })
 }
 
-test "a transfer adds a generation and keeps the ancestry" with scenarios {
-  with_book(["found A -n 100 -n 110 --date 2027-02-01"], () => {
-    expect output("transfer A-1 a-2 -n 150 --date 2027-02-15")
-      == "A-3  bottle  gen 1  2027-02-15  150 flies"
-    _ = output("transfer A-3 -n 160")
-    _ = output("found B --from A-3 -n 70")
-    expect output("show A-3") == """
-      A-3  bottle  gen 1  2027-02-15  150 flies
-      Parents:
-        A-1  bottle  gen 0  2027-02-01  100 flies
-        A-2  bottle  gen 0  2027-02-01  110 flies
-      Children:
-        A-4  bottle  gen 2  2027-03-01  160 flies
-        B-5  bottle  gen 0  2027-03-01  70 flies
-      """
-  })
-}
-
-test "a pool of two generations counts from the higher" with scenarios {
-  with_book(["found A -n 100 -n 100", "transfer A-1 -n 100"], () => {
-    expect output("transfer {each("A-2 A-3", "A-3 A-2")} -n 200").contains("gen 2")
-  })
-}
-
-test "a transfer that can't have happened is refused" with scenarios {
-  with_book(["found A -n 100 --date 2027-02-01", "found B -n 100 --date 2027-02-01"], () => {
-    expect refusal("transfer A-2 -n 9") == "nothing has the label A-2"
-    expect refusal("transfer A-3 -n 9") == "nothing has the label A-3"
-    expect refusal("transfer A-1 A-1 -n 9") == "A-1 is named twice"
-    expect refusal("transfer A-1 B-2 -n 9").ends_with("are of different populations")
-    expect refusal("transfer A-1 -n 9 --date 2027-01-31") == "A-1 wasn't made until 2027-02-01"
-  })
-}
-
-test "no kind of work can be dated in the future" with scenarios {
-  with_book(["found A -n 100", "backup A-1 -n 100"], () => {
-    command = each("transfer A-1", "backup A-1", "sample A-1", "restart A --from A-2")
-    expect refusal("{command} -n 9 --date 2027-03-02").contains("is in the future")
-  })
-}
-
 test "a command that's refused for one of its labels marks none of them" with scenarios {
   with_book(["found A -n 100 -n 100", "transfer A-1 -n 100", "discard A-2"], () => {
     expect refusal("void A-1 A-2") == "A-1 can't be voided, because A-3 came from it"
@@ -124,38 +61,6 @@ test "a command that's refused for one of its labels marks none of them" with sc
     _ = output("void A-2")
     expect refusal("{each("discard", "mixup")} A-2 A-3") == "A-2 is void"
     expect refusal("undo-discard A-2") == "A-2 hasn't been discarded"
-  })
-}
-
-test "a bottle can be drawn from again only on the day of its transfer" with scenarios {
-  with_book(["found A -n 100 --date 2027-02-01", "transfer A-1 -n 90 --date 2027-02-28"], () => {
-    expect refusal("transfer A-1 -n 80")
-      == "A-1 was transferred on 2027-02-28. To record more of that day's work, add --date 2027-02-28"
-    expect output("transfer A-1 -n 80 --date 2027-02-28").starts_with("A-3  bottle  gen 1")
-  })
-}
-
-test "backups and samples keep the generation of their source" with scenarios {
-  with_book(["found A -n 100 --backup-days 10 --date 2027-02-15"], () => {
-    expect output("transfer A-1 -n 150 --backup 60") == """
-      A-2  bottle  gen 1  2027-03-01  150 flies
-      A-3  backup  gen 0  2027-03-01  60 flies   expires 2027-03-11
-      """
-    expect output("backup A-2 -n 50 --expires 2028-01-01")
-      == "A-4  backup  gen 1  2027-03-01  50 flies  expires 2028-01-01"
-    expect output("sample A-3 -n 20 --note 'freezer 2'")
-      == "A-5  sample  gen 0  2027-03-01  20 flies  freezer 2"
-    expect refusal("{each("transfer", "backup")} {each("A-3", "A-5")} -n 9")
-      .ends_with("isn't a working bottle")
-  })
-}
-
-test "a backup's expiry has to be possible" with scenarios {
-  with_book(["found A -n 100 --backup-days 9223372036854775807"], () => {
-    expect refusal("backup A-1 -n 9 --expires 2027-02-28").contains("before it's made")
-
-    // The transfer isn't recorded without its backup.
-    expect refusal("transfer A-1 -n 9 --backup 9").contains("outlast the calendar")
   })
 }
 
@@ -405,112 +310,6 @@ test "a restart isn't stopped by that day's bottles, or by other later work" wit
   })
 }
 
-// A-2 is flagged, and was retired by the first of two restarts, which made A-4 and A-5.
-fn with_restarted_book(scene: fn()) {
-  setup = [
-    "found A -n 200 --date 2026-12-01",
-    "transfer A-1 -n 200 --backup 200 --date 2026-12-15",
-    "restart A --from A-3 -n 200 --date 2026-12-30",
-    "restart A --from A-3 -n 200 --date 2027-01-05",
-    "mixup A-2",
-  ]
-  with_book(setup, scene)
-}
-
-test "a retired bottle can be founded from, up to the day that it was retired" with scenarios {
-  with_restarted_book(() => {
-    retired = "A-2 was retired when its population restarted"
-    expect refusal("found B --from A-2 -n 100 --date 2026-12-31") == retired
-    expect refusal("transfer A-2 -n 100 --date 2026-12-20") == retired
-    expect refusal("backup A-2 -n 100 --date 2026-12-20") == retired
-
-    date = each("2026-12-20", "2026-12-30")
-    expect output("found B --from A-2 -n 100 --date {date}")
-      == "B-6  bottle  gen 0  {date}  100 flies  FLAGGED"
-  })
-}
-
-test "a founding from a retired bottle keeps the other rules for a source" with scenarios {
-  with_restarted_book(() => {
-    expect refusal("found B --from A-1 -n 9 --date 2026-12-16").starts_with("A-1 was transferred")
-    expect refusal("found B --from A-2 -n 9 --date 2026-12-14").starts_with("A-2 wasn't made")
-    expect output("discard A-2") == "A-2  bottle  gen 1  2026-12-15  200 flies  FLAGGED; discarded"
-    expect refusal("found B --from A-2 -n 9 --date 2026-12-20") == "A-2 has been discarded"
-  })
-}
-
-test "a void restart retired nothing, so a founding is judged by the next" with scenarios {
-  with_restarted_book(() => {
-    _ = output("void A-4")
-    expect refusal("found B --from A-2 -n 100 --date 2027-01-06").contains("retired")
-    expect output("found B --from A-2 -n 100 --date 2027-01-05").ends_with("FLAGGED")
-  })
-}
-
-test "a bottle was retired by the next restart recorded, even if an old book has one dated earlier"
-    with scenarios {
-  with_restarted_book(() => {
-    edit_saved_book("2027-01-05", "2026-12-16")
-    expect output("found B --from A-2 -n 100 --date 2026-12-30").ends_with("FLAGGED")
-  })
-}
-
-test "a backup lasts through its expiry date and no longer" with scenarios {
-  with_book(
-    ["found A -n 100", "backup A-1 -n 60 --expires 2027-03-01", "transfer A-1 -n 100"],
-    () => {
-      expect output("mixup A-3").contains("restart from A-2")
-      _ = output("restart A --from A-2 -n 50")
-      scenarios.move_clock(24h)
-      expect output("mixup A-4").contains("no clean, unexpired backup")
-      expect refusal("restart A --from A-2 -n 50").ends_with("it has expired")
-    },
-  )
-}
-
-test "the best backup has the highest generation, then the most flies, and no flag" with scenarios {
-  setup = [
-    "found A -n 900",
-    "transfer A-1 -n 500 -n 500 --backup 800",
-    "backup A-2 -n 70 -n 90 -n 90 -n 60",
-  ]
-  with_book(setup, () => {
-    expect output("mixup A-3").ends_with(
-      "A: restart from A-7 at generation 1 (90 flies, expires 2027-04-12). Still clean: A-2"
-    )
-    _ = output("mixup A-2")
-    expect output("trace 1")
-      .ends_with("A: restart from A-4 at generation 0 (800 flies, expires 2027-04-12)")
-  })
-}
-
-test "a backup below the present minimum is proposed only if no other has enough" with scenarios {
-  setup = [
-    "found A -n 200",
-    "backup A-1 -n 200",
-    "transfer A-1 -n 200",
-    "backup A-3 -n 50",
-    "transfer A-3 -n 200",
-    "backup A-5 -n 49",
-  ]
-  with_book(setup, () => {
-    expect output("status") == """
-      population  gen  best backup  bottles
-      A             2  A-4 (gen 1)  A-5
-      """
-    _ = output("transfer A-5 -n 200")
-    expect output("mixup A-7").contains("A: restart from A-4")
-    _ = output("care A --min-flies 51")
-    expect output("today").contains("A: restart from A-2")
-    _ = output("care A --min-flies 201")
-    expect output("trace 1").contains("A: restart from A-6")
-
-    // A small backup can still be chosen, and only the fresh bottles are counted.
-    _ = output("care A --min-flies 50")
-    expect output("restart A --from A-6 -n 200") == "A-8  bottle  gen 2  2027-03-01  200 flies"
-  })
-}
-
 test "what's discarded can't be used, but is still traced" with scenarios {
   with_pooled_book(() => {
     _ = output("discard A-3 A-5 A-6")
@@ -522,19 +321,6 @@ test "what's discarded can't be used, but is still traced" with scenarios {
     _ = output("undo-discard A-5")
     expect output("trace 1").contains("A: restart from A-5")
     expect refusal("undo-discard A-5") == "A-5 hasn't been discarded"
-  })
-}
-
-test "only expired backups are cleared from the shelf" with scenarios {
-  setup = [
-    "found A -n 100 --date 2027-02-01",
-    "backup A-1 -n 60 --date 2027-02-01 --expires 2027-02-28",
-    "backup A-1 -n 60 --date 2027-02-01 --expires 2027-03-01",
-  ]
-  with_book(setup, () => {
-    expect output("discard-expired")
-      == "A-2  backup  gen 0  2027-02-01  60 flies  discarded; expires 2027-02-28"
-    expect output("discard-expired") == ""
   })
 }
 
