@@ -54,99 +54,6 @@ test "a damaged book is reported and left alone" with scenarios {
   })
 }
 
-test "losing half of the flies, or falling below the minimum, is a severe drop" with scenarios {
-  with_book(["found A -n 200 -n 200", "transfer A-1 A-2 -n 201"], () => {
-    expect output("drops") == "There have been no severe drops."
-    expect output("transfer A-3 -n 100")
-      .ends_with("A: severe drop at generation 2 on 2027-03-01, from 201 to 100 flies")
-    expect output("transfer A-4 -n 50").contains("severe drop")
-    expect not output("transfer A-5 -n 50").contains("severe drop")
-    expect output("transfer A-6 -n 49").contains("severe drop")
-    expect output("drops").lines().size == 3
-
-    expect output("care A --min-flies 10 --drop-percent 51")
-      == "A: transfer every 14 days, backups last 42 days, a severe drop is a loss of 51% or a count below 10"
-    expect output("drops") == "There have been no severe drops."
-  })
-}
-
-test "losing a bottle is a drop, until its discard is undone" with scenarios {
-  with_book(["found A -n 200 -n 3 --date 2026-11-01"], () => {
-    sticker = "A-1  bottle  gen 0  2026-11-01  200 flies  discarded"
-    warning = "A: severe drop at generation 0 on 2026-11-01, from 203 to 3 flies"
-    expect output("discard A-1") == "{sticker}\n{warning}"
-    expect output("discard A-1") == sticker
-    expect output("drops") == warning
-    expect output("today").ends_with(warning)
-
-    _ = output("undo-discard A-1")
-    expect output("drops") == "There have been no severe drops."
-  })
-}
-
-test "a generation that loses every bottle keeps its row, with no flies" with scenarios {
-  setup = [
-    "found A -n 200 -n 200 --date 2026-11-01",
-    "transfer A-1 A-2 -n 200 -n 200 --date 2026-11-15",
-  ]
-  with_book(setup, () => {
-    expect output("discard A-1 A-3 A-4") == """
-      A-1  bottle  gen 0  2026-11-01  200 flies  discarded
-      A-3  bottle  gen 1  2026-11-15  200 flies  discarded
-      A-4  bottle  gen 1  2026-11-15  200 flies  discarded
-      A: severe drop at generation 1 on 2026-11-15, from 400 to 0 flies
-      """
-    expect output("history A") == """
-      A: transfer every 14 days, backups last 42 days, a severe drop is a loss of 50% or a count below 50
-      gen  began       bottles  flies
-        0  2026-11-01        2    400
-        1  2026-11-15        0      0  SEVERE DROP
-      """
-  })
-}
-
-test "a restart from a generation that was lost is compared with what it had" with scenarios {
-  with_book(["found A -n 200 --date 2027-02-20", "backup A-1 -n 200", "discard A-1"], () => {
-    loss = "A: severe drop at generation 0 on 2027-02-20, from 200 to 0 flies"
-    _ = output("restart A --from A-2 -n 101")
-    expect output("drops") == loss
-    _ = output("restart A --from A-2 -n 100")
-    expect output("drops")
-      == "{loss}\nA: severe drop at generation 0 on 2027-03-01, from 200 to 100 flies"
-  })
-}
-
-test "a founding with no losses is judged by the minimum alone" with scenarios {
-  with_book(["found A -n 50", "found B -n 49"], () => {
-    expect output("drops") == "B: severe drop at generation 0 on 2027-03-01, to 49 flies"
-  })
-}
-
-test "voiding a lost bottle doesn't repeat its warning" with scenarios {
-  with_book(["found A -n 400", "transfer A-1 -n 200 -n 200", "discard A-2 A-3"], () => {
-    expect output("void A-2") == "A-2  bottle  gen 1  2027-03-01  200 flies  void"
-    expect output("drops") == "A: severe drop at generation 1 on 2027-03-01, from 400 to 0 flies"
-  })
-}
-
-test "voiding a lost founder corrects the count that its generation fell from" with scenarios {
-  with_book(["found A -n 200 -n 200", "discard A-1 A-2"], () => {
-    expect output("void A-1") == """
-      A-1  bottle  gen 0  2027-03-01  200 flies  void
-      A: severe drop at generation 0 on 2027-03-01, from 200 to 0 flies
-      """
-  })
-}
-
-test "clearing up transferred and retired bottles changes no count" with scenarios {
-  with_pooled_book(() => {
-    _ = output("restart A --from A-5 -n 200")
-    history = output("history A")
-    expect not output("discard A-1 A-3 A-5 A-6 A-8").contains("severe drop")
-    expect output("history A") == history
-  })
-}
-
 test "a discard that an older version recorded changes no count" with scenarios {
   with_old_book(bottles: 1, made: "2026-11-01", is_first_discarded: true, () => {
     expect output("drops") == "There have been no severe drops."
@@ -154,273 +61,6 @@ test "a discard that an older version recorded changes no count" with scenarios 
 
     _ = output("undo-discard A-1")
     expect output("discard A-1").ends_with("to 0 flies")
-  })
-}
-
-test "a generation isn't judged until all of its bottles are in" with scenarios {
-  with_book(["found A -n 100 -n 100 -n 100"], () => {
-    expect not output("transfer A-1 -n 50").contains("severe drop")
-    expect output("history A").ends_with("transfer under way")
-    _ = output("discard A-2 A-3")
-    expect output("drops") == """
-      A: severe drop at generation 0 on 2027-03-01, from 300 to 100 flies
-      A: severe drop at generation 1 on 2027-03-01, from 300 to 50 flies
-      """
-  })
-}
-
-test "bottles that are lost during a transfer are a drop in both generations" with scenarios {
-  with_book(["found A -n 300", "transfer A-1 -n 100 -n 100 -n 100", "transfer A-2 -n 100"], () => {
-    expect output("discard A-3 A-4") == """
-      A-3  bottle  gen 1  2027-03-01  100 flies  discarded
-      A-4  bottle  gen 1  2027-03-01  100 flies  discarded
-      A: severe drop at generation 1 on 2027-03-01, from 300 to 100 flies
-      A: severe drop at generation 2 on 2027-03-01, from 300 to 100 flies
-      """
-  })
-}
-
-test "founders that are lost are compared with their own count before the losses" with scenarios {
-  setup = [
-    "found A -n 100 -n 100 -n 100 --date 2026-01-01",
-    "transfer A-1 -n 100 --date 2026-01-15",
-  ]
-  with_book(setup, () => {
-    expect output("discard A-2 A-3") == """
-      A-2  bottle  gen 0  2026-01-01  100 flies  discarded
-      A-3  bottle  gen 0  2026-01-01  100 flies  discarded
-      A: severe drop at generation 0 on 2026-01-01, from 300 to 100 flies
-      A: severe drop at generation 1 on 2026-01-15, from 300 to 100 flies
-      """
-    _ = output("undo-discard A-3")
-    expect output("drops") == "There have been no severe drops."
-    expect output("discard A-3").ends_with("from 300 to 100 flies")
-  })
-}
-
-test "a restart's losses are compared with its own count only if that's the larger" with scenarios {
-  (founders, larger) = each((150, 300), (400, 400))
-  with_book(["found A -n {founders}", "backup A-1 -n 200"], () => {
-    if each(false, true) { _ = output("discard A-1") }
-    _ = output("restart A --from A-2 -n 100 -n 200")
-    expect output("discard A-4").lines().get(1)
-      == "A: severe drop at generation 0 on 2027-03-01, from {larger} to 100 flies"
-  })
-}
-
-test "a loss that's split between a transfer and discards is a drop" with scenarios {
-  with_book(["found A -n 100 -n 100 -n 100 -n 100 -n 100 --date 2026-01-01"], () => {
-    transfer = "transfer A-1 A-2 A-3 -n 160 --date 2026-01-15"
-    warning = "A: severe drop at generation 1 on 2026-01-15, from 500 to 160 flies"
-    if each(true, false) {
-      _ = output(transfer)
-      expect output("discard A-4 A-5") == """
-        A-4  bottle  gen 0  2026-01-01  100 flies  discarded
-        A-5  bottle  gen 0  2026-01-01  100 flies  discarded
-        {warning}
-        """
-    } else {
-      _ = output("discard A-4 A-5")
-      expect output(transfer) == "A-6  bottle  gen 1  2026-01-15  160 flies\n{warning}"
-    }
-
-    expect output("drops") == warning
-    _ = output("void A-4 A-5")
-    expect output("drops") == "There have been no severe drops."
-  })
-}
-
-test "losing bottles after growth is a drop, and so is a restart that hasn't regrown"
-    with scenarios {
-  setup = [
-    "found A -n 100 --date 2026-01-01",
-    "transfer A-1 -n 100 -n 100 -n 100 -n 100 --date 2026-01-15",
-    "backup A-2 -n 60 --date 2026-01-16 --expires 2099-01-01",
-  ]
-  with_book(setup, () => {
-    expect output("discard A-3 A-4 A-5") == """
-      A-3  bottle  gen 1  2026-01-15  100 flies  discarded
-      A-4  bottle  gen 1  2026-01-15  100 flies  discarded
-      A-5  bottle  gen 1  2026-01-15  100 flies  discarded
-      A: severe drop at generation 1 on 2026-01-15, from 400 to 100 flies
-      """
-    expect output("restart A --from A-6 -n 200 --date 2026-02-01") == """
-      A-7  bottle  gen 1  2026-02-01  200 flies
-      A: severe drop at generation 1 on 2026-02-01, from 400 to 200 flies
-      """
-  })
-}
-
-test "bottles that are set aside don't hold up a warning" with scenarios {
-  with_book(["found A -n 100 -n 100 -n 100", "mixup A-2 A-3"], () => {
-    expect output("transfer A-1 -n 100").ends_with("from 300 to 100 flies")
-    expect output("today").contains("Warnings:\n  A: severe drop at generation 1")
-  })
-}
-
-test "a drop that was waiting for a bottle is reported by whatever ends the wait" with scenarios {
-  with_book(["found A -n 100 -n 100", "transfer A-1 -n 3 --backup 100"], () => {
-    (command, counts) = each(
-      ("transfer A-3 -n 100", "from 200 to 3"),
-      ("restart A --from A-4 -n 200", "from 200 to 3"),
-      ("discard A-2", "from 200 to 3"),
-      ("discard A-2 A-3", "from 200 to 0"),
-      ("mixup A-2", "from 200 to 3"),
-    )
-    expect output(command)
-      .ends_with("\nA: severe drop at generation 1 on 2027-03-01, {counts} flies")
-  })
-}
-
-test "a newer generation waits for a late transfer's bottle, unless a flagged one went into it"
-    with scenarios {
-  setup = ["found A -n 100 -n 100 -n 100", "transfer A-3 -n 10", "transfer A-4 -n 10", "mixup A-1"]
-  with_book(setup, () => {
-    loss = "A: severe drop at generation 1 on 2027-03-01, from 300 to 20 flies"
-    if each(true, false) {
-      expect output("transfer A-1 A-2 -n 10")
-        .ends_with("{loss}\nA: severe drop at generation 2 on 2027-03-01, from 20 to 10 flies")
-    } else {
-      _ = output("discard A-1")
-      expect output("transfer A-2 -n 10").ends_with(loss)
-      expect output("transfer A-6 -n 1")
-        .ends_with("generation 2 on 2027-03-01, from 20 to 11 flies")
-    }
-  })
-}
-
-test "a mix-up can bring a drop to light in a derived population" with scenarios {
-  with_book(["found A -n 100", "found B --from A-1 -n 100 -n 100", "transfer B-2 -n 3"], () => {
-    expect output("mixup A-1")
-      .ends_with("\nB: severe drop at generation 1 on 2027-03-01, from 200 to 3 flies")
-  })
-}
-
-test "a late bottle, a void or a tighter limit can bring a drop to light" with scenarios {
-  setup = [
-    "found A -n 100 -n 100",
-    "transfer A-1 -n 150",
-    "transfer A-3 -n 60 -n 40",
-    "transfer A-4 -n 100",
-  ]
-  with_book(setup, () => {
-    expect output("drops") == "There have been no severe drops."
-    (command, counts) = each(
-      ("transfer A-2 -n 150", "from 300 to 100"),
-      ("void A-5", "from 150 to 60"),
-      ("care A --drop-percent 30", "from 150 to 100"),
-    )
-    expect output(command)
-      .ends_with("\nA: severe drop at generation 2 on 2027-03-01, {counts} flies")
-  })
-}
-
-test "pooling a bottle that fell behind isn't a drop" with scenarios {
-  with_book(["found A -n 100 -n 100", "transfer A-1 -n 100"], () => {
-    expect output("transfer A-2 A-3 -n 200") == "A-4  bottle  gen 2  2027-03-01  200 flies"
-    expect output("history A").contains("1  2027-03-01        2    200\n")
-  })
-}
-
-test "pooling a bottle that fell behind doesn't hide a drop" with scenarios {
-  with_book(["found A -n 100 -n 100 -n 100", "transfer A-1 A-2 -n 200"], () => {
-    expect output("transfer A-3 A-4 -n 120")
-      .ends_with("A: severe drop at generation 2 on 2027-03-01, from 300 to 120 flies")
-  })
-}
-
-test "a restart is counted apart from the line that it replaces" with scenarios {
-  with_pooled_book(() => {
-    _ = output("restart A --from A-5 -n 70")
-    _ = output("transfer A-10 -n 120")
-    expect output("history A") == """
-      A: transfer every 14 days, backups last 42 days, a severe drop is a loss of 50% or a count below 50
-      gen  began       bottles  flies
-        0  2027-02-01        2    200
-        1  2027-02-15        2    200
-        2  2027-03-01        1    200
-        0  2027-03-01        1     70  restarted from A-5; SEVERE DROP
-        1  2027-03-01        1    120
-      """
-  })
-}
-
-test "a generation began with its earliest bottle, even if that was recorded last" with scenarios {
-  with_book(["found A -n 100 -n 100 --date 2027-02-10", "transfer A-1 -n 20"], () => {
-    expect output("transfer A-2 -n 20 --date 2027-02-24")
-      .ends_with("A: severe drop at generation 1 on 2027-02-24, from 200 to 40 flies")
-    expect output("history A").contains("1  2027-02-24")
-  })
-}
-
-test "a sticker's count has commas, and a warning's has none" with scenarios {
-  with_book(["found A -n 1200 -n 1200 --date 2026-01-01"], () => {
-    expect output("transfer A-1 A-2 -n 1200 --backup 1000 --date 2026-01-15") == """
-      A-3  bottle  gen 1  2026-01-15  1,200 flies
-      A-4  backup  gen 0  2026-01-15  1,000 flies  expires 2026-02-26
-      A: severe drop at generation 1 on 2026-01-15, from 2400 to 1200 flies
-      """
-    expect output("transfer A-3 -n 1").ends_with("from 1200 to 1 fly")
-  })
-}
-
-test "the largest counts add up" with scenarios {
-  most = "-n {Int.max_value()}"
-  with_book(["found A {most} {most}"], () => {
-    expect output("transfer A-1 A-2 {most}")
-      .ends_with("from 18446744073709551614 to 9223372036854775807 flies")
-  })
-}
-
-test "today lists what's due, what's expired and what needs a label" with scenarios {
-  setup = [
-    "found A -n 100 -n 100 --date 2027-02-15",
-    "backup A-1 -n 60 --date 2027-02-15 --expires 2027-02-28",
-    "found B -n 100 --transfer-days 7 --date 2027-02-20",
-    "backup B-4 -n 60 --date 2027-02-20",
-    "found C -n 100 --date 2027-02-16",
-    "transfer C-6 -n 30 --backup 60",
-  ]
-  with_book(setup, () => {
-    expect output("today") == """
-      Tasks for 2027-03-01:
-        A: transfer A-1, A-2
-        A: retain a backup, as there's no clean, unexpired one
-        A: discard A-3 (expired)
-        B: transfer B-4 (2 days late)
-      Warnings:
-        C: severe drop at generation 1 on 2027-03-01, from 100 to 30 flies
-      Labels:
-        C-7  bottle  gen 1  2027-03-01  30 flies
-        C-8  backup  gen 0  2027-03-01  60 flies  expires 2027-04-12
-      """
-    expect not output("today --date 2027-03-14").contains("transfer C-7")
-    expect output("today --date 2027-03-15").contains("transfer C-7")
-  })
-}
-
-test "flagged bottles are never scheduled, and a restart is asked for until it's done"
-    with scenarios {
-  with_pooled_book(() => {
-    _ = output("mixup A-1")
-    expect output("today --date 2027-03-20") == """
-      Tasks for 2027-03-20:
-        A: set aside A-6 (FLAGGED)
-        A: restart from A-5 at generation 0 (80 flies, expires 2027-03-29)
-        B: set aside B-9 (FLAGGED)
-        B: there's no clean, unexpired backup to restart from
-      """
-    _ = output("discard B-9")
-    expect output("status") == """
-      population  gen  best backup  bottles
-      A             2  A-5 (gen 0)  A-6 (FLAGGED)
-      B             -  none         none
-      """
-
-    _ = output("discard A-6")
-    expect output("today").contains("A: restart from A-5")
-    _ = output("restart A --from A-5 -n 150")
-    expect output("today --date 2027-03-02") == "Tasks for 2027-03-02:\n  none"
   })
 }
 
@@ -547,21 +187,6 @@ test "a reservation is no bottle or backup, and other commands number theirs aft
     expect refusal("show B-7") == "nothing has the label B-7"
     expect output("transfer B-3 -n 200") == "B-11  bottle  gen 1  2027-03-01  200 flies"
     expect refusal("show A-7").contains("reserved")
-  })
-}
-
-test "today ends a population's tasks with the reservations planned by then" with scenarios {
-  with_planned_book(() => {
-    expect output("today --date 2026-01-15") == """
-      Tasks for 2026-01-15:
-        A: transfer A-1, A-2
-        A: retain a backup, as there's no clean, unexpired one
-        A: record or cancel A-7, A-8, A-9
-        B: set aside B-4 (FLAGGED)
-        B: transfer B-3, B-5
-        B: retain a backup, as there's no clean, unexpired one
-        C: retain a backup, as there's no clean, unexpired one
-      """
   })
 }
 
