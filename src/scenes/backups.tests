@@ -94,3 +94,21 @@ test "only expired backups are cleared from the shelf" with scenarios {
     expect output("discard-expired") == ""
   })
 }
+
+test "a cleared backup is flagged only by the mix-ups still in force" with scenarios {
+  setup = [
+    "found A -n 200 -n 200 --date 2026-01-01",
+    "backup A-1 -n 60 --date 2026-01-02 --expires 2026-02-01",
+    "backup A-2 -n 1 --date 2026-01-02",
+    "backup A-2 -n 80 --date 2026-01-02 --expires 2099-01-01",
+    "mixup A-2 --note 'white eyes'",
+    "mixup A-1",
+  ]
+  with_book(setup, () => {
+    expect output("withdraw 1") == "Mix-up 1 in A-2, reported 2027-03-01 and withdrawn: white eyes"
+    expect output("discard-expired") == """
+      A-3  backup  gen 0  2026-01-02  60 flies  FLAGGED; discarded; expires 2026-02-01
+      A-4  backup  gen 0  2026-01-02  1 fly     discarded; expires 2026-02-13
+      """
+  })
+}

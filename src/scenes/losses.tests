@@ -155,3 +155,28 @@ test "losing bottles after growth is a drop, and so is a restart that hasn't reg
       """
   })
 }
+
+test "a lost bottle belongs to its own generation alone, even if it had fallen behind"
+    with scenarios {
+  setup = [
+    "found A -n 100 -n 100 -n 100 -n 100 -n 100 --date 2026-01-01",
+    "transfer A-1 A-2 A-3 -n 300 --date 2026-01-15",
+    "discard A-4 A-5",
+  ]
+  with_book(setup, () => {
+    expect output("transfer A-6 -n 160 --date 2026-01-29")
+      == "A-7  bottle  gen 2  2026-01-29  160 flies"
+
+    later_drops = """
+      A: severe drop at generation 1 on 2026-01-15, from 500 to 300 flies
+      A: severe drop at generation 2 on 2026-01-29, from 300 to 160 flies
+      """
+    expect output("care a --drop-percent 40 --transfer-days 1") == """
+      A: transfer every 1 day, backups last 42 days, a severe drop is a loss of 40% or a count below 50
+      A: severe drop at generation 0 on 2026-01-01, from 500 to 300 flies
+      {later_drops}
+      """
+    expect output("undo-discard A-4") == "A-4  bottle  gen 0  2026-01-01  100 flies"
+    expect output("drops") == later_drops
+  })
+}
