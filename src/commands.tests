@@ -9,14 +9,15 @@ import ./sheet
 import ./sheet_commands
 import ./stock
 
-type Few = Int where 0 <= it <= 3
+// A position in a list, counted back from its end.
+type FromLast = Int where 0 <= it <= 3
 
 // Most picks are of something that a technician would use, so that histories get deep.
-type Pick = newest_current | current(Few) | backup(Few) | recent(Few) | anywhere(u8)
+type Pick = newest_current | current(FromLast) | backup(FromLast) | recent(FromLast) | anywhere(u8)
 type Picks = one(Pick) | two(Pick, Pick) | all_current(Pick)
 
-// The backups of a restart, each counted back from the newest.
-type Vials = List<Few> where 1 <= it.size <= 3
+// The backups of a restart.
+type Vials = List<FromLast> where 1 <= it.size <= 3
 
 // These fall on and around the limits of `usual_care`.
 type Count = Int where 1 <= it <= 8
@@ -29,6 +30,36 @@ table When  | days_ago: Int? {
   earlier   | 3
 }
 
+// Names for a founding, which are easily taken for each other or for a label.
+table NewName         | text: Str {
+  first               | "A"
+  second              | "B"
+  second_in_lowercase | "b"
+  like_a_label        | "B-1"
+}
+
+// The days from a backup's making to its expiry. One of -1 has to be refused.
+type ShelfDays = Int where -1 <= it <= 2
+
+type DaysAhead = Int where 0 <= it <= 3
+type DaysOff = Int where 1 <= it <= 4
+type MixupNumber = Int where 1 <= it <= 4
+
+// Short enough that transfers fall due and backups expire within a history.
+table Schedule | transfer_days: Int | backup_days: Int {
+  daily        | 1                  | 5
+  usual        | 2                  | 4
+  slow         | 3                  | 3
+  slowest      | 4                  | 2
+}
+
+table DropLimit  | percent: Int {
+  quarter        | 25
+  half           | 50
+  three_quarters | 75
+  whole          | 100
+}
+
 // What a technician does with one row of a sheet.
 type Filling = count(Count) | count_on(Count, When) | count_from(Count, Picks) | cancel | blank
 
@@ -36,17 +67,17 @@ type Filling = count(Count) | count_on(Count, When) | count_from(Count, Picks) |
 type Extra = last_sheet | last_sheet_recounted | first_row_again | other_kind
 
 type Step =
-  | found(name: Few, from: Picks?, Fresh, When)
+  | found(NewName, from: Picks?, Fresh, When)
   | transfer(Picks, Fresh, When)
   | transfer_and_back_up(Picks, Fresh, backups: Fresh, When)
-  | back_up(Picks, Fresh, lasts: Few?, When)
-  | plan(of: Picks?, days_ahead: Few?, pool: Bool, backup: Bool)
+  | back_up(Picks, Fresh, lasts: ShelfDays?, When)
+  | plan(of: Picks?, days_ahead: DaysAhead?, pool: Bool, backup: Bool)
   | record(List<Filling>, is_reversed: Bool, Extra?)
   | whole_day(Count, is_reversed: Bool)
   | sample(Pick, When)
   | mixup(Picks)
-  | withdraw(Few)
-  | restart(backup: Few, Fresh, When)
+  | withdraw(MixupNumber)
+  | restart(backup: FromLast, Fresh, When)
   | restart_from_several(Vials, Fresh, When)
   | restart_from_anything(population_of: Pick, Picks, When)
   | discard(Picks)
@@ -54,8 +85,8 @@ type Step =
   | undo_discard(Picks)
   | undo_last_discard
   | void(Picks)
-  | set_care(Pick, days: Few, min_flies: Count, quarters: Few)
-  | wait(days: Few)
+  | set_care(Pick, Schedule, min_flies: Count, DropLimit)
+  | wait(DaysOff)
 
 type Role = founder | transferred | restarted | backup(last_day: Int) | sample
 
@@ -555,9 +586,9 @@ fn Lab.transfer(edit self, parents: [Id], fresh: Fresh, retained: [Count], when:
   }
 }
 
-fn Lab.back_up(edit self, parents: [Id], fresh: Fresh, lasts: Few?, when: When) {
+fn Lab.back_up(edit self, parents: [Id], fresh: Fresh, lasts: ShelfDays?, when: When) {
   day = @model.day_of(when)
-  last_day = day + (lasts.map(days => days - 1) else @model.backup_days(parents[0]))
+  last_day = day + (lasts else @model.backup_days(parents[0]))
   labels = @model.typed(parents)
   expires = lasts.map(_ => date_of(last_day))
   given = Backup { flies: as_flies(fresh), expires, date: @model.typed_date(when) }
@@ -567,7 +598,7 @@ fn Lab.back_up(edit self, parents: [Id], fresh: Fresh, lasts: Few?, when: When) 
   }
 }
 
-fn Lab.plan(edit self, named: [Text], days_ahead: Few?, pool: Bool, backup: Bool) {
+fn Lab.plan(edit self, named: [Text], days_ahead: DaysAhead?, pool: Bool, backup: Bool) {
   day = @model.day + (days_ahead else 0)
   given = Plan { date: days_ahead.map(_ => date_of(day)), pool, backup }
   _ = @agrees(true, (edit book, today) => sheet_commands.plan(edit book, named, given, today).sheet)
@@ -669,12 +700,8 @@ fn Lab.play(edit self, step: Step) {
   model = copy @model
   @printed = ""
   match step {
-    :found(name, from, fresh, when) => @found(
-      ["A", "B", "b", "B-1"][name],
-      from.map(picks => model.pick_all(picks)) else [],
-      fresh,
-      when,
-    )
+    :found(name, from, fresh, when) =>
+      @found(Name(name.text), from.map(picks => model.pick_all(picks)) else [], fresh, when)
     :transfer(picks, fresh, when) => @transfer(model.pick_all(picks), fresh, [], when)
     :transfer_and_back_up(picks, fresh, retained, when) =>
       @transfer(model.pick_all(picks), fresh, retained, when)
@@ -688,11 +715,11 @@ fn Lab.play(edit self, step: Step) {
       @record(model.fill(model.holds.map(_ => Filling.count(count)), is_reversed, none))
     :sample(pick, when) => @sample(model.pick(pick), when)
     :mixup(picks) => @report_mixup(model.pick_all(picks))
-    :withdraw(at) => if @agrees(
-      at < model.mixups.size,
-      (edit book, today) => withdraw(edit book, at + 1, today),
+    :withdraw(number) => if @agrees(
+      number <= model.mixups.size,
+      (edit book, today) => withdraw(edit book, number, today),
     ) {
-      @model.mixups[at] = []
+      @model.mixups[number - 1] = []
     }
     :restart(back, fresh, when) =>
       @restart(model.pick(:backup(back)), [model.pick(:backup(back))], fresh, when)
@@ -710,16 +737,16 @@ fn Lab.play(edit self, step: Step) {
     :undo_discard(picks) => @mark(model.pick_all(picks), none)
     :undo_last_discard => @mark([from_last(model.ids((_, entry) => entry.is_discarded()), 0)], none)
     :void(picks) => @mark(model.pick_all(picks), :void)
-    :set_care(pick, days, min_flies, quarters) => @set_care(
+    :set_care(pick, schedule, min_flies, limit) => @set_care(
       model.entries[model.pick(pick)].population,
       Care {
-        transfer_days: days + 1,
-        backup_days: 5 - days,
+        transfer_days: schedule.transfer_days,
+        backup_days: schedule.backup_days,
         min_flies,
-        drop_percent: 25 * (quarters + 1),
+        drop_percent: limit.percent,
       },
     )
-    :wait(days) => @model.day += days + 1
+    :wait(days) => @model.day += days
   }
 }
 
@@ -849,7 +876,10 @@ fn generations_in(printed: Str) -> Set<Text> {
 
 // After something else has happened, some of a generation's bottles are discarded, and the rest are
 // transferred.
-type Loss { meanwhile: Step, generation_of: Few, discards: Few, fresh: Fresh }
+type Loss { meanwhile: Step, generation_of: FromLast, extra_discards: ExtraDiscards, fresh: Fresh }
+
+// How many bottles are discarded besides the first, so long as one is left to transfer.
+type ExtraDiscards = Int where 0 <= it <= 3
 
 test "a loss that would warn in one transfer also warns when it's split with discards" (
   losses: [Loss; 6],
@@ -867,7 +897,7 @@ test "a loss that would warn in one transfer also warns when it's split with dis
     var whole = Lab { ..lab, printed: "" }
     whole.transfer(parents, loss.fresh, [], :unsaid)
     if parents.size > 1 {
-      cut = 1 + loss.discards % (parents.size - 1)
+      cut = 1 + loss.extra_discards % (parents.size - 1)
       for order in [[true, false], [false, true]] {
         var split = copy lab, printed = ""
         for is_discard in order {
@@ -911,7 +941,7 @@ test "the commands agree with a plain model in a lab that works from sheets" (ro
   var steps = List<Step>()
   for round in rounds {
     steps.extend([
-      :wait(1),
+      :wait(usual_care.transfer_days),
       :plan(none, none, round.pool, round.backup),
       round.meanwhile,
       :record(copy round.fillings[..], round.is_reversed, round.extra),
@@ -972,14 +1002,14 @@ test "a restart prints the same in any order, and warns just when one of its bac
 }
 
 // What the lab gets on with while a founding waits to be entered.
-type Meanwhile = restart(backup: Few) | transfer(Picks) | mixup(Picks) | next_day
+type Meanwhile = restart(backup: FromLast) | transfer(Picks) | mixup(Picks) | next_day
 
 fn Meanwhile.step(self) -> Step {
   match self {
     :restart(backup) => :restart(backup, [4], :unsaid)
     :transfer(picks) => :transfer_and_back_up(picks, [4], [4], :unsaid)
     :mixup(picks) => :mixup(picks)
-    :next_day => :wait(0)
+    :next_day => :wait(1)
   }
 }
 
