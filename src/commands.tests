@@ -394,36 +394,50 @@ fn Model.pick_all(self, picks: Picks) -> List<Id> {
   }
 }
 
-fn Model.add(edit self, parents: [Id], fresh: [Count], entry: Entry) {
+fn Model.take_number(edit self) -> Int {
+  @last_number += 1
+  @last_number
+}
+
+// Adds an entry that has its number and its flies, and works out its ancestors.
+fn Model.add(edit self, entry: Entry) {
+  var ancestors = Set<Id>()
+  ancestors.add(@entries.size)
+  for parent in entry.parents { ancestors.add_all(@entries[parent].ancestors) }
+  @entries.push(Entry { ..entry, ancestors })
+}
+
+// Adds an entry like this one for each count, under the next numbers.
+fn Model.add_each(edit self, fresh: [Count], entry: Entry) {
   for flies in fresh {
-    var ancestors = Set<Id>()
-    ancestors.add(@entries.size)
-    for parent in parents { ancestors.add_all(@entries[parent].ancestors) }
-    @last_number += 1
-    @entries.push(Entry {
-      ..entry,
-      number: @last_number,
-      flies,
-      parents: copy parents,
-      ancestors,
-      mark: none,
-    })
+    number = @take_number()
+    @add(Entry { ..entry, number, flies })
   }
 }
 
-// Adds items that stay in their parents' line.
-fn Model.draw(edit self, parents: [Id], fresh: [Count], role: Role, day: Int) {
+// An entry that stays in its parents' line, and is still to be given its number and its flies.
+fn Model.drawn_from(self, parents: [Id], role: Role, day: Int) -> Entry {
   highest = parents.map(id => @entries[id].generation).max() else panic("there is a parent")
-  generation = if role is :transferred { highest + 1 } else { highest }
-  @add(parents, fresh, Entry { ..@entries[parents[0]], role, day, generation })
+  Entry {
+    population: @entries[parents[0]].population,
+    role,
+    day,
+    generation: if role is :transferred { highest + 1 } else { highest },
+    start: @entries[parents[0]].start,
+    parents: copy parents,
+  }
+}
+
+fn Model.draw(edit self, parents: [Id], fresh: [Count], role: Role, day: Int) {
+  @add_each(fresh, @drawn_from(parents, role, day))
 }
 
 fn Model.backup_days(self, id: Id) -> Int { @care[@entries[id].population].backup_days }
 
 fn Model.hold(edit self, population: Str, kind: Str, parents: [Id], day: Int) {
-  @last_number += 1
-  label = "{population}-{@last_number}"
-  @holds.push(Hold { label, number: @last_number, population, kind, day, parents: copy parents })
+  number = @take_number()
+  label = "{population}-{number}"
+  @holds.push(Hold { label, number, population, kind, day, parents: copy parents })
 }
 
 fn Model.is_planned(self, id: Id) -> Bool {
@@ -509,9 +523,8 @@ fn Model.record(edit self, lines: [Line]) -> Bool {
       :backup(day + @backup_days(parents[0]))
     }
 
-    last_number = replace(edit @last_number, number - 1)
-    @draw(parents, [count], role, day)
-    @last_number = last_number
+    // The entry has the number that was reserved for it, and takes no new one.
+    @add(Entry { ..@drawn_from(parents, role, day), number, flies: count })
   }
 
   @sheets.push(copy lines)
@@ -560,7 +573,8 @@ fn Lab.found(edit self, name: Name, parents: [Id], fresh: Fresh, when: When) {
   if @agrees(is_allowed, (edit book, today) => found(edit book, name, given, care, today)) {
     @model.starts += 1
     @model.care[name] = usual_care
-    @model.add(parents, fresh, Entry {
+    @model.add_each(fresh, Entry {
+      parents: copy parents,
       population: name,
       role: :founder,
       day,
@@ -647,8 +661,10 @@ fn Lab.restart(edit self, population_of: Id, ids: [Id], fresh: Fresh, when: When
     and not has_later_bottle
   if @agrees(is_allowed, (edit book, today) => restart(edit book, population, given, today)) {
     @model.starts += 1
-    @model.add(ids, fresh, Entry {
-      ..@model.entries[ids[0]],
+    @model.add_each(fresh, Entry {
+      population,
+      generation: @model.entries[ids[0]].generation,
+      parents: copy ids,
       role: :restarted,
       day,
       start: @model.starts,
