@@ -205,17 +205,11 @@ fn Model.can_draw(self, ids: [Id], day: Int) -> Bool {
   Set.of(ids).size == ids.size and ids.all(id => @is_in_use(id, day))
 }
 
-fn Model.can_found_from(self, ids: [Id], day: Int) -> Bool {
-  Set.of(ids).size == ids.size
-    and ids.all(id => @had_flies(id, day))
-    and not ids.any(id => @day_retired(id) is some(retired) and retired < day)
-}
-
 fn Model.can_draw_together(self, ids: [Id], day: Int) -> Bool {
   @can_draw(ids, day) and Set.of(ids.map(id => @entries[id].population)).size == 1
 }
 
-fn Model.can_restart(self, population: Str, id: Id, day: Int) -> Bool {
+fn Model.is_usable(self, population: Str, id: Id, day: Int) -> Bool {
   entry = @entries[id]
   entry.role is :backup(last_day)
     and entry.day <= day <= last_day
@@ -225,7 +219,7 @@ fn Model.can_restart(self, population: Str, id: Id, day: Int) -> Bool {
 }
 
 fn Model.best_backup(self, population: Str, day: Int) -> Id? {
-  ranked = @ids((id, _) => @can_restart(population, id, day))
+  ranked = @ids((id, _) => @is_usable(population, id, day))
     .sorted_by(id => (@entries[id].generation, @entries[id].flies))
   ranked.filter(id => @entries[id].flies >= @care[population].min_flies).last() else ranked.last()
 }
@@ -434,6 +428,89 @@ fn Model.draw(edit self, parents: [Id], fresh: [Count], role: Role, day: Int) {
 
 fn Model.backup_days(self, id: Id) -> Int { @care[@entries[id].population].backup_days }
 
+fn Model.can_found(self, name: Str, parents: [Id], day: Int) -> Bool {
+  is_free = @entries.all(
+    entry => entry.population.lower_ascii() != name.lower_ascii()
+      or (entry.population == name and entry.is_void())
+  )
+  is_free
+    and Set.of(parents).size == parents.size
+    and parents.all(id => @had_flies(id, day))
+    and not parents.any(id => @day_retired(id) is some(retired) and retired < day)
+}
+
+fn Model.found(edit self, name: Text, care: Care, parents: [Id], fresh: [Count], day: Int) {
+  @starts += 1
+  @care[name] = care
+  @add_each(fresh, Entry {
+    population: name,
+    role: :founder,
+    day,
+    start: @starts,
+    parents: copy parents,
+  })
+}
+
+fn Model.can_transfer(self, parents: [Id], day: Int) -> Bool {
+  @can_draw_together(parents, day) and not parents.any(id => @is_planned(id))
+}
+
+fn Model.can_back_up(self, parents: [Id], day: Int, last_day: Int) -> Bool {
+  @can_draw_together(parents, day) and day <= last_day
+}
+
+fn Model.can_sample(self, id: Id, day: Int) -> Bool {
+  not @entries[id].is_void() and @entries[id].day <= day
+}
+
+fn Model.can_restart(self, population: Str, ids: [Id], day: Int) -> Bool {
+  has_later_bottle =
+    @entries.any(entry => entry.population == population and entry.is_bottle() and entry.day > day)
+  ids.all(id => @is_usable(population, id, day))
+    and Set.of(ids).size == ids.size
+    and Set.of(ids.map(id => @entries[id].generation)).size == 1
+    and not has_later_bottle
+}
+
+fn Model.restart(edit self, population: Str, ids: [Id], fresh: [Count], day: Int) {
+  @starts += 1
+  @add_each(fresh, Entry {
+    population,
+    role: :restarted,
+    day,
+    generation: @entries[ids[0]].generation,
+    start: @starts,
+    parents: copy ids,
+  })
+}
+
+fn Model.has_void(self, ids: [Id]) -> Bool { ids.any(id => @entries[id].is_void()) }
+
+fn Model.discard(edit self, ids: [Id]) {
+  for id in ids {
+    is_lost = @is_current(id) or @entries[id].is_lost()
+    @entries[id].mark = if is_lost { :lost } else { :discarded }
+  }
+}
+
+fn Model.can_undo_discard(self, ids: [Id]) -> Bool { ids.all(id => @entries[id].is_discarded()) }
+
+fn Model.undo_discard(edit self, ids: [Id]) {
+  for id in ids { @entries[id].mark = none }
+}
+
+// One command can void an item along with its children.
+fn Model.can_void(self, ids: [Id]) -> Bool {
+  ids.all(id => {
+    children = @ids((_, entry) => entry.parents.has(id) and not entry.is_void())
+    not @mixups.any(roots => roots.has(id)) and children.all(child => ids.has(child))
+  })
+}
+
+fn Model.void(edit self, ids: [Id]) {
+  for id in ids { @entries[id].mark = :void }
+}
+
 fn Model.hold(edit self, population: Str, kind: Str, parents: [Id], day: Int) {
   number = @take_number()
   label = "{population}-{number}"
@@ -564,22 +641,10 @@ fn Lab.found(edit self, name: Name, parents: [Id], fresh: Fresh, when: When) {
     date: @model.typed_date(when),
   }
 
-  is_free = @model.entries.all(
-    entry => entry.population.lower_ascii() != name.lower_ascii()
-      or (entry.population == name and entry.is_void())
-  )
-  is_allowed = is_free and @model.can_found_from(parents, day)
+  is_allowed = @model.can_found(name, parents, day)
   care = as_options(usual_care)
   if @agrees(is_allowed, (edit book, today) => found(edit book, name, given, care, today)) {
-    @model.starts += 1
-    @model.care[name] = usual_care
-    @model.add_each(fresh, Entry {
-      parents: copy parents,
-      population: name,
-      role: :founder,
-      day,
-      start: @model.starts,
-    })
+    @model.found(name, usual_care, parents, fresh, day)
   }
 }
 
@@ -592,8 +657,7 @@ fn Lab.transfer(edit self, parents: [Id], fresh: Fresh, retained: [Count], when:
     date: @model.typed_date(when),
   }
 
-  is_allowed =
-    @model.can_draw_together(parents, day) and not parents.any(id => @model.is_planned(id))
+  is_allowed = @model.can_transfer(parents, day)
   if @agrees(is_allowed, (edit book, today) => transfer(edit book, labels, given, today)) {
     @model.draw(parents, fresh, :transferred, day)
     @model.draw(parents, retained, :backup(day + @model.backup_days(parents[0])), day)
@@ -606,7 +670,7 @@ fn Lab.back_up(edit self, parents: [Id], fresh: Fresh, lasts: ShelfDays?, when: 
   labels = @model.typed(parents)
   expires = lasts.map(_ => date_of(last_day))
   given = Backup { flies: as_flies(fresh), expires, date: @model.typed_date(when) }
-  is_allowed = @model.can_draw_together(parents, day) and day <= last_day
+  is_allowed = @model.can_back_up(parents, day, last_day)
   if @agrees(is_allowed, (edit book, today) => back_up(edit book, labels, given, today)) {
     @model.draw(parents, fresh, :backup(last_day), day)
   }
@@ -642,7 +706,7 @@ fn Lab.sample(edit self, id: Id, when: When) {
   day = @model.day_of(when)
   source = @model.label(id)
   given = Sample { flies: 1, note: none, date: @model.typed_date(when) }
-  is_allowed = not @model.entries[id].is_void() and @model.entries[id].day <= day
+  is_allowed = @model.can_sample(id, day)
   if @agrees(is_allowed, (edit book, today) => sample(edit book, source, given, today)) {
     @model.draw([id], [1], :sample, day)
   }
@@ -652,59 +716,50 @@ fn Lab.restart(edit self, population_of: Id, ids: [Id], fresh: Fresh, when: When
   day = @model.day_of(when)
   population = copy @model.entries[population_of].population
   given = Restart { from: @model.typed(ids), flies: as_flies(fresh), date: @model.typed_date(when) }
-  has_later_bottle = @model.entries.any(
-    entry => entry.population == population and entry.is_bottle() and entry.day > day
-  )
-  is_allowed = ids.all(id => @model.can_restart(population, id, day))
-    and Set.of(ids).size == ids.size
-    and Set.of(ids.map(id => @model.entries[id].generation)).size == 1
-    and not has_later_bottle
+  is_allowed = @model.can_restart(population, ids, day)
   if @agrees(is_allowed, (edit book, today) => restart(edit book, population, given, today)) {
-    @model.starts += 1
-    @model.add_each(fresh, Entry {
-      population,
-      generation: @model.entries[ids[0]].generation,
-      parents: copy ids,
-      role: :restarted,
-      day,
-      start: @model.starts,
-    })
+    @model.restart(population, ids, fresh, day)
   }
 }
 
 fn Lab.report_mixup(edit self, ids: [Id]) {
   labels = @model.typed(ids)
   given = Report { note: none }
-  is_allowed = ids.all(id => not @model.entries[id].is_void())
+  is_allowed = not @model.has_void(ids)
   if @agrees(is_allowed, (edit book, today) => report_mixup(edit book, labels, given, today)) {
     @model.mixups.push(copy ids)
   }
 }
 
-// Discards or voids these items, or with no mark, undoes their discard.
-fn Lab.mark(edit self, ids: [Id], mark: Removal?) {
-  labels = @model.typed(ids)
-  is_allowed = ids.all(id => match mark {
-    some(:discarded | :lost) => not @model.entries[id].is_void()
-    none => @model.entries[id].is_discarded()
-    some(:void) => not @model.mixups.any(roots => roots.has(id))
-      and @model
-        .ids((_, entry) => entry.parents.has(id) and not entry.is_void())
-        .all(child => ids.has(child))
-  })
-
-  is_done = @agrees(is_allowed, (edit book, _) => match mark {
-    some(:discarded | :lost) => discard(edit book, labels)
-    none => undo_discard(edit book, labels)
-    some(:void) => void(edit book, labels)
-  })
-
-  if is_done {
-    for id in ids {
-      is_lost = mark is some(:discarded) and (@model.is_current(id) or @model.entries[id].is_lost())
-      @model.entries[id].mark = if is_lost { :lost } else { mark }
-    }
+fn Lab.withdraw(edit self, number: MixupNumber) {
+  is_allowed = number <= @model.mixups.size
+  if @agrees(is_allowed, (edit book, today) => withdraw(edit book, number, today)) {
+    @model.mixups[number - 1] = []
   }
+}
+
+fn Lab.discard(edit self, ids: [Id]) {
+  labels = @model.typed(ids)
+  if @agrees(not @model.has_void(ids), (edit book, _) => discard(edit book, labels)) {
+    @model.discard(ids)
+  }
+}
+
+fn Lab.discard_expired(edit self) {
+  _ = @agrees(true, (edit book, today) => discard_expired(edit book, today))
+  @model.discard(@model.expired(@model.day))
+}
+
+fn Lab.undo_discard(edit self, ids: [Id]) {
+  labels = @model.typed(ids)
+  if @agrees(@model.can_undo_discard(ids), (edit book, _) => undo_discard(edit book, labels)) {
+    @model.undo_discard(ids)
+  }
+}
+
+fn Lab.void(edit self, ids: [Id]) {
+  labels = @model.typed(ids)
+  if @agrees(@model.can_void(ids), (edit book, _) => void(edit book, labels)) { @model.void(ids) }
 }
 
 fn Lab.set_care(edit self, population: Text, care: Care) {
@@ -731,12 +786,7 @@ fn Lab.play(edit self, step: Step) {
       @record(model.fill(model.holds.map(_ => Filling.count(count)), is_reversed, none))
     :sample(pick, when) => @sample(model.pick(pick), when)
     :mixup(picks) => @report_mixup(model.pick_all(picks))
-    :withdraw(number) => if @agrees(
-      number <= model.mixups.size,
-      (edit book, today) => withdraw(edit book, number, today),
-    ) {
-      @model.mixups[number - 1] = []
-    }
+    :withdraw(number) => @withdraw(number)
     :restart(back, fresh, when) =>
       @restart(model.pick(:backup(back)), [model.pick(:backup(back))], fresh, when)
     :restart_from_several(vials, fresh, when) => {
@@ -745,14 +795,12 @@ fn Lab.play(edit self, step: Step) {
     }
     :restart_from_anything(owner, picks, when) =>
       @restart(model.pick(owner), model.pick_all(picks), [4], when)
-    :discard(picks) => @mark(model.pick_all(picks), :discarded)
-    :discard_expired => {
-      _ = @agrees(true, (edit book, today) => discard_expired(edit book, today))
-      for id in model.expired(model.day) { @model.entries[id].mark = :discarded }
-    }
-    :undo_discard(picks) => @mark(model.pick_all(picks), none)
-    :undo_last_discard => @mark([from_last(model.ids((_, entry) => entry.is_discarded()), 0)], none)
-    :void(picks) => @mark(model.pick_all(picks), :void)
+    :discard(picks) => @discard(model.pick_all(picks))
+    :discard_expired => @discard_expired()
+    :undo_discard(picks) => @undo_discard(model.pick_all(picks))
+    :undo_last_discard =>
+      @undo_discard([from_last(model.ids((_, entry) => entry.is_discarded()), 0)])
+    :void(picks) => @void(model.pick_all(picks))
     :set_care(pick, schedule, min_flies, limit) => @set_care(
       model.entries[model.pick(pick)].population,
       Care {
@@ -918,7 +966,7 @@ test "a loss that would warn in one transfer also warns when it's split with dis
         var split = copy lab, printed = ""
         for is_discard in order {
           if is_discard {
-            split.mark(parents[..cut], :discarded)
+            split.discard(parents[..cut])
           } else {
             split.transfer(parents[cut..], loss.fresh, [], :unsaid)
           }
