@@ -4,87 +4,14 @@ import ./book { Flies }
 import ./census
 import ./daily_reports
 import ./model/model { Count, Hold, Line, Model, date_of, labels_of }
+import ./model/steps {
+  DaysAhead, Extra, Filling, Fresh, FromLast, MixupNumber, Pick, Picks, ShelfDays, Step, Vials,
+  When, fill_sheet, from_last, header, sheet_text, typed_labels,
+}
 import ./options { Plan }
 import ./sheet
 import ./sheet_commands
 import ./stock
-
-// A position in a list, counted back from its end.
-type FromLast = Int where 0 <= it <= 3
-
-// Most picks are of something that a technician would use, so that histories get deep.
-type Pick = newest_current | current(FromLast) | backup(FromLast) | recent(FromLast) | anywhere(u8)
-type Picks = one(Pick) | two(Pick, Pick) | all_current(Pick)
-
-// The backups of a restart.
-type Vials = List<FromLast> where 1 <= it.size <= 3
-
-type Fresh = List<Count> where 1 <= it.size <= 3
-
-table When  | days_ago: Int? {
-  unsaid    | none
-  today     | 0
-  yesterday | 1
-  earlier   | 3
-}
-
-// Names for a founding, which are easily taken for each other or for a label.
-table NewName         | text: Str {
-  first               | "A"
-  second              | "B"
-  second_in_lowercase | "b"
-  like_a_label        | "B-1"
-}
-
-// The days from a backup's making to its expiry. One of -1 has to be refused.
-type ShelfDays = Int where -1 <= it <= 2
-
-type DaysAhead = Int where 0 <= it <= 3
-type DaysOff = Int where 1 <= it <= 4
-type MixupNumber = Int where 1 <= it <= 4
-
-// Short enough that transfers fall due and backups expire within a history.
-table Schedule | transfer_days: Int | backup_days: Int {
-  daily        | 1                  | 5
-  usual        | 2                  | 4
-  slow         | 3                  | 3
-  slowest      | 4                  | 2
-}
-
-table DropLimit  | percent: Int {
-  quarter        | 25
-  half           | 50
-  three_quarters | 75
-  whole          | 100
-}
-
-// What a technician does with one row of a sheet.
-type Filling = count(Count) | count_on(Count, When) | count_from(Count, Picks) | cancel | blank
-
-// What else may happen to a sheet.
-type Extra = last_sheet | last_sheet_recounted | first_row_again | other_kind
-
-type Step =
-  | found(NewName, from: Picks?, Fresh, When)
-  | transfer(Picks, Fresh, When)
-  | transfer_and_back_up(Picks, Fresh, backups: Fresh, When)
-  | back_up(Picks, Fresh, lasts: ShelfDays?, When)
-  | plan(of: Picks?, days_ahead: DaysAhead?, pool: Bool, backup: Bool)
-  | record(List<Filling>, is_reversed: Bool, Extra?)
-  | whole_day(Count, is_reversed: Bool)
-  | sample(Pick, When)
-  | mixup(Picks)
-  | withdraw(MixupNumber)
-  | restart(backup: FromLast, Fresh, When)
-  | restart_from_several(Vials, Fresh, When)
-  | restart_from_anything(population_of: Pick, Picks, When)
-  | discard(Picks)
-  | discard_expired
-  | undo_discard(Picks)
-  | undo_last_discard
-  | void(Picks)
-  | set_care(Pick, Schedule, min_flies: Count, DropLimit)
-  | wait(DaysOff)
 
 const usual_care = Care { transfer_days: 2, backup_days: 4, min_flies: 3, drop_percent: 50 }
 
@@ -92,81 +19,6 @@ fn as_options(care: Care) -> CareOptions {
   Care { transfer_days, backup_days, min_flies, drop_percent } = care
   CareOptions { transfer_days, backup_days, min_flies, drop_percent }
 }
-
-fn Model.day_of(self, when: When) -> Int { @day - (when.days_ago else 0) }
-
-fn Model.typed_date(self, when: When) -> Date? { when.days_ago.map(days => date_of(@day - days)) }
-
-fn Model.typed(self, ids: [Id]) -> List<Text> { ids.map(id => @label(id).lower_ascii()) }
-
-// Counts back from the last of these, or else picks the book's first item.
-fn from_last(ids: [Id], back: Int) -> Id {
-  if ids.is_empty() { 0 } else { ids[ids.size - 1 - back % ids.size] }
-}
-
-fn Model.pick(self, pick: Pick) -> Id {
-  match pick {
-    :newest_current => @pick(:current(0))
-    :current(back) => from_last(@ids((id, _) => @is_current(id)), back)
-    :backup(back) => from_last(@ids((_, entry) => entry.role is :backup(_)), back)
-    :recent(back) => from_last(@ids((_, _) => true), back)
-    :anywhere(back) => from_last(@ids((_, _) => true), back)
-  }
-}
-
-fn Model.pick_all(self, picks: Picks) -> List<Id> {
-  match picks {
-    :one(pick) => [@pick(pick)]
-    :two(one, other) => [@pick(one), @pick(other)]
-    :all_current(pick) => {
-      current = @current_bottles(@entries[@pick(pick)].population)
-      if current.is_empty() { [@pick(pick)] } else { current }
-    }
-  }
-}
-
-// Fills in a sheet of the first open reservations. Those left blank are left out.
-fn Model.fill(self, fillings: [Filling], is_reversed: Bool, extra: Extra?) -> List<Line> {
-  var lines = List<Line>()
-  for at, hold in @holds.first_items(fillings.size) {
-    lines.push(match fillings[at] {
-      :count(count) => Line { hold: Hold { ..hold, day: @day }, count }
-      :count_on(count, :unsaid) => Line { hold, count }
-      :count_on(count, when) => Line { hold: Hold { ..hold, day: @day_of(when) }, count }
-      :count_from(count, picks) => Line {
-        hold: Hold { ..hold, day: @day, parents: @pick_all(picks) },
-        count,
-      }
-      :cancel => Line { hold, count: none }
-      :blank => continue
-    })
-  }
-
-  last_sheet = @sheets.last_items(1).flat_map(rows => rows)
-  match extra {
-    none => {}
-    some(:last_sheet) => lines.append(last_sheet)
-    some(:last_sheet_recounted) => lines.append(last_sheet.map(line => Line { ..line, count: 4 }))
-    some(:first_row_again) => lines.append(copy lines.first_items(1))
-    some(:other_kind) => for edit line in lines { line.hold.kind = "bottle" }
-  }
-
-  if is_reversed { lines.reversed() } else { lines }
-}
-
-fn Model.csv(self, lines: [Line]) -> Text {
-  var text: Text = header
-  for Line { hold, count } in lines {
-    flies = count.map(flies => "{flies}") else "-"
-    text.add(
-      "{hold.label},{hold.kind},,{date_of(hold.day)},{@typed(hold.parents).join(" ")},{flies},\n"
-    )
-  }
-
-  text
-}
-
-const header = "label,kind,gen,date,from,flies,note\n"
 
 // The book and the model, which take each step together.
 type Lab { book: Book = Book.new(), model: Model = Model {}, printed: Text = "" }
@@ -192,11 +44,11 @@ fn Lab.agrees(
 }
 
 fn Lab.found(edit self, name: Name, parents: [Id], fresh: Fresh, when: When) {
-  day = @model.day_of(when)
+  day = when.day_in(@model)
   given = Found {
-    from: @model.typed(parents),
+    from: typed_labels(@model, parents),
     flies: as_flies(fresh),
-    date: @model.typed_date(when),
+    date: when.typed_date(@model),
   }
 
   is_allowed = @model.can_found(name, parents, day)
@@ -207,12 +59,12 @@ fn Lab.found(edit self, name: Name, parents: [Id], fresh: Fresh, when: When) {
 }
 
 fn Lab.transfer(edit self, parents: [Id], fresh: Fresh, retained: [Count], when: When) {
-  day = @model.day_of(when)
-  labels = @model.typed(parents)
+  day = when.day_in(@model)
+  labels = typed_labels(@model, parents)
   given = Transfer {
     flies: as_flies(fresh),
     backups: as_flies(retained),
-    date: @model.typed_date(when),
+    date: when.typed_date(@model),
   }
 
   is_allowed = @model.can_transfer(parents, day)
@@ -223,11 +75,11 @@ fn Lab.transfer(edit self, parents: [Id], fresh: Fresh, retained: [Count], when:
 }
 
 fn Lab.back_up(edit self, parents: [Id], fresh: Fresh, lasts: ShelfDays?, when: When) {
-  day = @model.day_of(when)
+  day = when.day_in(@model)
   last_day = day + (lasts else @model.backup_days(parents[0]))
-  labels = @model.typed(parents)
+  labels = typed_labels(@model, parents)
   expires = lasts.map(_ => date_of(last_day))
-  given = Backup { flies: as_flies(fresh), expires, date: @model.typed_date(when) }
+  given = Backup { flies: as_flies(fresh), expires, date: when.typed_date(@model) }
   is_allowed = @model.can_back_up(parents, day, last_day)
   if @agrees(is_allowed, (edit book, today) => back_up(edit book, labels, given, today)) {
     @model.draw(parents, fresh, :backup(last_day), day)
@@ -246,7 +98,7 @@ fn Lab.plan(edit self, named: [Text], days_ahead: DaysAhead?, pool: Bool, backup
 }
 
 fn Lab.record(edit self, lines: [Line]) {
-  rows = sheet.read(@model.csv(lines))
+  rows = sheet.read(sheet_text(@model, lines))
   var after = copy @model
   is_allowed = after.record(lines)
   if not @agrees(is_allowed, (edit book, today) => sheet_commands.record(edit book, rows, today)) {
@@ -261,9 +113,9 @@ fn Lab.record(edit self, lines: [Line]) {
 }
 
 fn Lab.sample(edit self, id: Id, when: When) {
-  day = @model.day_of(when)
+  day = when.day_in(@model)
   source = @model.label(id)
-  given = Sample { flies: 1, note: none, date: @model.typed_date(when) }
+  given = Sample { flies: 1, note: none, date: when.typed_date(@model) }
   is_allowed = @model.can_sample(id, day)
   if @agrees(is_allowed, (edit book, today) => sample(edit book, source, given, today)) {
     @model.draw([id], [1], :sample, day)
@@ -271,9 +123,14 @@ fn Lab.sample(edit self, id: Id, when: When) {
 }
 
 fn Lab.restart(edit self, population_of: Id, ids: [Id], fresh: Fresh, when: When) {
-  day = @model.day_of(when)
+  day = when.day_in(@model)
   population = copy @model.entries[population_of].population
-  given = Restart { from: @model.typed(ids), flies: as_flies(fresh), date: @model.typed_date(when) }
+  given = Restart {
+    from: typed_labels(@model, ids),
+    flies: as_flies(fresh),
+    date: when.typed_date(@model),
+  }
+
   is_allowed = @model.can_restart(population, ids, day)
   if @agrees(is_allowed, (edit book, today) => restart(edit book, population, given, today)) {
     @model.restart(population, ids, fresh, day)
@@ -281,7 +138,7 @@ fn Lab.restart(edit self, population_of: Id, ids: [Id], fresh: Fresh, when: When
 }
 
 fn Lab.report_mixup(edit self, ids: [Id]) {
-  labels = @model.typed(ids)
+  labels = typed_labels(@model, ids)
   given = Report { note: none }
   is_allowed = not @model.has_void(ids)
   if @agrees(is_allowed, (edit book, today) => report_mixup(edit book, labels, given, today)) {
@@ -297,7 +154,7 @@ fn Lab.withdraw(edit self, number: MixupNumber) {
 }
 
 fn Lab.discard(edit self, ids: [Id]) {
-  labels = @model.typed(ids)
+  labels = typed_labels(@model, ids)
   if @agrees(not @model.has_void(ids), (edit book, _) => discard(edit book, labels)) {
     @model.discard(ids)
   }
@@ -309,14 +166,14 @@ fn Lab.discard_expired(edit self) {
 }
 
 fn Lab.undo_discard(edit self, ids: [Id]) {
-  labels = @model.typed(ids)
+  labels = typed_labels(@model, ids)
   if @agrees(@model.can_undo_discard(ids), (edit book, _) => undo_discard(edit book, labels)) {
     @model.undo_discard(ids)
   }
 }
 
 fn Lab.void(edit self, ids: [Id]) {
-  labels = @model.typed(ids)
+  labels = typed_labels(@model, ids)
   if @agrees(@model.can_void(ids), (edit book, _) => void(edit book, labels)) { @model.void(ids) }
 }
 
@@ -330,37 +187,38 @@ fn Lab.play(edit self, step: Step) {
   @printed = ""
   match step {
     :found(name, from, fresh, when) =>
-      @found(Name(name.text), from.map(picks => model.pick_all(picks)) else [], fresh, when)
-    :transfer(picks, fresh, when) => @transfer(model.pick_all(picks), fresh, [], when)
+      @found(Name(name.text), from.map(picks => picks.ids_in(model)) else [], fresh, when)
+    :transfer(picks, fresh, when) => @transfer(picks.ids_in(model), fresh, [], when)
     :transfer_and_back_up(picks, fresh, retained, when) =>
-      @transfer(model.pick_all(picks), fresh, retained, when)
-    :back_up(picks, fresh, lasts, when) => @back_up(model.pick_all(picks), fresh, lasts, when)
+      @transfer(picks.ids_in(model), fresh, retained, when)
+    :back_up(picks, fresh, lasts, when) => @back_up(picks.ids_in(model), fresh, lasts, when)
     :plan(of, days_ahead, pool, backup) => {
-      picked = of.map(picks => model.pick_all(picks)) else []
+      picked = of.map(picks => picks.ids_in(model)) else []
       @plan(picked.map(id => model.entries[id].population), days_ahead, pool, backup)
     }
-    :record(fillings, is_reversed, extra) => @record(model.fill(fillings, is_reversed, extra))
+    :record(fillings, is_reversed, extra) =>
+      @record(fill_sheet(model, fillings, is_reversed, extra))
     :whole_day(count, is_reversed) =>
-      @record(model.fill(model.holds.map(_ => Filling.count(count)), is_reversed, none))
-    :sample(pick, when) => @sample(model.pick(pick), when)
-    :mixup(picks) => @report_mixup(model.pick_all(picks))
+      @record(fill_sheet(model, model.holds.map(_ => Filling.count(count)), is_reversed, none))
+    :sample(pick, when) => @sample(pick.id_in(model), when)
+    :mixup(picks) => @report_mixup(picks.ids_in(model))
     :withdraw(number) => @withdraw(number)
     :restart(back, fresh, when) =>
-      @restart(model.pick(:backup(back)), [model.pick(:backup(back))], fresh, when)
+      @restart(Pick.backup(back).id_in(model), [Pick.backup(back).id_in(model)], fresh, when)
     :restart_from_several(vials, fresh, when) => {
-      ids = vials.map(back => model.pick(:backup(back)))
+      ids = vials.map(back => Pick.backup(back).id_in(model))
       @restart(ids[0], ids, fresh, when)
     }
     :restart_from_anything(owner, picks, when) =>
-      @restart(model.pick(owner), model.pick_all(picks), [4], when)
-    :discard(picks) => @discard(model.pick_all(picks))
+      @restart(owner.id_in(model), picks.ids_in(model), [4], when)
+    :discard(picks) => @discard(picks.ids_in(model))
     :discard_expired => @discard_expired()
-    :undo_discard(picks) => @undo_discard(model.pick_all(picks))
+    :undo_discard(picks) => @undo_discard(picks.ids_in(model))
     :undo_last_discard =>
       @undo_discard([from_last(model.ids((_, entry) => entry.is_discarded()), 0)])
-    :void(picks) => @void(model.pick_all(picks))
+    :void(picks) => @void(picks.ids_in(model))
     :set_care(pick, schedule, min_flies, limit) => @set_care(
-      model.entries[model.pick(pick)].population,
+      model.entries[pick.id_in(model)].population,
       Care {
         transfer_days: schedule.transfer_days,
         backup_days: schedule.backup_days,
@@ -511,7 +369,7 @@ test "a loss that would warn in one transfer also warns when it's split with dis
   lab.found("A", [], [4, 4, 4], :earlier)
   for loss in losses {
     lab.play(loss.meanwhile)
-    picked = copy lab.model.entries[lab.model.pick(:current(loss.generation_of))]
+    picked = copy lab.model.entries[Pick.current(loss.generation_of).id_in(lab.model)]
     parents =
       lab.model.generation(picked.start, picked.generation).filter(id => lab.model.is_current(id))
     if parents.is_empty() { continue }
@@ -596,7 +454,7 @@ test "the commands agree with a plain model in a lab that pools its backups" (
 // What a restart of A would print, unless it's refused.
 fn Lab.try_restart(self, ids: [Id], fresh: Fresh) -> Text? {
   var book = copy @book
-  given = Restart { from: @model.typed(ids), flies: as_flies(fresh), date: none }
+  given = Restart { from: typed_labels(@model, ids), flies: as_flies(fresh), date: none }
   restart(edit book, "A", given, date_of(@model.day)) catch _ { return none }
 }
 
@@ -608,7 +466,7 @@ test "a restart prints the same in any order, and warns just when one of its bac
   lab.found("A", [], [4, 4], :earlier)
   for rescue in rescues {
     for step in rescue.steps() { lab.play(step) }
-    ids = rescue.vials.map(back => lab.model.pick(:backup(back)))
+    ids = rescue.vials.map(back => Pick.backup(back).id_in(lab.model))
     printed = lab.try_restart(ids, rescue.fresh)
     for first in 0..ids.size {
       rotated = ids[first..] + ids[..first]
@@ -649,7 +507,7 @@ test "a founding that's entered late is judged as on its day, and inherits its m
   var lab = Lab {}
   lab.found("A", [], [4, 4], :earlier)
   for step in steps { lab.play(step) }
-  sources = lab.model.pick_all(from)
+  sources = from.ids_in(lab.model)
   date = date_of(lab.model.day)
   on_time = with_derived(lab.book, sources, date)
 
