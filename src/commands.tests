@@ -1,328 +1,12 @@
-// Plays random lab histories through the commands, and on a plain model.
+// What has to hold of every random lab history. The plain model, the steps, the driver and the
+// comparisons are in model/.
 import json
-import ./book { Flies }
-import ./census
-import ./daily_reports
-import ./model/model { Count, Hold, Line, Model, date_of, labels_of }
-import ./model/steps {
-  DaysAhead, Extra, Filling, Fresh, FromLast, MixupNumber, Pick, Picks, ShelfDays, Step, Vials,
-  When, fill_sheet, from_last, header, sheet_text, typed_labels,
+import ./model/checks {
+  check_day, check_items, check_population, check_trace, check_warnings, warnings_in,
 }
-import ./options { Plan }
-import ./sheet
-import ./sheet_commands
-import ./stock
-
-const usual_care = Care { transfer_days: 2, backup_days: 4, min_flies: 3, drop_percent: 50 }
-
-fn as_options(care: Care) -> CareOptions {
-  Care { transfer_days, backup_days, min_flies, drop_percent } = care
-  CareOptions { transfer_days, backup_days, min_flies, drop_percent }
-}
-
-// The book and the model, which take each step together.
-type Lab { book: Book = Book.new(), model: Model = Model {}, printed: Text = "" }
-
-fn as_flies(fresh: [Count]) -> List<Flies> { fresh.map(count => Flies(count)) }
-
-// Expects a command to be accepted just when the model allows it. As in storage.update, the book is
-// kept only if it was.
-fn Lab.agrees(
-  edit self,
-  is_allowed: Bool,
-  command: fn(edit Book, Date) -> Text fails Refusal,
-) -> Bool {
-  var changed = copy @book
-  @printed = command(edit changed, date_of(@model.day)) catch _ {
-    expect not is_allowed
-    return false
-  }
-
-  expect is_allowed
-  @book = changed
-  true
-}
-
-fn Lab.found(edit self, name: Name, parents: [Id], fresh: Fresh, when: When) {
-  day = when.day_in(@model)
-  given = Found {
-    from: typed_labels(@model, parents),
-    flies: as_flies(fresh),
-    date: when.typed_date(@model),
-  }
-
-  is_allowed = @model.can_found(name, parents, day)
-  care = as_options(usual_care)
-  if @agrees(is_allowed, (edit book, today) => found(edit book, name, given, care, today)) {
-    @model.found(name, usual_care, parents, fresh, day)
-  }
-}
-
-fn Lab.transfer(edit self, parents: [Id], fresh: Fresh, retained: [Count], when: When) {
-  day = when.day_in(@model)
-  labels = typed_labels(@model, parents)
-  given = Transfer {
-    flies: as_flies(fresh),
-    backups: as_flies(retained),
-    date: when.typed_date(@model),
-  }
-
-  is_allowed = @model.can_transfer(parents, day)
-  if @agrees(is_allowed, (edit book, today) => transfer(edit book, labels, given, today)) {
-    @model.draw(parents, fresh, :transferred, day)
-    @model.draw(parents, retained, :backup(day + @model.backup_days(parents[0])), day)
-  }
-}
-
-fn Lab.back_up(edit self, parents: [Id], fresh: Fresh, lasts: ShelfDays?, when: When) {
-  day = when.day_in(@model)
-  last_day = day + (lasts else @model.backup_days(parents[0]))
-  labels = typed_labels(@model, parents)
-  expires = lasts.map(_ => date_of(last_day))
-  given = Backup { flies: as_flies(fresh), expires, date: when.typed_date(@model) }
-  is_allowed = @model.can_back_up(parents, day, last_day)
-  if @agrees(is_allowed, (edit book, today) => back_up(edit book, labels, given, today)) {
-    @model.draw(parents, fresh, :backup(last_day), day)
-  }
-}
-
-fn Lab.plan(edit self, named: [Text], days_ahead: DaysAhead?, pool: Bool, backup: Bool) {
-  day = @model.day + (days_ahead else 0)
-  given = Plan { date: days_ahead.map(_ => date_of(day)), pool, backup }
-  _ = @agrees(true, (edit book, today) => sheet_commands.plan(edit book, named, given, today).sheet)
-
-  populations = @model.care.keys().filter(name => named.is_empty() or named.has(name))
-  for population in populations { @model.plan(population, day, pool, backup) }
-  open = @model.holds.filter(hold => populations.has(hold.population))
-  expect @printed == header + open.map(hold => @model.blank_row(hold)).join("")
-}
-
-fn Lab.record(edit self, lines: [Line]) {
-  rows = sheet.read(sheet_text(@model, lines))
-  var after = copy @model
-  is_allowed = after.record(lines)
-  if not @agrees(is_allowed, (edit book, today) => sheet_commands.record(edit book, rows, today)) {
-    return
-  }
-
-  @model = after
-
-  var again = copy @book
-  expect sheet_commands.record(edit again, rows, date_of(@model.day)) == ""
-  expect again == @book
-}
-
-fn Lab.sample(edit self, id: Id, when: When) {
-  day = when.day_in(@model)
-  source = @model.label(id)
-  given = Sample { flies: 1, note: none, date: when.typed_date(@model) }
-  is_allowed = @model.can_sample(id, day)
-  if @agrees(is_allowed, (edit book, today) => sample(edit book, source, given, today)) {
-    @model.draw([id], [1], :sample, day)
-  }
-}
-
-fn Lab.restart(edit self, population_of: Id, ids: [Id], fresh: Fresh, when: When) {
-  day = when.day_in(@model)
-  population = copy @model.entries[population_of].population
-  given = Restart {
-    from: typed_labels(@model, ids),
-    flies: as_flies(fresh),
-    date: when.typed_date(@model),
-  }
-
-  is_allowed = @model.can_restart(population, ids, day)
-  if @agrees(is_allowed, (edit book, today) => restart(edit book, population, given, today)) {
-    @model.restart(population, ids, fresh, day)
-  }
-}
-
-fn Lab.report_mixup(edit self, ids: [Id]) {
-  labels = typed_labels(@model, ids)
-  given = Report { note: none }
-  is_allowed = not @model.has_void(ids)
-  if @agrees(is_allowed, (edit book, today) => report_mixup(edit book, labels, given, today)) {
-    @model.mixups.push(copy ids)
-  }
-}
-
-fn Lab.withdraw(edit self, number: MixupNumber) {
-  is_allowed = number <= @model.mixups.size
-  if @agrees(is_allowed, (edit book, today) => withdraw(edit book, number, today)) {
-    @model.mixups[number - 1] = []
-  }
-}
-
-fn Lab.discard(edit self, ids: [Id]) {
-  labels = typed_labels(@model, ids)
-  if @agrees(not @model.has_void(ids), (edit book, _) => discard(edit book, labels)) {
-    @model.discard(ids)
-  }
-}
-
-fn Lab.discard_expired(edit self) {
-  _ = @agrees(true, (edit book, today) => discard_expired(edit book, today))
-  @model.discard(@model.expired(@model.day))
-}
-
-fn Lab.undo_discard(edit self, ids: [Id]) {
-  labels = typed_labels(@model, ids)
-  if @agrees(@model.can_undo_discard(ids), (edit book, _) => undo_discard(edit book, labels)) {
-    @model.undo_discard(ids)
-  }
-}
-
-fn Lab.void(edit self, ids: [Id]) {
-  labels = typed_labels(@model, ids)
-  if @agrees(@model.can_void(ids), (edit book, _) => void(edit book, labels)) { @model.void(ids) }
-}
-
-fn Lab.set_care(edit self, population: Text, care: Care) {
-  _ = @agrees(true, (edit book, _) => set_care(edit book, population, as_options(care)))
-  @model.care[population] = care
-}
-
-fn Lab.play(edit self, step: Step) {
-  model = copy @model
-  @printed = ""
-  match step {
-    :found(name, from, fresh, when) =>
-      @found(Name(name.text), from.map(picks => picks.ids_in(model)) else [], fresh, when)
-    :transfer(picks, fresh, when) => @transfer(picks.ids_in(model), fresh, [], when)
-    :transfer_and_back_up(picks, fresh, retained, when) =>
-      @transfer(picks.ids_in(model), fresh, retained, when)
-    :back_up(picks, fresh, lasts, when) => @back_up(picks.ids_in(model), fresh, lasts, when)
-    :plan(of, days_ahead, pool, backup) => {
-      picked = of.map(picks => picks.ids_in(model)) else []
-      @plan(picked.map(id => model.entries[id].population), days_ahead, pool, backup)
-    }
-    :record(fillings, is_reversed, extra) =>
-      @record(fill_sheet(model, fillings, is_reversed, extra))
-    :whole_day(count, is_reversed) =>
-      @record(fill_sheet(model, model.holds.map(_ => Filling.count(count)), is_reversed, none))
-    :sample(pick, when) => @sample(pick.id_in(model), when)
-    :mixup(picks) => @report_mixup(picks.ids_in(model))
-    :withdraw(number) => @withdraw(number)
-    :restart(back, fresh, when) =>
-      @restart(Pick.backup(back).id_in(model), [Pick.backup(back).id_in(model)], fresh, when)
-    :restart_from_several(vials, fresh, when) => {
-      ids = vials.map(back => Pick.backup(back).id_in(model))
-      @restart(ids[0], ids, fresh, when)
-    }
-    :restart_from_anything(owner, picks, when) =>
-      @restart(owner.id_in(model), picks.ids_in(model), [4], when)
-    :discard(picks) => @discard(picks.ids_in(model))
-    :discard_expired => @discard_expired()
-    :undo_discard(picks) => @undo_discard(picks.ids_in(model))
-    :undo_last_discard =>
-      @undo_discard([from_last(model.ids((_, entry) => entry.is_discarded()), 0)])
-    :void(picks) => @void(picks.ids_in(model))
-    :set_care(pick, schedule, min_flies, limit) => @set_care(
-      model.entries[pick.id_in(model)].population,
-      Care {
-        transfer_days: schedule.transfer_days,
-        backup_days: schedule.backup_days,
-        min_flies,
-        drop_percent: limit.percent,
-      },
-    )
-    :wait(days) => @model.day += days
-  }
-}
-
-fn Lab.check_items(self) {
-  flags = ancestry.flags(@book)
-  expect flags.size == @model.entries.size
-  for id, entry in @model.entries {
-    item = @book.items[id]
-    expect @book.find(@model.label(id)) == id
-    expect flags[id] == @model.is_flagged(id) and @book.removed.get(id) == entry.mark
-    expect item.generation == entry.generation and item.parents == entry.parents
-    expect item.made == date_of(entry.day) and item.flies == entry.flies
-    if entry.role is :backup(last_day) { expect item.kind == :backup(date_of(last_day)) }
-  }
-}
-
-fn Lab.check_population(self, population: Str) {
-  expect stock.current_bottles(@book, population) == @model.current_bottles(population)
-  expect backups.best(@book, population, date_of(@model.day))
-    == @model.best_backup(population, @model.day)
-
-  generations = census.generations(@book, population)
-  tallies = @model.tallies(population)
-  expect generations.size == tallies.size
-  for at, tally in tallies {
-    counted = generations[at]
-    expect counted.number == tally.number and counted.remaining == tally.remaining
-    expect counted.baseline.map(flies => Int(flies)) == tally.baseline
-    expect counted.is_partial == tally.is_partial
-  }
-}
-
-fn warnings_in(printed: Str) -> List<Text> {
-  printed.lines().filter(line => line.contains(": severe drop")).map(line => "{line.trim()}")
-}
-
-// The indented lines below a heading.
-fn section_of(printed: Str, heading: Str) -> List<Text> {
-  var lines = List<Text>(), is_inside = false
-  for line in printed.lines() {
-    if not line.starts_with("  ") {
-      is_inside = line == "{heading}:"
-    } else if is_inside {
-      lines.push(line.trim())
-    }
-  }
-
-  lines
-}
-
-// Whatever a command does, it has to warn of each drop that's new or has changed, in any
-// population.
-fn Lab.check_warnings(self, before: Model) {
-  drops = @model.severe_drops()
-  expect warnings_in(population_reports.drops(@book)) == drops.map(drop => drop.warning())
-
-  known = before.severe_drops()
-  due = drops.filter(drop => not known.has(drop))
-  expect warnings_in(@printed).sorted() == due.map(drop => drop.warning()).sorted()
-}
-
-fn Lab.check_day(self, day: Int) {
-  printed = daily_reports.today(@book, date_of(day))
-  var tasks = @model.care.keys().flat_map(name => @model.tasks(name, day))
-  if tasks.is_empty() { tasks.push("none") }
-  expect section_of(printed, "Tasks for {date_of(day)}") == tasks
-
-  current = @model.severe_drops()
-    .filter(drop => @model.generation(drop.start, drop.number).any(id => @model.is_current(id)))
-  expect section_of(printed, "Warnings") == current.map(drop => drop.warning())
-
-  made = @model.ids((_, entry) => entry.day == day and entry.mark is none)
-  expect section_of(printed, "Labels").map(line => "{line.cut(' ').0}")
-    == made.map(id => @model.label(id))
-}
-
-// The printed trace has to name each descendant that isn't void, and nothing else, and to say where
-// each of their populations can restart.
-fn Lab.check_trace(self, at: Size) {
-  printed = mixup_reports.traced(@book, at, date_of(@model.day))
-  var populations = List<Text>()
-  for id, entry in @model.entries {
-    is_affected = @model.mixups[at].any(root => entry.ancestors.has(root)) and not entry.is_void()
-    expect printed.contains("\n  {@model.label(id)} ") == is_affected
-    if is_affected { populations.push_unique(entry.population) }
-  }
-
-  reached = @model.holds.filter(
-    hold => hold.parents.any(
-      id => @model.mixups[at].any(root => @model.entries[id].ancestors.has(root))
-    )
-  )
-  expect section_of(printed, "Affected reservations").join("\n") == labels_of(reached)
-  expect section_of(printed, "What to do")
-    == populations.map(name => "{name}: {@model.advice(name)}")
-}
+import ./model/lab { Lab, as_flies, usual_care }
+import ./model/model { date_of }
+import ./model/steps { Extra, Filling, Fresh, FromLast, Pick, Picks, Step, Vials, typed_labels }
 
 fn play_history(steps: [Step]) {
   var lab = Lab {}
@@ -330,14 +14,14 @@ fn play_history(steps: [Step]) {
   for step in steps {
     before = copy lab.model
     lab.play(step)
-    lab.check_items()
-    lab.check_warnings(before)
-    lab.check_day(lab.model.day)
-    for population, _ in lab.model.care { lab.check_population(population) }
+    check_items(lab)
+    check_warnings(lab, before)
+    check_day(lab, lab.model.day)
+    for population, _ in lab.model.care { check_population(lab, population) }
   }
 
-  for days_later in [-2, 3] { lab.check_day(lab.model.day + days_later) }
-  for at in 0..lab.model.mixups.size { lab.check_trace(at) }
+  for days_later in [-2, 3] { check_day(lab, lab.model.day + days_later) }
+  for at in 0..lab.model.mixups.size { check_trace(lab, at) }
   expect json.decode_saved<Book>(json.encode(lab.book)) == lab.book
 }
 
@@ -452,10 +136,10 @@ test "the commands agree with a plain model in a lab that pools its backups" (
 }
 
 // What a restart of A would print, unless it's refused.
-fn Lab.try_restart(self, ids: [Id], fresh: Fresh) -> Text? {
-  var book = copy @book
-  given = Restart { from: typed_labels(@model, ids), flies: as_flies(fresh), date: none }
-  restart(edit book, "A", given, date_of(@model.day)) catch _ { return none }
+fn try_restart(lab: Lab, ids: [Id], fresh: Fresh) -> Text? {
+  var book = copy lab.book
+  given = Restart { from: typed_labels(lab.model, ids), flies: as_flies(fresh), date: none }
+  restart(edit book, "A", given, date_of(lab.model.day)) catch _ { return none }
 }
 
 test "a restart prints the same in any order, and warns just when one of its backups alone would" (
@@ -467,15 +151,15 @@ test "a restart prints the same in any order, and warns just when one of its bac
   for rescue in rescues {
     for step in rescue.steps() { lab.play(step) }
     ids = rescue.vials.map(back => Pick.backup(back).id_in(lab.model))
-    printed = lab.try_restart(ids, rescue.fresh)
+    printed = try_restart(lab, ids, rescue.fresh)
     for first in 0..ids.size {
       rotated = ids[first..] + ids[..first]
-      expect lab.try_restart(rotated, rescue.fresh) == printed
-      expect lab.try_restart(rotated.reversed(), rescue.fresh) == printed
+      expect try_restart(lab, rotated, rescue.fresh) == printed
+      expect try_restart(lab, rotated.reversed(), rescue.fresh) == printed
     }
 
     together = printed else continue
-    alone = ids.filter_map(id => lab.try_restart([id], rescue.fresh))
+    alone = ids.filter_map(id => try_restart(lab, [id], rescue.fresh))
     expect alone.size == ids.size and alone.has(together)
     expect alone.all(each => warnings_in(each).size <= warnings_in(together).size)
   }
