@@ -89,7 +89,7 @@ fn Lab.back_up(edit self, parents: [Id], fresh: Fresh, lasts: ShelfDays?, when: 
   }
 }
 
-pub fn Lab.plan(edit self, named: [Text], days_ahead: DaysAhead?, pool: Bool, backup: Bool) {
+fn Lab.plan(edit self, named: [Text], days_ahead: DaysAhead?, pool: Bool, backup: Bool) {
   day = @model.day + (days_ahead else 0)
   given = Plan { date: days_ahead.map(_ => date_of(day)), pool, backup }
   _ = @agrees(true, (edit book, today) => sheet_commands.plan(edit book, named, given, today).sheet)
@@ -100,7 +100,7 @@ pub fn Lab.plan(edit self, named: [Text], days_ahead: DaysAhead?, pool: Bool, ba
   expect @printed == header + open.map(hold => @model.blank_row(hold)).join("")
 }
 
-pub fn Lab.record(edit self, lines: [Line]) {
+fn Lab.record(edit self, lines: [Line]) {
   rows = sheet.read(sheet_text(@model, lines))
   var after = copy @model
   is_allowed = after.record(lines)
@@ -125,7 +125,7 @@ fn Lab.sample(edit self, id: Id, when: When) {
   }
 }
 
-pub fn Lab.restart(edit self, population_of: Id, ids: [Id], fresh: Fresh, when: When) {
+fn Lab.restart(edit self, population_of: Id, ids: [Id], fresh: Fresh, when: When) {
   day = when.day_in(@model)
   population = copy @model.entries[population_of].population
   given = Restart {
@@ -174,7 +174,7 @@ fn Lab.discard_expired(edit self) {
   @model.discard(@model.expired(@model.day))
 }
 
-pub fn Lab.undo_discard(edit self, ids: [Id]) {
+fn Lab.undo_discard(edit self, ids: [Id]) {
   labels = typed_labels(@model, ids)
   if @agrees(
     @model.can_undo_discard(ids),
@@ -184,7 +184,7 @@ pub fn Lab.undo_discard(edit self, ids: [Id]) {
   }
 }
 
-pub fn Lab.void(edit self, ids: [Id]) {
+fn Lab.void(edit self, ids: [Id]) {
   labels = typed_labels(@model, ids)
   if @agrees(@model.can_void(ids), (edit book, _) => commands.void(edit book, labels)) {
     @model.void(ids)
