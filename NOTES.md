@@ -46,10 +46,10 @@ These are the ones that neither SPEC.md nor README.md gives.
 - If all of a population's records are void, it can be founded again, spelled the same way.
 
 ### Mix-ups and restarts
+- A mix-up flags all that ever came from the bottle, even what left it before the mix-up happened.
 - Wherever a mix-up is shown, it names each label once, in the order first typed.
 - Work on a flagged bottle can still be recorded.
-- A tie for the best backup goes to the last recorded. A backup from a line that was abandoned still
-  counts, and the minimum is the population's present one.
+- The best backup can be from a line that was abandoned. It's chosen by the population's present minimum.
 - A restart with `--date` is judged by that date's expiry and by today's flags.
 - If some of a population's current bottles are still clean, a trace names them beside the backup.
 - A refused restart names the first backup typed that's unusable or named twice. Failing that, if their
